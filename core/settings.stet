@@ -1,0 +1,122 @@
+// What a caller says about its streams, and the sizes, times and limits that follow from that.
+
+import ./interpolator { lookahead }
+import ./position { max_frames }
+
+// How far a hydrophone's clock may be from the master's, and how fast that may change each second.
+pub const max_drift = 200e-6
+pub const max_wander = 0.02e-6
+
+pub type SampleRate = Int where 1 <= it <= max_frames
+pub type ChunkSize = Int where 1 <= it <= max_frames
+pub type Jitter = Duration where 0s <= it <= 10s
+
+// Streams that have the same settings are aligned with each other.
+pub data Settings {
+  // The master clock's frames a second, which is also each hydrophone's nominal rate.
+  sample_rate: SampleRate = 48_000,
+
+  // The frames in each read.
+  block_size: ChunkSize = 1024,
+
+  // The most samples in one write.
+  packet_size: ChunkSize = 480,
+
+  // How far a packet's time stamp may be, either way, from when its last sample ended.
+  stamp_jitter: Jitter = 250us,
+
+  // How far a call may be, either way, from its time. For a write that's its time stamp, and for a
+  // read it's the time of the block's first frame. This adds delay, but doesn't affect alignment.
+  call_jitter: Jitter = 5ms,
+}
+
+// Every time here is in frames of the master clock.
+pub data Design {
+  block_size: ChunkSize,
+  frames_per_microsecond: F64,
+
+  // How long after a sound reaches the hydrophone it comes out of the stream.
+  delay: Size,
+
+  // The most samples that can be waiting.
+  capacity: Size,
+
+  // The loop's memory starts short, to find the drift quickly, and grows to average out jitter.
+  shortest_memory: F64,
+  longest_memory: F64,
+  settle_time: F64,
+
+  // Within the limits, the smoothed error is never this large.
+  lock_threshold: F64,
+
+  // How far apart two settled streams can be.
+  tolerance: F64,
+}
+
+pub fn Design.new(settings: Settings) -> Design {
+  rate = F64(settings.sample_rate)
+  packet = F64(settings.packet_size)
+  call_jitter = settings.call_jitter.float_seconds() * rate
+
+  // A time stamp is in whole microseconds, so it may be out by one more.
+  stamp_jitter = (settings.stamp_jitter + 1us).float_seconds() * rate
+
+  // A run starts from one time stamp, and on a whole frame.
+  start_error = stamp_jitter + 0.5
+
+  // A correction takes this long to show in the fill level, and the loop is only stable if it's far
+  // slower than that. It also has to be slow enough that jitter seldom drives it to its top speed.
+  reaction_time = F64(settings.block_size) + packet + 2.0 * call_jitter
+  settle_time = max(40.0 * rate, max(800.0 * reaction_time, 100_000.0 * start_error))
+  longest_memory = 0.9 * settle_time
+  shortest_memory = 0.05 * settle_time
+
+  // The read position stays this close to where it should be, even if the jitter and the drift
+  // swing between their limits in time with the loop.
+  excursion = 2.0 * start_error + 0.5 * max_drift * longest_memory
+
+  // The fill level can be this far to either side of its target, apart from packets and blocks.
+  leeway = 2.0 * call_jitter + stamp_jitter + excursion
+  delay = whole_frames((F64(settings.block_size) + packet + F64(lookahead) + leeway) * 1.001)
+
+  // A steady change in the drift leaves the loop behind by that over its integral gain.
+  wander_error = 1.2 * max_wander / rate * longest_memory * longest_memory / 12.0
+
+  // The position's error is a weighted sum of the stamps' errors, and `noise_gain` bounds the norm
+  // of the weights. By Hoeffding's inequality, the chance that it's over 7 times that is 5e-11.
+  noise_gain = (4.5 * packet / longest_memory).sqrt()
+  stream_error = 7.0 * noise_gain * stamp_jitter + wander_error + 1e-6 * rate
+
+  Design {
+    block_size: settings.block_size,
+    frames_per_microsecond: rate / 1e6,
+    delay,
+    capacity: whole_frames((F64(delay) + leeway) * 1.001 + 2.0),
+    shortest_memory,
+    longest_memory,
+    settle_time,
+    lock_threshold: 3.0 * start_error + max_drift * shortest_memory + wander_error,
+    tolerance: 2.0 * stream_error,
+  }
+}
+
+fn whole_frames(frames: F64) -> Size {
+  frames.ceil().to_int(0, 1 << 39) else panic("the settings' ranges keep a size under 2^39")
+}
+
+// How long after a sound reaches a hydrophone it comes out of the stream, in frames.
+pub fn Settings.delay_frames(self) -> Size { Design.new(self).delay }
+
+// The most samples that can be waiting in a stream.
+pub fn Settings.capacity(self) -> Size { Design.new(self).capacity }
+
+// How long a stream takes to settle, from its first packet.
+pub fn Settings.settle_time(self) -> Duration { @duration_of(Design.new(self).settle_time) }
+
+// How far apart two settled streams can be, while both are within the limits.
+pub fn Settings.tolerance(self) -> Duration { @duration_of(Design.new(self).tolerance) }
+
+// Rounds up to a microsecond.
+fn Settings.duration_of(self, frames: F64) -> Duration {
+  (frames * 1e6 / F64(@sample_rate)).ceil().to_int_clamped() * 1us
+}
