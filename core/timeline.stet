@@ -1,0 +1,140 @@
+// A stream without its samples: the counts, the read position and the loop that steers it.
+//
+// A Stream makes all its decisions through one of these. By itself it's the timing-only run, where
+// a block costs the same however many frames it has.
+//
+// A *run* is a stretch of input that's played without a break. It begins with a packet, and lasts
+// until an overrun or an underrun. That throws away what's waiting, and the next packet begins a
+// new run at the right time, so a fault never leaves the stream out of step.
+
+import ./dll { Dll }
+import ./interpolator { lookahead }
+import ./position { Fraction, Step, advance, in_samples }
+import ./settings { Design, Settings }
+
+pub type WriteReport =
+  | stored
+
+  // The packet didn't fit. This many samples were thrown away: the packet, and all that waited.
+  | overrun(Size)
+
+pub type ReadReport =
+  | played
+
+  // The block begins with this many frames of silence, since the run's first sample isn't due yet.
+  | starting(Size)
+
+  // The block is silent, for want of samples. The few that were waiting, this many, are thrown
+  // away.
+  | underrun(Size)
+
+type State = unstarted | running | interrupted
+
+pub type Timeline {
+  pub readonly design: Design,
+
+  pub readonly written: Size = 0,
+  pub readonly waiting: Size = 0,
+
+  // The samples that the read position has passed. Those that were thrown away count here too.
+  pub readonly consumed: Size = 0,
+  pub readonly discarded: Size = 0,
+
+  pub readonly overruns: Size = 0,
+  pub readonly underruns: Size = 0,
+
+  // The frames that have been read, which is the master clock's time at the start of the next
+  // block.
+  pub readonly frames_read: Size = 0,
+
+  // The read position is this far past sample number `consumed`.
+  pub readonly fraction: Fraction = 0,
+
+  // The frames of silence that are left before the run's first sample.
+  pub readonly lead_in: Size = 0,
+
+  state: State = :unstarted,
+  dll: Dll,
+}
+  claim @written == @consumed + @waiting
+
+pub fn Timeline.new(settings: Settings = Settings {}) -> Timeline {
+  design = Design.new(settings)
+  Timeline { design, dll: Dll.new(design) }
+}
+
+// Takes in a packet of `size` samples. `stamp` is when its last sample ended by the master clock,
+// which reads 0 at the first frame of output. An empty packet changes nothing.
+pub fn Timeline.write(edit self, size: Size, stamp: Duration) -> WriteReport {
+  if size == 0 { return :stored }
+
+  @written += size
+  @waiting += size
+  if @waiting > @design.capacity {
+    @overruns += 1
+    return :overrun(@interrupt())
+  }
+
+  // The read position should reach the end of this packet after this many more frames.
+  due = F64(stamp.micros()) * @design.frames_per_microsecond + F64(@design.delay - @frames_read)
+  if @is_running() {
+    target = (due - F64(@lead_in)) * in_samples(@step())
+    @dll.observe(F64(@waiting) - in_samples(@fraction) - target, size)
+  } else {
+    // A packet that's already overdue starts at once.
+    @lead_in = (due - F64(size)).round().to_int_clamped(0, 1 << 56)
+    @state = :running
+  }
+
+  :stored
+}
+
+// Moves on by one block of output.
+pub fn Timeline.read(edit self) -> ReadReport {
+  block = @design.block_size
+  @frames_read += block
+  if @state is :unstarted { return :starting(block) }
+
+  silence = min(@lead_in, block)
+  frames = block - silence
+  if frames > 0 and @waiting <= advance(@fraction, @step(), frames - 1).0 + lookahead {
+    @underruns += 1
+    return :underrun(@interrupt())
+  }
+
+  (passed, fraction) = advance(@fraction, @step(), frames)
+  @consumed += passed
+  @waiting -= passed
+  @fraction = fraction
+  @lead_in -= silence
+  @dll.steer(@design)
+  if silence > 0 { :starting(silence) } else { :played }
+}
+
+// Ends the run, and returns how many samples that cost.
+inline fn Timeline.interrupt(edit self) -> Size {
+  lost = @waiting
+  @consumed += lost
+  @discarded += lost
+  @waiting = 0
+  @fraction = 0
+  @lead_in = 0
+  @state = :interrupted
+
+  // What the loop has learned came from timing that was beyond the limits.
+  @dll = Dll.new(@design)
+  lost
+}
+
+// False before the first packet, and from an overrun or an underrun until the next packet.
+pub fn Timeline.is_running(self) -> Bool { @state is :running }
+
+// Whether the run has lasted the settle time since it began, or since its timing last jumped by
+// more than the limits allow. It can't tell that the limits were kept.
+pub fn Timeline.is_settled(self) -> Bool { @dll.is_settled(@design) }
+
+// How far the read position moves for each frame of the next block, in units of 2^-32 samples.
+pub fn Timeline.step(self) -> Step { @dll.step }
+
+// How much faster than the master's the hydrophone's clock seems to be, in parts per million.
+pub fn Timeline.drift_ppm(self) -> F64 { @dll.drift * 1e6 }
