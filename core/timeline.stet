@@ -4,8 +4,8 @@
 // a block costs the same however many frames it has.
 //
 // A *run* is a stretch of input that's played without a break. It begins with a packet, and lasts
-// until an overrun or an underrun. That throws away what's waiting, and the next packet begins a
-// new run at the right time, so a fault never leaves the stream out of step.
+// until an overrun or an underrun. That throws away what's waiting, and the next packet to be
+// kept begins a new run at the right time, so a fault doesn't leave the stream out of step.
 
 import ./dll { Dll }
 import ./interpolator { lookahead }
@@ -15,7 +15,8 @@ import ./settings { Design, Settings }
 pub type WriteReport =
   | stored
 
-  // The packet didn't fit. This many samples were thrown away: the packet, and all that waited.
+  // The packet didn't fit, so this many samples were thrown away: all that were waiting, and the
+  // packet too if it's larger than the whole capacity.
   | overrun(Size)
 
 pub type ReadReport =
@@ -68,13 +69,27 @@ pub fn Timeline.new(settings: Settings = Settings {}) -> Timeline {
 pub fn Timeline.write(edit self, size: Size, stamp: Duration) -> WriteReport {
   if size == 0 { return :stored }
 
-  @written += size
-  @waiting += size
-  if @waiting > @design.capacity {
+  if size > @design.capacity {
+    @written += size
+    @waiting += size
     @overruns += 1
     return :overrun(@interrupt())
   }
 
+  var report = WriteReport.stored
+  if @waiting + size > @design.capacity {
+    @overruns += 1
+    report = :overrun(@interrupt())
+  }
+
+  @written += size
+  @waiting += size
+  @measure(size, stamp)
+  report
+}
+
+// Tells the loop how far the fill level was from its target at `stamp`, or begins a run on target.
+fn Timeline.measure(edit self, size: Size, stamp: Duration) {
   // The read position should reach the end of this packet after this many more frames.
   due = F64(stamp.micros()) * @design.frames_per_microsecond + F64(@design.delay - @frames_read)
   if @is_running() {
@@ -85,8 +100,6 @@ pub fn Timeline.write(edit self, size: Size, stamp: Duration) -> WriteReport {
     @lead_in = (due - F64(size)).round().to_int_clamped(0, 1 << 56)
     @state = :running
   }
-
-  :stored
 }
 
 // Moves on by one block of output.
@@ -126,7 +139,7 @@ inline fn Timeline.interrupt(edit self) -> Size {
   lost
 }
 
-// False before the first packet, and from an overrun or an underrun until the next packet.
+// False before the first packet, and from an overrun or an underrun until a packet is kept.
 pub fn Timeline.is_running(self) -> Bool { @state is :running }
 
 // Whether the run has lasted the settle time since it began, or since its timing last jumped by

@@ -52,8 +52,14 @@ test "each block is an underrun until a packet comes" {
 
 test "it holds its capacity and no more" {
   var timeline = about_to_play(small.capacity())
-  expect timeline.write(1, 0s) == :overrun(small.capacity() + 1)
-  expect timeline.overruns == 1 and timeline.waiting == 0
+  expect timeline.write(1, 1us) == :overrun(small.capacity())
+  expect timeline.overruns == 1 and timeline.waiting == 1 and timeline.lead_in == delay
+}
+
+test "a packet that could never fit is thrown away too" {
+  var timeline = about_to_play(10)
+  expect timeline.write(small.capacity() + 1, 0s) == :overrun(small.capacity() + 11)
+  expect timeline.overruns == 1 and timeline.waiting == 0 and not timeline.is_running()
 }
 
 test "a wild time stamp doesn't silence it for good" {
