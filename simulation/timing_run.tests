@@ -1,0 +1,119 @@
+import ./hydrophone { CallJitter, StampJitter }
+
+// Settings of every shape, at sizes that settle in few enough blocks for a test.
+table Setup   | settings: Settings {
+  usual       | Settings {}
+  large       | Settings { block_size: 9600, packet_size: 9600 }
+  long_block  | Settings { block_size: 16_384, packet_size: 1000, stamp_jitter: 20us }
+  long_packet | Settings { sample_rate: 2000, block_size: 100, packet_size: 2000 }
+  exact       | Settings { block_size: 1200, packet_size: 1200, stamp_jitter: 0s, call_jitter: 0s }
+  jittery     | Settings { block_size: 4096, packet_size: 2048, stamp_jitter: 5ms }
+  loose_calls | Settings { block_size: 8192, packet_size: 4096, call_jitter: 300ms }
+  ultrasonic  | Settings { sample_rate: 500_000, block_size: 8192, packet_size: 5000 }
+  one_by_one  | Settings { sample_rate: 10, block_size: 1, packet_size: 1 }
+}
+
+type DriftPpm = Int where -200 <= it <= 200
+
+// Two streams are within the tolerance of each other if each is within half of it of the master.
+fn TimingRun.stayed_aligned(self, settings: Settings) -> Bool {
+  limit = settings.tolerance().float_seconds() / 2.0
+  -limit <= @least_lag <= @most_lag <= limit
+}
+
+test "within the limits it settles on time, and stays aligned" (
+  setup: Setup,
+  seed: u32,
+  drift_ppm: DriftPpm,
+  start_ms: u16,
+  is_extreme: Bool,
+  calls: CallJitter,
+  is_ragged: Bool,
+) {
+  settings = setup.settings
+  var run = TimingRun.new(settings, Conditions {
+    seed,
+    start: F64(start_ms) / 1000.0,
+    drift_ppm: F64(drift_ppm),
+    stamps: if is_extreme { :extreme } else { :uniform },
+    calls,
+    is_ragged,
+  })
+
+  // The settle time counts from the first packet, which comes within a five-hundredth of it.
+  settled_at = start_ms * 1ms + settings.settle_time() + settings.settle_time() / 500
+  run.run_until(settled_at)
+  for quarter in 1..=4 {
+    expect run.timeline.is_settled()
+    run.run_until(settled_at + settings.settle_time() * quarter / 4)
+  }
+
+  expect run.faults() == 0 and run.stayed_aligned(settings)
+}
+
+test "the largest drifts are aligned from the moment of settling" {
+  settings = each(Setup.all).settings
+  conditions = Conditions { drift_ppm: each(-200.0, 200.0), stamps: :extreme, seed: each(0..3) }
+  var run = TimingRun.new(settings, conditions)
+  run.run_until(settings.settle_time() * 3 / 2)
+  expect run.faults() == 0 and run.stayed_aligned(settings)
+}
+
+// The loop's natural half period is about 0.8 of the settle time.
+test "drift and jitter that swing in time with the loop cause no fault" {
+  settings = each(Setup.all).settings
+  half_period = settings.settle_time().float_seconds() * each(0.02, 0.3, 0.8, 2.0)
+  var run = TimingRun.new(settings, Conditions {
+    drift_ppm: each(-200.0, 200.0),
+    drift: :flipping(half_period),
+    stamps: :flipping(half_period),
+    calls: each(CallJitter.starving, :flooding),
+  })
+
+  run.run_until(settings.settle_time() * 5)
+  expect run.faults() == 0
+}
+
+test "once settled, the step stays close to the hydrophone's true rate" (seed: u32) {
+  var run = TimingRun.new(Settings {}, Conditions { seed, drift_ppm: 120.0 })
+  for tenth in 410..1200 {
+    run.run_until(tenth * 100ms)
+    expect (in_samples(run.timeline.step()) - 1.0).is_near(run.hydrophone.drift, 10e-6)
+    expect run.timeline.drift_ppm().is_near(run.hydrophone.drift * 1e6, 3.0)
+  }
+}
+
+test "a clock that's far too fast overruns, and one that's far too slow underruns" {
+  is_fast = each(true, false)
+  conditions = Conditions { drift_ppm: if is_fast { 3000.0 } else { -3000.0 }, drift: :steady }
+  var run = TimingRun.new(Settings {}, conditions)
+  run.run_until(120s)
+  expect (run.timeline.overruns > 0) == is_fast and (run.timeline.underruns > 0) == not is_fast
+  expect run.timeline.discarded > 0 and run.most_lag == -F64.infinity()
+}
+
+test "it recovers from a stalled writer, a stalled reader or lost packets" {
+  mishap = each("writer stalls", "reader stalls", "packets are lost")
+  seconds = each(0.012, 0.03, 0.1, 3.0)
+  var run = TimingRun.new(Settings {}, Conditions { drift_ppm: each(-200.0, 200.0) })
+  run.run_until(50s)
+  if mishap == "writer stalls" {
+    while F64(run.timeline.frames_read) < 48_000.0 * (50.0 + seconds) { _ = run.timeline.read() }
+  } else {
+    while run.hydrophone.packet_by(50.0 + seconds) is some(packet) {
+      if mishap == "reader stalls" { _ = run.timeline.write(packet.size, packet.stamp) }
+    }
+  }
+
+  // A few lost packets may cause no fault, and take a moment to show in the smoothed error.
+  run.run_until(50.5s)
+  if seconds >= 0.1 { expect run.faults() > 0 }
+  expect not run.timeline.is_settled() or (run.faults() == 0 and run.lag().abs() < 66e-6)
+
+  run.least_lag = F64.infinity()
+  run.most_lag = -F64.infinity()
+  run.run_until(54s)
+  faults = run.faults()
+  run.run_until(130s)
+  expect run.faults() == faults and run.timeline.is_settled() and run.stayed_aligned(Settings {})
+}
