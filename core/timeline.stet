@@ -10,7 +10,7 @@
 import ./dll { Dll }
 import ./interpolator { lookahead }
 import ./position { Fraction, Step, advance, in_samples }
-import ./settings { Design, Settings }
+import ./settings { ChunkSize, Design, Settings }
 
 pub type WriteReport =
   | stored
@@ -32,7 +32,7 @@ pub type ReadReport =
 type State = unstarted | running | interrupted
 
 pub type Timeline {
-  pub readonly design: Design,
+  design: Design,
 
   pub readonly written: Size = 0,
   pub readonly waiting: Size = 0,
@@ -138,6 +138,8 @@ inline fn Timeline.interrupt(edit self) -> Size {
   @dll = Dll.new(@design)
   lost
 }
+
+pub fn Timeline.block_size(self) -> ChunkSize { @design.block_size }
 
 // False before the first packet, and from an overrun or an underrun until a packet is kept.
 pub fn Timeline.is_running(self) -> Bool { @state is :running }

@@ -9,6 +9,7 @@ pub data TimingRun {
   timeline: Timeline,
   hydrophone: Hydrophone,
   frame_period: F64,
+  delay: Size,
 
   // The range of the stream's lag in seconds, over all the blocks at which it said it was settled.
   least_lag: F64 = F64.infinity(),
@@ -20,6 +21,7 @@ pub fn TimingRun.new(settings: Settings, conditions: Conditions) -> TimingRun {
     timeline: Timeline.new(settings),
     hydrophone: Hydrophone.new(settings, conditions),
     frame_period: 1.0 / F64(settings.sample_rate),
+    delay: settings.delay_frames(),
   }
 }
 
@@ -44,7 +46,7 @@ pub fn TimingRun.run_until(edit self, end: Duration) {
 pub fn TimingRun.lag(self) -> F64 {
   unplayed = F64(@timeline.waiting) - in_samples(@timeline.fraction)
   heard_at = @hydrophone.pending.start - unplayed * @hydrophone.pending.sample_period
-  F64(@timeline.frames_read - @timeline.design.delay) * @frame_period - heard_at
+  F64(@timeline.frames_read - @delay) * @frame_period - heard_at
 }
 
 pub fn TimingRun.faults(self) -> Int { @timeline.overruns + @timeline.underruns }
