@@ -7,14 +7,10 @@
 pub module
 
 import ./core/interpolator { history, resample }
+import ./core/position
 import ./core/ring { Ring }
 import ./core/settings
 import ./core/timeline
-import ./core/position
-
-pub type Step = position.Step
-
-pub type Fraction = position.Fraction
 
 pub type Settings = settings.Settings
 pub type SampleRate = settings.SampleRate
@@ -24,6 +20,8 @@ pub type Jitter = settings.Jitter
 pub type Timeline = timeline.Timeline
 pub type WriteReport = timeline.WriteReport
 pub type ReadReport = timeline.ReadReport
+pub type Fraction = position.Fraction
+pub type Step = position.Step
 
 // The ring has the samples that are waiting, and the interpolator's history before those.
 pub type Stream { pub readonly timeline: Timeline, ring: Ring }
