@@ -83,7 +83,8 @@ pub simd fn resample(input: [F32], start: Fraction, step: Step, edit output: [F3
       }
     }
 
-    value =
-      ((sums[0] + sums[4]) + (sums[2] + sums[6])) + ((sums[1] + sums[5]) + (sums[3] + sums[7]))
+    var halves = [F32(0); lanes / 2]
+    for lane in 0..lanes / 2 { halves[lane] = sums[lane] + sums[lane + lanes / 2] }
+    value = (halves[0] + halves[2]) + (halves[1] + halves[3])
   }
 }
