@@ -9,7 +9,7 @@
 
 import ./dll { Dll }
 import ./interpolator { lookahead }
-import ./position { Fraction, Step, advance, in_samples }
+import ./position { Fraction, Step, advance, in_samples, one }
 import ./settings { ChunkSize, Design, Settings }
 
 pub type WriteReport =
@@ -58,8 +58,20 @@ pub type Timeline {
   dll: Dll,
 }
   claim @written == @consumed + @waiting
+  claim @discarded <= @consumed and @waiting <= @design.capacity
+  claim @state is :running or (@waiting == 0 and @fraction == 0 and @lead_in == 0)
+
+// The read position, in units of 2^-32 samples from the first that was written.
+pub spec fn Timeline.position(self) -> Int { @consumed * one + @fraction }
+
+// Whether the input reaches as far as the interpolator looks, for each of so many frames.
+pub spec fn Timeline.has_input_for(self, frames: Int) -> Bool {
+  frames == 0 or (@position() + (frames - 1) * @step()) / one + lookahead < @written
+}
 
 pub fn Timeline.new(settings: Settings = Settings {}) -> Timeline {
+  claim result.written == 0 and result.block_size() == settings.block_size
+
   design = Design.new(settings)
   Timeline { design, dll: Dll.new(design) }
 }
@@ -67,13 +79,34 @@ pub fn Timeline.new(settings: Settings = Settings {}) -> Timeline {
 // Takes in a packet of `size` samples. `stamp` is when its last sample ended by the master clock,
 // which reads 0 at the first frame of output. An empty packet changes nothing.
 pub fn Timeline.write(edit self, size: Size, stamp: Duration) -> WriteReport {
+  claim never allocates
+  claim never frees
+  claim @written == old @written + size
+  claim (result is :overrun(_)) == (old @waiting + size > @capacity())
+  claim @underruns == old @underruns and @frames_read == old @frames_read
+  claim if (old self).is_running() and result is :stored {
+    @is_running() and @lead_in == old @lead_in
+  }
+
+  claim @capacity() == (old self).capacity() and @block_size() == (old self).block_size()
+  claim match result {
+    :stored => @position() == (old self).position()
+      and @discarded == old @discarded
+      and @overruns == old @overruns
+    :overrun(lost) => lost == old @waiting + (if size > @capacity() { size } else { 0 })
+      and @position() == (old @consumed + lost) * one
+      and @discarded == old @discarded + lost
+      and @overruns == old @overruns + 1
+  }
+
   if size == 0 { return :stored }
 
   if size > @design.capacity {
     @written += size
-    @waiting += size
+    @consumed += size
+    @discarded += size
     @overruns += 1
-    return :overrun(@interrupt())
+    return :overrun(size + @interrupt())
   }
 
   var report = WriteReport.stored
@@ -82,19 +115,20 @@ pub fn Timeline.write(edit self, size: Size, stamp: Duration) -> WriteReport {
     report = :overrun(@interrupt())
   }
 
+  @measure(size, stamp)
   @written += size
   @waiting += size
-  @measure(size, stamp)
   report
 }
 
-// Tells the loop how far the fill level was from its target at `stamp`, or begins a run on target.
+// Tells the loop how far a new packet puts the fill level from its target, or begins a run on
+// target.
 fn Timeline.measure(edit self, size: Size, stamp: Duration) {
   // The read position should reach the end of this packet after this many more frames.
   due = F64(stamp.micros()) * @design.frames_per_microsecond + F64(@design.delay - @frames_read)
   if @is_running() {
     target = (due - F64(@lead_in)) * in_samples(@step())
-    @dll.observe(F64(@waiting) - in_samples(@fraction) - target, size)
+    @dll.observe(F64(@waiting + size) - in_samples(@fraction) - target, size)
   } else {
     // A packet that's already overdue starts at once.
     @lead_in = (due - F64(size)).round().to_int_clamped(0, 1 << 56)
@@ -104,6 +138,33 @@ fn Timeline.measure(edit self, size: Size, stamp: Duration) {
 
 // Moves on by one block of output.
 pub fn Timeline.read(edit self) -> ReadReport {
+  // The frames that should have sound in them.
+  spec wanted = if old @state is :unstarted { 0 } else { max(old (@block_size() - @lead_in), 0) }
+
+  claim never allocates
+  claim never frees
+  claim @frames_read == old @frames_read + @block_size()
+  claim (result is :underrun(_)) == not (old self).has_input_for(wanted)
+  claim @written == old @written and @overruns == old @overruns
+  claim @capacity() == (old self).capacity() and @block_size() == (old self).block_size()
+  claim if result is :played { wanted == @block_size() }
+  claim if result is :starting(silence) { silence > 0 and silence == @block_size() - wanted }
+  claim if result is :underrun(lost) {
+    lost == old @waiting
+      and @waiting == 0
+      and @discarded == old @discarded + lost
+      and @underruns == old @underruns + 1
+  } else {
+    @position() == (old self).position() + wanted * (old self).step()
+      and @discarded == old @discarded
+      and @underruns == old @underruns
+  }
+
+  // Silence never comes in the middle of a run.
+  claim if result is not :underrun(_) {
+    @lead_in == max(old @lead_in - @block_size(), 0) and @state == old @state
+  }
+
   block = @design.block_size
   @frames_read += block
   if @state is :unstarted { return :starting(block) }
@@ -138,6 +199,8 @@ inline fn Timeline.interrupt(edit self) -> Size {
   @dll = Dll.new(@design)
   lost
 }
+
+pub fn Timeline.capacity(self) -> Size { @design.capacity }
 
 pub fn Timeline.block_size(self) -> ChunkSize { @design.block_size }
 
