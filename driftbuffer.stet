@@ -6,6 +6,8 @@
 
 pub module
 
+must only panic explicitly
+
 import ./core/interpolator { history, resample }
 import ./core/position
 import ./core/ring { Ring }
@@ -25,15 +27,47 @@ pub type Step = position.Step
 
 // The ring has the samples that are waiting, and the interpolator's history before those.
 pub type Stream { pub readonly timeline: Timeline, ring: Ring }
+  claim @ring.size == history + @timeline.capacity()
+
+// The sample with this number, counting all that were ever written from 0, if it's still waiting.
+pub spec fn Stream.waiting_sample(self, number: Int) -> F32? {
+  if @timeline.consumed <= number { @ring.recent(@timeline.written - 1 - number) } else { none }
+}
 
 // This is the only call that allocates.
 pub fn Stream.new(settings: Settings = Settings {}) -> Stream {
-  Stream { timeline: Timeline.new(settings), ring: Ring.new(history + settings.capacity()) }
+  claim result.timeline.written == 0 and result.timeline.block_size() == settings.block_size
+
+  fresh = Timeline.new(settings)
+  Stream { ring: Ring.new(history + fresh.capacity()), timeline: fresh }
 }
 
 // Takes in a packet. `stamp` is when its last sample ended by the master clock, which reads 0 at
 // the first frame of output. An empty packet changes nothing.
 pub fn Stream.write(edit self, samples: [F32], stamp: Duration) -> WriteReport {
+  spec before = old self
+
+  claim never allocates
+  claim never frees
+  claim @timeline.written == before.timeline.written + samples.size
+  claim (result is :overrun(_)) == (before.timeline.waiting + samples.size > @timeline.capacity())
+  claim match result {
+    :stored => @timeline.position() == before.timeline.position()
+    :overrun(lost) => @timeline.consumed == before.timeline.consumed + lost
+  }
+
+  // What's waiting is what was written, in order.
+  claim every number in @timeline.consumed..@timeline.written {
+    identical(
+      @waiting_sample(number),
+      if number < before.timeline.written {
+        before.waiting_sample(number)
+      } else {
+        some(samples[number - before.timeline.written])
+      },
+    )
+  }
+
   was_running = @timeline.is_running()
   report = @timeline.write(samples.size, stamp)
   if @timeline.is_running() {
@@ -48,6 +82,22 @@ pub fn Stream.write(edit self, samples: [F32], stamp: Duration) -> WriteReport {
 // Fills `output` with the next block, which is silent wherever there's nothing to play.
 pub fn Stream.read(edit self, edit output: [F32]) -> ReadReport {
   require output.size == @timeline.block_size()
+  spec before = old self
+
+  claim never allocates
+  claim never frees
+  claim @timeline.written == before.timeline.written
+  claim every number in @timeline.consumed..@timeline.written {
+    identical(@waiting_sample(number), before.waiting_sample(number))
+  }
+
+  // The position moves one step for each frame of sound, and the report says where there's none.
+  claim match result {
+    :played => @timeline.position() == before.position_after(output.size)
+    :starting(silence) => @timeline.position() == before.position_after(output.size - silence)
+      and is_silent(output[..silence])
+    :underrun(lost) => @timeline.consumed == before.timeline.consumed + lost and is_silent(output)
+  }
 
   input = @ring.newest(history + @timeline.waiting)
   start = @timeline.fraction
@@ -62,4 +112,12 @@ pub fn Stream.read(edit self, edit output: [F32]) -> ReadReport {
   output[..silence].fill(0.0)
   if silence < output.size { resample(input, start, step, edit output[silence..]) }
   report
+}
+
+spec fn Stream.position_after(self, frames: Int) -> Int {
+  @timeline.position() + frames * @timeline.step()
+}
+
+spec fn is_silent(frames: [F32]) -> Bool {
+  every frame in frames { frame == 0.0 }
 }

@@ -102,7 +102,7 @@ pub fn Timeline.write(edit self, size: Size, stamp: Duration) -> WriteReport {
   if size == 0 { return :stored }
 
   if size > @design.capacity {
-    @written += size
+    @written = add_to_count(@written, size)
     @consumed += size
     @discarded += size
     @overruns += 1
@@ -116,7 +116,7 @@ pub fn Timeline.write(edit self, size: Size, stamp: Duration) -> WriteReport {
   }
 
   @measure(size, stamp)
-  @written += size
+  @written = add_to_count(@written, size)
   @waiting += size
   report
 }
@@ -166,7 +166,7 @@ pub fn Timeline.read(edit self) -> ReadReport {
   }
 
   block = @design.block_size
-  @frames_read += block
+  @frames_read = add_to_count(@frames_read, block)
   if @state is :unstarted { return :starting(block) }
 
   silence = min(@lead_in, block)
@@ -200,8 +200,14 @@ inline fn Timeline.interrupt(edit self) -> Size {
   lost
 }
 
+fn add_to_count(count: Size, more: Size) -> Size {
+  Size.of(count + more) else panic("a stream has at most 2^56 samples, or 47,000 years at 48 kHz")
+}
+
+// The most samples that can be waiting.
 pub fn Timeline.capacity(self) -> Size { @design.capacity }
 
+// The frames in each read.
 pub fn Timeline.block_size(self) -> ChunkSize { @design.block_size }
 
 // False before the first packet, and from an overrun or an underrun until a packet is kept.
