@@ -1,3 +1,4 @@
+import ./array { dozen }
 import ./hydrophone { CallJitter, StampJitter }
 
 // Settings of every shape, at sizes that settle in few enough blocks for a test.
@@ -116,4 +117,24 @@ test "it recovers from a stalled writer, a stalled reader or lost packets" {
   faults = run.faults()
   run.run_until(130s)
   expect run.faults() == faults and run.timeline.is_settled() and run.stayed_aligned(Settings {})
+}
+
+test "one wild time stamp unsettles it, and it settles again" {
+  var run = TimingRun.new(Settings {}, Conditions { drift_ppm: each(-200.0, 200.0) })
+  run.run_until(50s)
+  packet = run.hydrophone.packet_by(F64.infinity()) else panic("there's always one")
+  expect run.timeline.write(packet.size, each(0s, 51s, -(1 << 60) * 1us, (1 << 60) * 1us))
+    == :stored
+  run.run_until(50.1s)
+  expect not run.timeline.is_settled()
+
+  run.run_until(110s)
+  expect run.timeline.is_settled() and run.faults() == 0 and run.stayed_aligned(Settings {})
+}
+
+test "an hour of the dozen is within the limits, and aligned" {
+  var run = TimingRun.new(Settings {}, dozen[each(0..12)])
+  expect run.hydrophone.drift.abs() <= 200.0001e-6
+  run.run_until(1h)
+  expect run.faults() == 0 and run.stayed_aligned(Settings {})
 }
