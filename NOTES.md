@@ -20,3 +20,18 @@
 6. Nothing is allocated after setup.
 
 ## Other rules
+- A stream is silent until its first packet, and that's reported as starting, not as an underrun.
+- An overrun throws away all that was waiting, and its packet begins a new run. A packet that's
+  larger than the whole capacity is thrown away too.
+- An underrun makes its whole block silent, and throws away the few samples that were waiting. Each
+  later block is another underrun, until a packet comes. To hear the end of a stream, write silence
+  after it.
+- A run's first sample plays one delay after it was heard, or at once if that time has passed.
+- A fault makes the loop forget the drift. A jump in timing that causes no fault makes it unsettled
+  until a settle time after the jump is worked off, but one of under about 1.2 ms (with the default
+  settings) is worked off without that.
+- An empty packet changes nothing. A packet over `packet_size` is beyond the limits, but is kept if
+  it fits.
+- Samples aren't inspected, so a NaN spreads to the 32 or so frames around it, and no further.
+- Time is counted in frames read, so a reader that falls behind has to read every block it missed.
+- Rates, blocks and packets go up to 2^24, and each jitter up to 10 s.
