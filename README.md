@@ -97,4 +97,5 @@ Only tested:
   fault.
 
 Checked on every call: that settings are in their ranges, and that a read is given exactly one
-block. Breaking either is a panic.
+block. Breaking either is a panic. Setup also checks the sizes that it works out, which the tests
+show to fit at the extremes of the settings.

@@ -68,9 +68,9 @@ pub fn Stream.write(edit self, samples: [F32], stamp: Duration) -> WriteReport {
     )
   }
 
-  was_running = @timeline.is_running()
+  was_running = @timeline.is_running
   report = @timeline.write(samples.size, stamp)
-  if @timeline.is_running() {
+  if @timeline.is_running {
     // Without this, a run's first frames would be blended with the end of the run before.
     if not was_running or report is :overrun(_) { @ring.push([F32(0); history]) }
     @ring.push(samples)
@@ -87,6 +87,8 @@ pub fn Stream.read(edit self, edit output: [F32]) -> ReadReport {
   claim never allocates
   claim never frees
   claim @timeline.written == before.timeline.written
+  claim (result is :underrun(_)) == not before.timeline.has_input_for(before.timeline.frames_due())
+  claim if result is :starting(silence) { silence == output.size - before.timeline.frames_due() }
   claim every number in @timeline.consumed..@timeline.written {
     identical(@waiting_sample(number), before.waiting_sample(number))
   }

@@ -29,8 +29,6 @@ pub type ReadReport =
   // away.
   | underrun(Size)
 
-type State = unstarted | running | interrupted
-
 pub type Timeline {
   design: Design,
 
@@ -54,15 +52,22 @@ pub type Timeline {
   // The frames of silence that are left before the run's first sample.
   pub readonly lead_in: Size = 0,
 
-  state: State = :unstarted,
+  // False before the first packet, and from an overrun or an underrun until a packet is kept.
+  pub readonly is_running: Bool = false,
+
   dll: Dll,
 }
   claim @written == @consumed + @waiting
   claim @discarded <= @consumed and @waiting <= @design.capacity
-  claim @state is :running or (@waiting == 0 and @fraction == 0 and @lead_in == 0)
+  claim if @is_running { @written > 0 } else { @waiting == 0 and @fraction == 0 and @lead_in == 0 }
 
 // The read position, in units of 2^-32 samples from the first that was written.
 pub spec fn Timeline.position(self) -> Int { @consumed * one + @fraction }
+
+// How many of the next block's frames should have sound in them.
+pub spec fn Timeline.frames_due(self) -> Int {
+  if @written == 0 { 0 } else { max(@block_size() - @lead_in, 0) }
+}
 
 // Whether the input reaches as far as the interpolator looks, for each of so many frames.
 pub spec fn Timeline.has_input_for(self, frames: Int) -> Bool {
@@ -84,9 +89,7 @@ pub fn Timeline.write(edit self, size: Size, stamp: Duration) -> WriteReport {
   claim @written == old @written + size
   claim (result is :overrun(_)) == (old @waiting + size > @capacity())
   claim @underruns == old @underruns and @frames_read == old @frames_read
-  claim if (old self).is_running() and result is :stored {
-    @is_running() and @lead_in == old @lead_in
-  }
+  claim if old @is_running and result is :stored { @is_running and @lead_in == old @lead_in }
 
   claim @capacity() == (old self).capacity() and @block_size() == (old self).block_size()
   claim match result {
@@ -115,31 +118,33 @@ pub fn Timeline.write(edit self, size: Size, stamp: Duration) -> WriteReport {
     report = :overrun(@interrupt())
   }
 
-  @measure(size, stamp)
-  @written = add_to_count(@written, size)
-  @waiting += size
+  @keep(size, stamp)
   report
 }
 
-// Tells the loop how far a new packet puts the fill level from its target, or begins a run on
-// target.
-fn Timeline.measure(edit self, size: Size, stamp: Duration) {
+// Adds a packet, and tells the loop how far that puts the fill level from its target. If there's no
+// run, this begins one that's on target.
+fn Timeline.keep(edit self, size: Size, stamp: Duration) {
+  proved require 0 < size <= @design.capacity - @waiting
+
+  @written = add_to_count(@written, size)
+  @waiting += size
+
   // The read position should reach the end of this packet after this many more frames.
   due = F64(stamp.micros()) * @design.frames_per_microsecond + F64(@design.delay - @frames_read)
-  if @is_running() {
+  if @is_running {
     target = (due - F64(@lead_in)) * in_samples(@step())
-    @dll.observe(F64(@waiting + size) - in_samples(@fraction) - target, size)
+    @dll.observe(F64(@waiting) - in_samples(@fraction) - target, size)
   } else {
     // A packet that's already overdue starts at once.
     @lead_in = (due - F64(size)).round().to_int_clamped(0, 1 << 56)
-    @state = :running
+    @is_running = true
   }
 }
 
 // Moves on by one block of output.
 pub fn Timeline.read(edit self) -> ReadReport {
-  // The frames that should have sound in them.
-  spec wanted = if old @state is :unstarted { 0 } else { max(old (@block_size() - @lead_in), 0) }
+  spec wanted = (old self).frames_due()
 
   claim never allocates
   claim never frees
@@ -162,12 +167,12 @@ pub fn Timeline.read(edit self) -> ReadReport {
 
   // Silence never comes in the middle of a run.
   claim if result is not :underrun(_) {
-    @lead_in == max(old @lead_in - @block_size(), 0) and @state == old @state
+    @lead_in == max(old @lead_in - @block_size(), 0) and @is_running == old @is_running
   }
 
   block = @design.block_size
   @frames_read = add_to_count(@frames_read, block)
-  if @state is :unstarted { return :starting(block) }
+  if @written == 0 { return :starting(block) }
 
   silence = min(@lead_in, block)
   frames = block - silence
@@ -193,7 +198,7 @@ inline fn Timeline.interrupt(edit self) -> Size {
   @waiting = 0
   @fraction = 0
   @lead_in = 0
-  @state = :interrupted
+  @is_running = false
 
   // What the loop has learned came from timing that was beyond the limits.
   @dll = Dll.new(@design)
@@ -209,9 +214,6 @@ pub fn Timeline.capacity(self) -> Size { @design.capacity }
 
 // The frames in each read.
 pub fn Timeline.block_size(self) -> ChunkSize { @design.block_size }
-
-// False before the first packet, and from an overrun or an underrun until a packet is kept.
-pub fn Timeline.is_running(self) -> Bool { @state is :running }
 
 // Whether the run has lasted the settle time since it began, or since its timing last jumped by
 // more than the limits allow. It can't tell that the limits were kept.

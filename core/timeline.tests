@@ -22,7 +22,7 @@ test "it's silent until its first packet, and that's no underrun" {
   var timeline = Timeline.new(small)
   expect timeline.write(0, 0s) == :stored
   expect timeline.read() == :starting(1000)
-  expect not timeline.is_running() and timeline.underruns == 0
+  expect not timeline.is_running and timeline.underruns == 0
 }
 
 test "the first sample plays one delay after it was heard" {
@@ -59,7 +59,7 @@ test "it holds its capacity and no more" {
 test "a packet that could never fit is thrown away too" {
   var timeline = about_to_play(10)
   expect timeline.write(small.capacity() + 1, 0s) == :overrun(small.capacity() + 11)
-  expect timeline.overruns == 1 and timeline.waiting == 0 and not timeline.is_running()
+  expect timeline.overruns == 1 and timeline.waiting == 0 and not timeline.is_running
 }
 
 test "a wild time stamp doesn't silence it for good" {
