@@ -18,8 +18,19 @@ const kaiser_beta = 10.0
 const phase_bits = 8
 const phase_count = 1 << phase_bits
 const blend_bits = fraction_bits - phase_bits
+const phase_width = 1 << blend_bits
 
-const lanes = 8
+// A frame is added up in this many strands, each of every eighth tap. That fixes the order of its
+// additions, and so its last bits.
+const strands = 8
+
+// A row is a vector, with a lane for each of this many frames.
+const row_size = 16
+
+// Fewer frames than this are quicker to work out singly.
+const fewest_for_row = 6
+
+type Row = [F32; row_size]
 
 // The taps at one fraction, and how much each has changed by the next.
 type Phase { weights: [F32; taps], slopes: [F32; taps] }
@@ -64,27 +75,145 @@ fn bessel_i0(x: F64) -> F64 {
 
 // Fills `output` with the signal at evenly spaced positions. The first is `start` past
 // `input[history]`, and `input` has to reach `lookahead` samples beyond the last.
+//
+// A step is so near to one sample that a stretch of frames share a phase: 19 of them at 200 ppm,
+// and more with less drift. Those are worked out side by side, up to three rows at a time. A row
+// that runs past the end of its stretch is wrong from there, and the next stretch writes over that.
 pub simd fn resample(input: [F32], start: Fraction, step: Step, edit output: [F32]) {
   require 1 <= output.size <= max_frames
   require (start + (output.size - 1) * step) / one + taps <= input.size
 
-  for frame, edit value in output {
+  slip = step - one
+  var frame: Size = 0
+  while frame < output.size {
     at = start + frame * step
-    samples = input[at >> fraction_bits..(at >> fraction_bits) + taps]
+    samples = input[at >> fraction_bits..]
     phase = phases[(at >> blend_bits) & (phase_count - 1)]
-    blend = F32(i32(at & ((1 << blend_bits) - 1))) / F32(1 << blend_bits)
+    offset = at & (phase_width - 1)
+    blend = Ramp { first: in_phases(offset), change: in_phases(slip) }
+    stretch = frames_in_phase(offset, slip)
+    room = min(output.size - frame, samples.size - (taps - 1))
+    if stretch >= 2 * row_size and room >= 3 * row_size {
+      phase.fill_rows<3>(samples, blend, edit output[frame..])
+      frame += min(stretch, 3 * row_size - 1)
+    } else if stretch >= row_size and room >= 2 * row_size {
+      phase.fill_rows<2>(samples, blend, edit output[frame..])
+      frame += min(stretch, 2 * row_size - 1)
+    } else if stretch >= fewest_for_row and room >= row_size {
+      phase.fill_rows<1>(samples, blend, edit output[frame..])
+      frame += min(stretch, row_size - 1)
+    } else {
+      count = min(stretch, room)
+      phase.fill_singly(samples, blend, edit output[frame..frame + count])
+      frame += count
+    }
+  }
+}
 
-    var sums = [F32(0); lanes]
-    for row in 0..taps / lanes {
-      for lane in 0..lanes {
-        tap = row * lanes + lane
-        weight = phase.slopes[tap].mul_add(blend, phase.weights[tap])
-        sums[lane] = weight.mul_add(samples[tap], sums[lane])
+// How far each frame of a stretch is from its phase to the next, from 0 to 1. These are all whole
+// multiples of 2^-24, so an F32 has them exactly.
+type Ramp { first: F32, change: F32 }
+
+inline fn Ramp.at(self, frame: i32) -> F32 { F32(frame).mul_add(@change, @first) }
+
+inline fn in_phases(distance: Int) -> F32 {
+  require distance.abs() < phase_width
+
+  F32(i32(distance)) / F32(phase_width)
+}
+
+// How many frames stay in a phase, if the first is `offset` into it and each moves on by `slip`.
+inline fn frames_in_phase(offset: Int, slip: Int) -> Int {
+  require 0 <= offset < phase_width, slip.abs() < phase_width
+
+  if slip == 0 { return max_frames }
+  to_edge = if slip < 0 { offset } else { phase_width - 1 - offset }
+  Int(u32(to_edge) / u32(slip.abs())) + 1
+}
+
+// Works out one frame at a time, with a strand in each lane.
+inline fn Phase.fill_singly(self, samples: [F32], blend: Ramp, edit output: [F32]) {
+  require output.size <= max_frames, output.size + taps - 1 <= samples.size
+
+  var blends = [blend.first; strands]
+  for frame, edit value in output {
+    var sums = [F32(0); strands]
+    for turn in 0..taps / strands {
+      for strand in 0..strands {
+        tap = turn * strands + strand
+        sums[strand] = @weight(tap, blends[strand]).mul_add(samples[frame + tap], sums[strand])
       }
     }
 
-    var halves = [F32(0); lanes / 2]
-    for lane in 0..lanes / 2 { halves[lane] = sums[lane] + sums[lane + lanes / 2] }
-    value = (halves[0] + halves[2]) + (halves[1] + halves[3])
+    var halves = [F32(0); 4], quarters = [F32(0); 4]
+    for strand in 0..4 { halves[strand] = sums[strand] + sums[strand + 4] }
+    for strand in 0..4 { quarters[strand] = halves[strand] + halves[strand ^ 2] }
+    value = quarters[0] + quarters[1]
+    for strand in 0..strands { blends[strand] += blend.change }
   }
+}
+
+// Works out n rows of frames, of which the very last is wrong. It has a frame in each lane, and
+// adds in the same order as `fill_singly`.
+inline fn Phase.fill_rows<n>(self, samples: [F32], blend: Ramp, edit output: [F32]) {
+  require n * row_size <= output.size, n * row_size + taps - 1 <= samples.size
+
+  first = @two_strands<n>(0, samples, blend).plus(@two_strands<n>(4, samples, blend))
+  second = @two_strands<n>(2, samples, blend).plus(@two_strands<n>(6, samples, blend))
+  sums = first.plus(second)
+  for row in 0..n {
+    var odd: Row = [0.0; row_size]
+    for lane in 0..row_size {
+      odd[lane] = if lane + 1 < row_size {
+        sums.odd[row][lane + 1]
+      } else {
+        sums.odd[min(row + 1, n - 1)][0]
+      }
+    }
+
+    for lane in 0..row_size {
+      output[row * row_size + lane] = sums.even[row][lane] + odd[lane]
+    }
+  }
+}
+
+// Sums of even strands, and of odd ones. The odd ones are one lane later, since a frame's odd tap
+// is on the same sample as the next frame's even tap. That halves the loads of samples.
+type Sums<n> { even: [Row; n], odd: [Row; n] }
+
+inline fn Sums.plus(take self, other: Sums<n>) -> Sums<n> {
+  for row in 0..n {
+    for lane in 0..row_size {
+      @even[row][lane] += other.even[row][lane]
+      @odd[row][lane] += other.odd[row][lane]
+    }
+  }
+
+  self
+}
+
+// Adds up an even strand, and the odd one after it.
+inline fn Phase.two_strands<n>(self, strand: Int, samples: [F32], blend: Ramp) -> Sums<n> {
+  require 0 <= strand < strands - 1, n * row_size + taps - 1 <= samples.size
+
+  var even: [Row; n] = [[0.0; row_size]; n], odd: [Row; n] = [[0.0; row_size]; n]
+  for turn in 0..taps / strands {
+    tap = turn * strands + strand
+    for row in 0..n {
+      for lane in 0..row_size {
+        frame = row * row_size + lane
+        sample = samples[frame + tap]
+        even[row][lane] = @weight(tap, blend.at(i32(frame))).mul_add(sample, even[row][lane])
+        odd[row][lane] = @weight(tap + 1, blend.at(i32(frame - 1))).mul_add(sample, odd[row][lane])
+      }
+    }
+  }
+
+  Sums { even, odd }
+}
+
+inline fn Phase.weight(self, tap: Int, blend: F32) -> F32 {
+  require 0 <= tap < taps
+
+  @slopes[tap].mul_add(blend, @weights[tap])
 }

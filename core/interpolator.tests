@@ -49,3 +49,52 @@ test "a tone of up to 0.4 of the sample rate is right to 90 dB" {
     expect F64(value).is_near((radians * F64(frame * step) / F64(one) + 1.0).sin(), 3.16e-5)
   }
 }
+
+// This looks up each frame's phase by itself. `resample` has to give the very same bits.
+fn frame_by_frame(input: [F32], start: Fraction, step: Step, size: Size) -> List<F32> {
+  List.filled_by(size, frame => {
+    at = start + frame * step
+    phase = phases[at % one / (one / 256)]
+    blend = F32(at % (one / 256)) / F32(one / 256)
+    var sums = [F32(0); 8]
+    for tap in 0..32 {
+      weight = phase.slopes[tap].mul_add(blend, phase.weights[tap])
+      sums[tap % 8] = weight.mul_add(input[at / one + tap], sums[tap % 8])
+    }
+
+    ((sums[0] + sums[4]) + (sums[2] + sums[6])) + ((sums[1] + sums[5]) + (sums[3] + sums[7]))
+  })
+}
+
+fn expect_same_bits(input: [F32], start: Fraction, step: Step, size: Size) {
+  var output = List.filled(size, F32(9))
+  resample(input, start, step, edit output)
+  expected = frame_by_frame(input, start, step, size)
+  expect output.map(value => value.bits()) == expected.map(value => value.bits())
+}
+
+fn samples_needed(start: Fraction, step: Step, size: Size) -> Size {
+  (start + (size - 1) * step) / one + taps
+}
+
+type OutputSize = Int where 1 <= it <= 200
+type SpareSamples = Int where 0 <= it <= 3
+
+test "rows give the same bits as single frames" (seed: u16, size: OutputSize, spare: SpareSamples) {
+  var rng = random.new(seed)
+  start = rng.below(one)
+  step = one + (rng.between(-max_correction, max_correction) >> rng.below(7))
+  expect_same_bits(noise(seed, samples_needed(start, step, size) + spare), start, step, size)
+}
+
+test "a stretch of any length ends on the right frame, at the edge of a phase or a sample" {
+  step = one + each(-1, 1) * phase_width / each(4, 5, 6, 15, 16, 31, 32, 47, 48, 64, 1 << 24, one)
+  start = each(0, 20, phase_width - 1, phase_width, one - 20, one - 1)
+  expect_same_bits(noise(1, samples_needed(start, step, 100)), start, step, 100)
+}
+
+test "an odd sample changes only the frames that it would singly" {
+  var input = if each(true, false) { noise(2, 200) } else { List.filled(200, F32(-0.0)) }
+  input[each(0, 47, 100, 180, 181, 182)] = each(F32.nan(), F32.infinity(), F32.max_value(), 1e-44)
+  expect_same_bits(input, each(0, 12_345), one + each(-400_000, 0, 400_000), 150)
+}
