@@ -8,8 +8,8 @@ pub module
 
 must only panic explicitly
 
-import ./core/interpolator { history, resample }
-import ./core/position
+import ./core/interpolator { history, resample, taps }
+import ./core/position { advance, max_frames, one }
 import ./core/ring { Ring }
 import ./core/settings
 import ./core/timeline
@@ -27,7 +27,7 @@ pub type Step = position.Step
 
 // The ring has the samples that are waiting, and the interpolator's history before those.
 pub type Stream { pub readonly timeline: Timeline, ring: Ring }
-  claim @ring.size == history + @timeline.capacity()
+  tested claim @ring.size == history + @timeline.capacity() and @ring.overlap == taps - 1
 
 // The sample with this number, counting all that were ever written from 0, if it's still waiting.
 pub spec fn Stream.waiting_sample(self, number: Int) -> F32? {
@@ -36,10 +36,10 @@ pub spec fn Stream.waiting_sample(self, number: Int) -> F32? {
 
 // This is the only call that allocates.
 pub fn Stream.new(settings: Settings = Settings {}) -> Stream {
-  claim result.timeline.written == 0 and result.timeline.block_size() == settings.block_size
+  tested claim result.timeline.written == 0 and result.timeline.block_size() == settings.block_size
 
   fresh = Timeline.new(settings)
-  Stream { ring: Ring.new(history + fresh.capacity()), timeline: fresh }
+  Stream { ring: Ring.new(history + fresh.capacity(), taps - 1), timeline: fresh }
 }
 
 // Takes in a packet. `stamp` is when its last sample ended by the master clock, which reads 0 at
@@ -49,15 +49,16 @@ pub fn Stream.write(edit self, samples: [F32], stamp: Duration) -> WriteReport {
 
   claim never allocates
   claim never frees
-  claim @timeline.written == before.timeline.written + samples.size
-  claim (result is :overrun(_)) == (before.timeline.waiting + samples.size > @timeline.capacity())
-  claim match result {
+  tested claim @timeline.written == before.timeline.written + samples.size
+  tested claim (result is :overrun(_))
+    == (before.timeline.waiting + samples.size > @timeline.capacity())
+  tested claim match result {
     :stored => @timeline.position() == before.timeline.position()
     :overrun(lost) => @timeline.consumed == before.timeline.consumed + lost
   }
 
   // What's waiting is what was written, in order.
-  claim every number in @timeline.consumed..@timeline.written {
+  tested claim every number in @timeline.consumed..@timeline.written {
     identical(
       @waiting_sample(number),
       if number < before.timeline.written {
@@ -86,22 +87,26 @@ pub fn Stream.read(edit self, edit output: [F32]) -> ReadReport {
 
   claim never allocates
   claim never frees
-  claim @timeline.written == before.timeline.written
-  claim (result is :underrun(_)) == not before.timeline.has_input_for(before.timeline.frames_due())
-  claim if result is :starting(silence) { silence == output.size - before.timeline.frames_due() }
-  claim every number in @timeline.consumed..@timeline.written {
+  tested claim @timeline.written == before.timeline.written
+  tested claim (result is :underrun(_))
+    == not before.timeline.has_input_for(before.timeline.frames_due())
+  tested claim if result is :starting(silence) {
+    silence == output.size - before.timeline.frames_due()
+  }
+
+  tested claim every number in @timeline.consumed..@timeline.written {
     identical(@waiting_sample(number), before.waiting_sample(number))
   }
 
   // The position moves one step for each frame of sound, and the report says where there's none.
-  claim match result {
+  tested claim match result {
     :played => @timeline.position() == before.position_after(output.size)
     :starting(silence) => @timeline.position() == before.position_after(output.size - silence)
       and is_silent(output[..silence])
     :underrun(lost) => @timeline.consumed == before.timeline.consumed + lost and is_silent(output)
   }
 
-  input = @ring.newest(history + @timeline.waiting)
+  count = history + @timeline.waiting
   start = @timeline.fraction
   step = @timeline.step()
   report = @timeline.read()
@@ -112,8 +117,20 @@ pub fn Stream.read(edit self, edit output: [F32]) -> ReadReport {
   }
 
   output[..silence].fill(0.0)
-  if silence < output.size { resample(input, start, step, edit output[silence..]) }
+  if silence < output.size { play(@ring, count, start, step, edit output[silence..]) }
   report
+}
+
+// Fills `output` from the ring's newest `count` samples, in two pieces if they go around its end.
+fn play(ring: Ring, count: Size, start: Fraction, step: Step, edit output: [F32]) {
+  require 1 <= output.size <= max_frames, ring.overlap == taps - 1
+  require (start + (output.size - 1) * step) / one + taps <= count <= ring.size
+
+  var filled: Size = 0
+  while filled < output.size {
+    (passed, fraction) = advance(start, step, filled)
+    filled += resample(ring.newest(count - passed), fraction, step, edit output[filled..])
+  }
 }
 
 spec fn Stream.position_after(self, frames: Int) -> Int {

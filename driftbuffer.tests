@@ -66,7 +66,7 @@ fn PlainStream.read(edit self, step: Int, report: ReadReport) -> List<F32> {
   padded = List.filled(history, F32(0)) + @run
   while output.size < 8 {
     var frame = [F32(0)]
-    resample(padded[@position / one..], @position % one, one, edit frame)
+    expect resample(padded[@position / one..], @position % one, one, edit frame) == 1
     output.extend(frame)
     @position += step
   }

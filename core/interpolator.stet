@@ -74,19 +74,22 @@ fn bessel_i0(x: F64) -> F64 {
 }
 
 // Fills `output` with the signal at evenly spaced positions. The first is `start` past
-// `input[history]`, and `input` has to reach `lookahead` samples beyond the last.
+// `input[history]`. It stops early at a frame that `input` doesn't reach `lookahead` samples
+// beyond, and returns how many it filled. It may write over the rest.
 //
 // A step is so near to one sample that a stretch of frames share a phase: 19 of them at 200 ppm,
 // and more with less drift. Those are worked out side by side, up to three rows at a time. A row
 // that runs past the end of its stretch is wrong from there, and the next stretch writes over that.
-pub simd fn resample(input: [F32], start: Fraction, step: Step, edit output: [F32]) {
-  require 1 <= output.size <= max_frames
-  require (start + (output.size - 1) * step) / one + taps <= input.size
+pub simd fn resample(input: [F32], start: Fraction, step: Step, edit output: [F32]) -> Size {
+  require 1 <= output.size <= max_frames, taps <= input.size
+  tested claim 1 <= result <= output.size
 
   slip = step - one
   var frame: Size = 0
   while frame < output.size {
     at = start + frame * step
+    if (at >> fraction_bits) + taps > input.size { break }
+
     samples = input[at >> fraction_bits..]
     phase = phases[(at >> blend_bits) & (phase_count - 1)]
     offset = at & (phase_width - 1)
@@ -108,6 +111,8 @@ pub simd fn resample(input: [F32], start: Fraction, step: Step, edit output: [F3
       frame += count
     }
   }
+
+  frame
 }
 
 // How far each frame of a stretch is from its phase to the next, from 0 to 1. These are all whole

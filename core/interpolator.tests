@@ -25,14 +25,14 @@ expect bessel_i0(10.0).is_near(2815.716628466254, 1e-9)
 test "a position that's on a sample gives that sample" (seed: u16) {
   input = noise(seed, 40 + taps - 1)
   var output = List.filled(40, F32(0))
-  resample(input, 0, one, edit output)
+  expect resample(input, 0, one, edit output) == output.size
   expect output == input[history..history + 40]
 }
 
 test "it agrees with the plain version" (seed: u16, start: Fraction, step: Step) {
   input = noise(seed, 20 + taps)
   var output = List.filled(20, F32(0))
-  resample(input, start, step, edit output)
+  expect resample(input, start, step, edit output) == output.size
   for frame, value in output {
     expect F64(value).is_near(plain_value(input, F64(start + frame * step) / F64(one)), 2e-5)
   }
@@ -44,7 +44,7 @@ test "a tone of up to 0.4 of the sample rate is right to 90 dB" {
   step = one + each(-max_correction, max_correction)
   input = List.filled_by(1140, index => F32((radians * F64(index - history) + 1.0).sin()))
   var output = List.filled(1100, F32(0))
-  resample(input, 0, step, edit output)
+  expect resample(input, 0, step, edit output) == output.size
   for frame, value in output {
     expect F64(value).is_near((radians * F64(frame * step) / F64(one) + 1.0).sin(), 3.16e-5)
   }
@@ -68,7 +68,7 @@ fn frame_by_frame(input: [F32], start: Fraction, step: Step, size: Size) -> List
 
 fn expect_same_bits(input: [F32], start: Fraction, step: Step, size: Size) {
   var output = List.filled(size, F32(9))
-  resample(input, start, step, edit output)
+  expect resample(input, start, step, edit output) == output.size
   expected = frame_by_frame(input, start, step, size)
   expect output.map(value => value.bits()) == expected.map(value => value.bits())
 }
@@ -97,4 +97,16 @@ test "an odd sample changes only the frames that it would singly" {
   var input = if each(true, false) { noise(2, 200) } else { List.filled(200, F32(-0.0)) }
   input[each(0, 47, 100, 180, 181, 182)] = each(F32.nan(), F32.infinity(), F32.max_value(), 1e-44)
   expect_same_bits(input, each(0, 12_345), one + each(-400_000, 0, 400_000), 150)
+}
+
+test "it stops at the first frame that the input is too short for" (
+  start: Fraction,
+  step: Step,
+  size: OutputSize,
+) {
+  input = noise(3, size + taps - 1)
+  var output = List.filled(250, F32(9))
+  count = resample(input, start, step, edit output)
+  expect samples_needed(start, step, count) <= input.size < samples_needed(start, step, count + 1)
+  expect output[..count] == frame_by_frame(input, start, step, count)
 }

@@ -1,51 +1,63 @@
 // A ring that remembers the last samples that it was given.
 //
-// Each sample is stored twice, one lap apart. That makes any run of them a single slice, so the
-// interpolator's loop never has to test for the end of the ring.
+// Its first few slots are repeated after its last. That makes any short run of samples a single
+// slice, so the interpolator never has to test for the end of the ring within a frame.
 
-// The next sample goes in at `head`, and again at `head + size`.
-pub type Ring { pub readonly size: Size, slots: List<F32>, head: Size }
-  where slots.size == 2 * size and head < size
-  claim every at in 0..@size { identical(@slots[at], @slots[at + @size]) }
+// The next sample goes in at `head`.
+pub type Ring { pub readonly size: Size, pub readonly overlap: Size, slots: List<F32>, head: Size }
+  where slots.size == size + overlap and head < size and overlap <= size
+  tested claim every at in 0..@overlap { identical(@slots[at], @slots[at + @size]) }
 
 // The sample that was pushed this many before the last.
 pub spec fn Ring.recent(self, age: Int) -> F32? {
-  if 0 <= age < @size { @slots[@head + @size - 1 - age] } else { none }
+  if age < 0 or age >= @size {
+    none
+  } else if age < @head {
+    @slots[@head - 1 - age]
+  } else {
+    @slots[@head + @size - 1 - age]
+  }
 }
 
 // Returns a ring that's full of silence.
-pub fn Ring.new(size: Size) -> Ring {
-  require 1 <= size <= 1 << 40
-  claim result.size == size
+pub fn Ring.new(size: Size, overlap: Size) -> Ring {
+  require 1 <= size <= 1 << 40, overlap <= size
+  tested claim result.size == size and result.overlap == overlap
 
-  Ring { size, slots: List.filled(2 * size, F32(0)), head: 0 }
+  Ring { size, overlap, slots: List.filled(size + overlap, F32(0)), head: 0 }
 }
 
 // Adds samples, and forgets as many of the oldest.
 pub fn Ring.push(edit self, samples: [F32]) {
   require samples.size <= @size
-  claim @size == old @size
-  claim every age in 0..samples.size {
+  tested claim @size == old @size and @overlap == old @overlap
+  tested claim every age in 0..samples.size {
     identical(@recent(age), some(samples[samples.size - 1 - age]))
   }
 
-  claim every age in samples.size..@size {
+  tested claim every age in samples.size..@size {
     identical(@recent(age), (old self).recent(age - samples.size))
   }
 
   end = @head + samples.size
-  before_wrap = min(samples.size, @size - @head)
-  @slots[@head..end].copy_from(samples)
-  @slots[@head + @size..@head + @size + before_wrap].copy_from(samples[..before_wrap])
-  @slots[..samples.size - before_wrap].copy_from(samples[before_wrap..])
+  if end <= @size {
+    @slots[@head..end].copy_from(samples)
+  } else {
+    @slots[@head..@size].copy_from(samples[..@size - @head])
+    @slots[..end - @size].copy_from(samples[@size - @head..])
+  }
+
+  if @head < @overlap or end > @size { @slots.copy_items(0, @size, @overlap) }
   @head = if end < @size { end } else { end - @size }
 }
 
-// Returns the last samples that were pushed, oldest first.
+// Returns the last `count` samples that were pushed, oldest first. If they go around the end of the
+// ring it may return just the first of them, but always more than `overlap`.
 pub fn Ring.newest(self, count: Size) -> [F32] {
   require count <= @size
-  claim result.size == count
-  claim every at in 0..count { identical(some(result[at]), @recent(count - 1 - at)) }
+  tested claim min(count, @overlap + 1) <= result.size <= count
+  tested claim every at in 0..result.size { identical(some(result[at]), @recent(count - 1 - at)) }
 
-  @slots[@head + @size - count..@head + @size]
+  start = if count <= @head { @head - count } else { @head + @size - count }
+  @slots[start..min(start + count, @slots.size)]
 }
