@@ -5,7 +5,9 @@
 // come from one time, its memory. That's the time since it started, between the design's bounds,
 // so it begins much like a straight-line fit to all that it has seen, and ends as a fixed filter.
 
-import ./position { Step, in_samples, max_correction, one, step_for }
+import hint
+
+import ./position { Step, in_samples, max_correction, one, ratio_for, step_for }
 import ./settings { Design }
 
 // The gains, for a memory of one frame.
@@ -13,52 +15,66 @@ const smoothing_gain = 24.0
 const proportional_gain = 6.0
 const integral_gain = 12.0
 
-const top_speed = in_samples(max_correction)
+pub const top_speed = in_samples(max_correction)
+
+// The gains for one memory. `integral` is for a whole block.
+pub data Gains { smoothing: F64, proportional: F64, integral: F64 }
+
+fn Gains.new(design: Design, memory: F64) -> Gains {
+  agility = 1.0 / memory
+  Gains {
+    smoothing: smoothing_gain * agility,
+    proportional: proportional_gain * agility,
+    integral: integral_gain * agility * agility * F64(design.block_size),
+  }
+}
 
 pub type Dll {
-  // The step for the next block.
-  pub readonly step: Step,
+  // The step for the next block, and the same in samples.
+  pub readonly step: Step = one,
+  pub readonly ratio: F64 = 1.0,
 
   // How much faster than the master's the hydrophone's clock seems to be, as a fraction.
-  pub readonly drift: F64,
+  pub readonly drift: F64 = 0.0,
 
   // The smoothed error, in samples. It's positive if too many are waiting.
-  error: F64,
+  error: F64 = 0.0,
 
-  // The frames since the loop started or lost lock.
-  age: F64,
+  // The frames since the loop started or lost lock. It stops counting once the loop is settled.
+  age: F64 = 0.0,
 
-  // One over the memory.
-  agility: F64,
+  gains: Gains,
 }
 
 // Returns a loop that knows nothing of the drift.
-pub fn Dll.new(design: Design) -> Dll {
-  Dll { step: one, drift: 0.0, error: 0.0, age: 0.0, agility: 1.0 / design.shortest_memory }
-}
+pub fn Dll.new(design: Design) -> Dll { Dll { gains: Gains.new(design, design.shortest_memory) } }
 
 // Takes in the error that was measured when a packet of this size arrived.
-pub fn Dll.observe(edit self, error: F64, packet_size: Size) {
+pub inline fn Dll.observe(edit self, error: F64, packet_size: Size) {
   // The weight is only cut short for a packet that's far larger than the settings allow.
-  weight = min(smoothing_gain * @agility * F64(packet_size), 1.0)
+  weight = min(@gains.smoothing * F64(packet_size), 1.0)
   @error += weight * (error - @error)
 }
 
 // Moves on by one block, and chooses the next one's step.
-pub fn Dll.steer(edit self, design: Design) {
-  block = F64(design.block_size)
-  @age = if @error.abs() > design.lock_threshold { 0.0 } else { @age + block }
-  if @age <= design.longest_memory + block {
-    @agility = 1.0 / min(max(@age, design.shortest_memory), design.longest_memory)
+pub inline fn Dll.steer(edit self, design: Design) {
+  has_lost_lock = @error.abs() > design.lock_threshold
+  if has_lost_lock or not @is_settled(design) {
+    hint.cold_path()
+    @age = if has_lost_lock { 0.0 } else { @age + F64(design.block_size) }
+    @gains = Gains.new(design, min(max(@age, design.shortest_memory), design.longest_memory))
   }
 
   // The estimate stands still at top speed, or it would wind up and then overshoot.
-  correction = @drift + proportional_gain * @agility * @error
-  if correction.abs() < top_speed {
-    @drift += integral_gain * @agility * @agility * block * @error
-  }
-
+  correction = @drift + @gains.proportional * @error
   @step = step_for(correction)
+  if correction.abs() < top_speed {
+    @drift += @gains.integral * @error
+    @ratio = ratio_for(correction)
+  } else {
+    hint.cold_path()
+    @ratio = in_samples(@step)
+  }
 }
 
 pub fn Dll.is_settled(self, design: Design) -> Bool { @age >= design.settle_time }

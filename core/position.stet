@@ -33,5 +33,12 @@ pub fn step_for(correction: F64) -> Step {
   one + (correction * F64(one)).round_half_even().to_int_clamped(-max_correction, max_correction)
 }
 
+// Returns `step_for(correction)` in samples, for a correction that's within a Step's range. It's
+// far quicker than converting to an Int and back.
+pub inline fn ratio_for(correction: F64) -> F64 { (correction + rounder) - (rounder - 1.0) }
+
+// The last bit of an F64 this large is worth 2^-32, so adding it rounds a number to fixed point.
+const rounder = 1.5 * F64(1 << (52 - fraction_bits))
+
 // Converts a fixed-point distance to samples.
 pub fn in_samples(distance: Int) -> F64 { F64(distance) / F64(one) }

@@ -31,3 +31,10 @@ test "the smallest correction adds up to exactly one sample in 2^32 frames" {
 
   expect whole == one + 1 and fraction == 0
 }
+
+type Correction = Int where -max_correction < it < max_correction
+
+test "a ratio is rounded just as a step is, even at a tie" (whole: Correction) {
+  correction = (F64(whole) + each(-0.5, -0.499_999, 0.0, 1e-300, 0.5, 0.500_001)) / F64(one)
+  expect ratio_for(correction) == in_samples(step_for(correction))
+}

@@ -7,6 +7,8 @@
 // until an overrun or an underrun. That throws away what's waiting, and the next packet to be
 // kept begins a new run at the right time, so a fault doesn't leave the stream out of step.
 
+import hint
+
 import ./dll { Dll }
 import ./interpolator { lookahead }
 import ./position { Fraction, Step, advance, in_samples, one }
@@ -28,6 +30,25 @@ pub type ReadReport =
   // The block is silent, for want of samples. The few that were waiting, this many, are thrown
   // away.
   | underrun(Size)
+
+// What a write measures its packet against. These change once a block, so they're converted to
+// floats then, and not for each packet.
+type Gauge {
+  // The frames until a sound from time 0 is due, which soon turns negative.
+  horizon: F64 = 0.0,
+
+  lead_in: F64 = 0.0,
+  fraction: F64 = 0.0,
+}
+
+inline fn Gauge.new(horizon: Int, lead_in: Size, fraction: Fraction) -> Gauge {
+  Gauge { horizon: F64(horizon), lead_in: F64(lead_in), fraction: in_samples(fraction) }
+}
+
+// After how many more frames the read position should reach the end of a packet with this stamp.
+inline fn frames_until_due(design: Design, horizon: F64, stamp_micros: F64) -> F64 {
+  stamp_micros * design.frames_per_microsecond + horizon
+}
 
 pub type Timeline {
   design: Design,
@@ -56,10 +77,15 @@ pub type Timeline {
   pub readonly is_running: Bool = false,
 
   dll: Dll,
+  gauge: Gauge = Gauge {},
 }
-  claim @written == @consumed + @waiting
-  claim @discarded <= @consumed and @waiting <= @design.capacity
-  claim if @is_running { @written > 0 } else { @waiting == 0 and @fraction == 0 and @lead_in == 0 }
+  tested claim @written == @consumed + @waiting
+  tested claim @discarded <= @consumed and @waiting <= @design.capacity
+  tested claim if @is_running {
+    @written > 0
+  } else {
+    @waiting == 0 and @fraction == 0 and @lead_in == 0
+  }
 
 // The read position, in units of 2^-32 samples from the first that was written.
 pub spec fn Timeline.position(self) -> Int { @consumed * one + @fraction }
@@ -75,7 +101,7 @@ pub spec fn Timeline.has_input_for(self, frames: Int) -> Bool {
 }
 
 pub fn Timeline.new(settings: Settings = Settings {}) -> Timeline {
-  claim result.written == 0 and result.block_size() == settings.block_size
+  tested claim result.written == 0 and result.block_size() == settings.block_size
 
   design = Design.new(settings)
   Timeline { design, dll: Dll.new(design) }
@@ -83,16 +109,16 @@ pub fn Timeline.new(settings: Settings = Settings {}) -> Timeline {
 
 // Takes in a packet of `size` samples. `stamp` is when its last sample ended by the master clock,
 // which reads 0 at the first frame of output. An empty packet changes nothing.
-pub fn Timeline.write(edit self, size: Size, stamp: Duration) -> WriteReport {
+pub inline fn Timeline.write(edit self, size: Size, stamp: Duration) -> WriteReport {
   claim never allocates
   claim never frees
-  claim @written == old @written + size
-  claim (result is :overrun(_)) == (old @waiting + size > @capacity())
-  claim @underruns == old @underruns and @frames_read == old @frames_read
-  claim if old @is_running and result is :stored { @is_running and @lead_in == old @lead_in }
+  tested claim @written == old @written + size
+  tested claim (result is :overrun(_)) == (old @waiting + size > @capacity())
+  tested claim @underruns == old @underruns and @frames_read == old @frames_read
+  tested claim if old @is_running and result is :stored { @is_running and @lead_in == old @lead_in }
 
-  claim @capacity() == (old self).capacity() and @block_size() == (old self).block_size()
-  claim match result {
+  tested claim @capacity() == (old self).capacity() and @block_size() == (old self).block_size()
+  tested claim match result {
     :stored => @position() == (old self).position()
       and @discarded == old @discarded
       and @overruns == old @overruns
@@ -104,6 +130,25 @@ pub fn Timeline.write(edit self, size: Size, stamp: Duration) -> WriteReport {
 
   if size == 0 { return :stored }
 
+  // Nearly every packet is added to a run.
+  waiting = @waiting + size
+  if @is_running and waiting <= @design.capacity {
+    @written = add_to_count(@written, size)
+    @waiting = waiting
+    due = frames_until_due(@design, @gauge.horizon, F64(stamp.micros()))
+    @dll.observe(F64(waiting) - @gauge.fraction - (due - @gauge.lead_in) * @dll.ratio, size)
+    return :stored
+  }
+
+  hint.cold_path()
+  @write_outside_run(size, stamp)
+}
+
+// Takes in a packet that overruns, or that comes when there's no run.
+fn Timeline.write_outside_run(edit self, size: Size, stamp: Duration) -> WriteReport {
+  proved require size > 0 and (not @is_running or @waiting + size > @design.capacity)
+
+  hint.no_inline()
   if size > @design.capacity {
     @written = add_to_count(@written, size)
     @consumed += size
@@ -118,43 +163,30 @@ pub fn Timeline.write(edit self, size: Size, stamp: Duration) -> WriteReport {
     report = :overrun(@interrupt())
   }
 
-  @keep(size, stamp)
+  // The new run begins on target. A packet that's already overdue starts at once.
+  @written = add_to_count(@written, size)
+  @waiting = size
+  horizon = @design.delay - @frames_read
+  due = frames_until_due(@design, F64(horizon), F64(stamp.micros()))
+  @lead_in = (due - F64(size)).round().to_int_clamped(0, 1 << 56)
+  @is_running = true
+  @gauge = Gauge.new(horizon, @lead_in, @fraction)
   report
 }
 
-// Adds a packet, and tells the loop how far that puts the fill level from its target. If there's no
-// run, this begins one that's on target.
-fn Timeline.keep(edit self, size: Size, stamp: Duration) {
-  proved require 0 < size <= @design.capacity - @waiting
-
-  @written = add_to_count(@written, size)
-  @waiting += size
-
-  // The read position should reach the end of this packet after this many more frames.
-  due = F64(stamp.micros()) * @design.frames_per_microsecond + F64(@design.delay - @frames_read)
-  if @is_running {
-    target = (due - F64(@lead_in)) * in_samples(@step())
-    @dll.observe(F64(@waiting) - in_samples(@fraction) - target, size)
-  } else {
-    // A packet that's already overdue starts at once.
-    @lead_in = (due - F64(size)).round().to_int_clamped(0, 1 << 56)
-    @is_running = true
-  }
-}
-
 // Moves on by one block of output.
-pub fn Timeline.read(edit self) -> ReadReport {
+pub inline fn Timeline.read(edit self) -> ReadReport {
   spec wanted = (old self).frames_due()
 
   claim never allocates
   claim never frees
-  claim @frames_read == old @frames_read + @block_size()
-  claim (result is :underrun(_)) == not (old self).has_input_for(wanted)
-  claim @written == old @written and @overruns == old @overruns
-  claim @capacity() == (old self).capacity() and @block_size() == (old self).block_size()
-  claim if result is :played { wanted == @block_size() }
-  claim if result is :starting(silence) { silence > 0 and silence == @block_size() - wanted }
-  claim if result is :underrun(lost) {
+  tested claim @frames_read == old @frames_read + @block_size()
+  tested claim (result is :underrun(_)) == not (old self).has_input_for(wanted)
+  tested claim @written == old @written and @overruns == old @overruns
+  tested claim @capacity() == (old self).capacity() and @block_size() == (old self).block_size()
+  tested claim if result is :played { wanted == @block_size() }
+  tested claim if result is :starting(silence) { silence > 0 and silence == @block_size() - wanted }
+  tested claim if result is :underrun(lost) {
     lost == old @waiting
       and @waiting == 0
       and @discarded == old @discarded + lost
@@ -166,12 +198,33 @@ pub fn Timeline.read(edit self) -> ReadReport {
   }
 
   // Silence never comes in the middle of a run.
-  claim if result is not :underrun(_) {
+  tested claim if result is not :underrun(_) {
     @lead_in == max(old @lead_in - @block_size(), 0) and @is_running == old @is_running
   }
 
   block = @design.block_size
   @frames_read = add_to_count(@frames_read, block)
+
+  // Nearly every block is all sound, with samples to spare.
+  (passed, fraction) = advance(@fraction, @step(), block)
+  left = @waiting - passed
+  if @lead_in > 0 or left <= lookahead {
+    hint.cold_path()
+    return @read_near_edge()
+  }
+
+  @consumed = @written - left
+  @waiting = left
+  @fraction = fraction
+  @gauge = Gauge.new(@design.delay - @frames_read, 0, fraction)
+  @dll.steer(@design)
+  :played
+}
+
+// Reads a block that may come before the start of a run, or go past its last sample.
+fn Timeline.read_near_edge(edit self) -> ReadReport {
+  hint.no_inline()
+  block = @design.block_size
   if @written == 0 { return :starting(block) }
 
   silence = min(@lead_in, block)
@@ -186,6 +239,7 @@ pub fn Timeline.read(edit self) -> ReadReport {
   @waiting -= passed
   @fraction = fraction
   @lead_in -= silence
+  @gauge = Gauge.new(@design.delay - @frames_read, @lead_in, fraction)
   @dll.steer(@design)
   if silence > 0 { :starting(silence) } else { :played }
 }

@@ -1,4 +1,6 @@
-import ./position { max_correction, one }
+import random
+
+import ./position { max_correction, one, step_for }
 
 // At 1 MHz, a microsecond is a frame.
 const small = Settings {
@@ -113,5 +115,123 @@ test "whatever the calls, the reports account for every sample" (calls: List<Cal
     expect timeline.consumed * one + timeline.fraction == position
     expect timeline.written == written and written == timeline.consumed + timeline.waiting
     expect timeline.discarded == lost and timeline.overruns + timeline.underruns == faults
+  }
+}
+
+// The timeline and its loop with no fast path, and with nothing kept from one call to the next that
+// could be worked out. A Timeline has to agree with it to the bit.
+type PlainTimeline {
+  design: Design,
+  written: Int = 0,
+  frames_read: Int = 0,
+  run: PlainRun = PlainRun {},
+}
+
+type PlainRun {
+  has_begun: Bool = false,
+  waiting: Int = 0,
+  fraction: Int = 0,
+  lead_in: Int = 0,
+  step: Int = one,
+  drift: F64 = 0.0,
+  error: F64 = 0.0,
+  age: F64 = 0.0,
+}
+
+fn PlainTimeline.agility(self) -> F64 {
+  1.0 / min(max(@run.age, @design.shortest_memory), @design.longest_memory)
+}
+
+fn PlainTimeline.interrupt(edit self) -> Size { replace(edit @run, PlainRun {}).waiting }
+
+fn PlainTimeline.write(edit self, size: Size, stamp: Duration) -> WriteReport {
+  if size == 0 { return :stored }
+  @written += size
+  if size > @design.capacity { return :overrun(size + @interrupt()) }
+
+  var report = WriteReport.stored
+  if @run.waiting + size > @design.capacity { report = :overrun(@interrupt()) }
+  @run.waiting += size
+  due = F64(stamp.micros()) * @design.frames_per_microsecond + F64(@design.delay - @frames_read)
+  if @run.has_begun {
+    target = (due - F64(@run.lead_in)) * in_samples(@run.step)
+    error = F64(@run.waiting) - in_samples(@run.fraction) - target
+    @run.error += min(24.0 * @agility() * F64(size), 1.0) * (error - @run.error)
+  } else {
+    @run.lead_in = (due - F64(size)).round().to_int_clamped(0, 1 << 56)
+    @run.has_begun = true
+  }
+
+  report
+}
+
+fn PlainTimeline.read(edit self) -> ReadReport {
+  block = @design.block_size
+  @frames_read += block
+  if @written == 0 { return :starting(block) }
+
+  silence = min(@run.lead_in, block)
+  end = @run.fraction + (block - silence) * @run.step
+  if silence < block and @run.waiting <= (end - @run.step) / one + 16 {
+    return :underrun(@interrupt())
+  }
+
+  @run.waiting -= end / one
+  @run.fraction = end % one
+  @run.lead_in -= silence
+  @run.age = if @run.error.abs() > @design.lock_threshold { 0.0 } else { @run.age + F64(block) }
+  correction = @run.drift + 6.0 * @agility() * @run.error
+  if correction.abs() < in_samples(max_correction) {
+    @run.drift += 12.0 * @agility() * @agility() * F64(block) * @run.error
+  }
+
+  @run.step = step_for(correction)
+  if silence > 0 { :starting(silence) } else { :played }
+}
+
+fn expect_same_state(timeline: Timeline, plain: PlainTimeline) {
+  run = plain.run
+  expect timeline.is_running == run.has_begun and timeline.lead_in == run.lead_in
+  expect timeline.waiting == run.waiting and timeline.consumed == plain.written - run.waiting
+  expect timeline.fraction == run.fraction and timeline.step() == run.step
+  expect timeline.drift_ppm().bits() == (run.drift * 1e6).bits()
+  expect timeline.is_settled() == (run.age >= plain.design.settle_time)
+}
+
+test "whatever the calls, it agrees with the plain version" (calls: List<Call>) {
+  var timeline = Timeline.new(small), plain = PlainTimeline { design: Design.new(small) }
+  for call in calls {
+    match call {
+      :write(size, stamp) => expect timeline.write(size, stamp) == plain.write(size, stamp)
+      :write_on_time(size) => {
+        stamp = (timeline.frames_read + timeline.waiting + size - delay) * 1us
+        expect timeline.write(size, stamp) == plain.write(size, stamp)
+      }
+      :read => expect timeline.read() == plain.read()
+    }
+
+    expect_same_state(timeline, plain)
+  }
+}
+
+test "it agrees with the plain version as it settles, is upset and recovers" (seed: u32) {
+  var rng = random.new(seed)
+  settings = Settings { sample_rate: 1000, block_size: rng.between(40, 90), packet_size: 30 }
+  var timeline = Timeline.new(settings), plain = PlainTimeline { design: Design.new(settings) }
+  rate = 1_000_000 + rng.between(-200, 200)
+  var heard = 0
+  for block in 0..3000 {
+    if block == 1900 { expect timeline.is_settled() }
+    is_upset = 1900 <= block < 1904 and rng.chance(0.5)
+    while (heard + 30) * 1_000_000 / rate < timeline.frames_read {
+      size = rng.between(0, if is_upset { 200 } else { 30 })
+      heard += size
+      stamp = (heard * 1_000_000_000 / rate + rng.between(-250, 250)) * 1us
+        + (if is_upset and rng.chance(0.5) { 1s } else { 0s })
+      expect timeline.write(size, stamp) == plain.write(size, stamp)
+    }
+
+    expect timeline.read() == plain.read()
+    expect_same_state(timeline, plain)
   }
 }
