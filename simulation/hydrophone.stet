@@ -121,9 +121,12 @@ inline fn Hydrophone.move_drift(edit self, now: F64, elapsed: F64) {
     :steady => {}
     :flipping(seconds) => @drift = @conditions.drift_ppm * 1e-6 * square_wave(now, seconds)
     :wandering => {
+      // Each packet waits for the last one's drift, so a predictable branch beats a copysign here.
       change = max_wander * elapsed
-      if (@drift_goal - @drift).abs() > change {
-        @drift += change.copysign(@drift_goal - @drift)
+      if @drift_goal - @drift > change {
+        @drift += change
+      } else if @drift - @drift_goal > change {
+        @drift -= change
       } else {
         @drift_goal = max_drift * @uniform()
       }
@@ -148,7 +151,9 @@ inline fn Hydrophone.write_lateness(edit self) -> F64 {
 }
 
 // Returns a random number from -1 to 1.
-inline fn Hydrophone.uniform(edit self) -> F64 { 2.0 * @rng.float() - 1.0 }
+inline fn Hydrophone.uniform(edit self) -> F64 {
+  F64(Int(@rng.next() >> 11) - (1 << 52)) / F64(1 << 52)
+}
 
 // Returns 1 for the first so many seconds, then -1 for as long, and so on.
 fn square_wave(now: F64, seconds: F64) -> F64 {
