@@ -29,6 +29,22 @@ fn Gains.new(design: Design, memory: F64) -> Gains {
   }
 }
 
+// How far a packet of this size moves the smoothed error toward what it measured. That's only cut
+// short for a packet that's far larger than the settings allow.
+pub inline fn Gains.weight(self, packet_size: Size) -> F64 {
+  min(@smoothing * F64(packet_size), 1.0)
+}
+
+pub inline fn smoothed(error: F64, measured: F64, weight: F64) -> F64 {
+  error + weight * (measured - error)
+}
+
+pub inline fn Gains.correction(self, drift: F64, error: F64) -> F64 {
+  drift + @proportional * error
+}
+
+pub inline fn Gains.next_drift(self, drift: F64, error: F64) -> F64 { drift + @integral * error }
+
 pub type Dll {
   // The step for the next block, and the same in samples.
   pub readonly step: Step = one,
@@ -38,12 +54,12 @@ pub type Dll {
   pub readonly drift: F64 = 0.0,
 
   // The smoothed error, in samples. It's positive if too many are waiting.
-  error: F64 = 0.0,
+  pub readonly error: F64 = 0.0,
 
   // The frames since the loop started or lost lock. It stops counting once the loop is settled.
   age: F64 = 0.0,
 
-  gains: Gains,
+  pub readonly gains: Gains,
 }
 
 // Returns a loop that knows nothing of the drift.
@@ -51,9 +67,7 @@ pub fn Dll.new(design: Design) -> Dll { Dll { gains: Gains.new(design, design.sh
 
 // Takes in the error that was measured when a packet of this size arrived.
 pub inline fn Dll.observe(edit self, error: F64, packet_size: Size) {
-  // The weight is only cut short for a packet that's far larger than the settings allow.
-  weight = min(@gains.smoothing * F64(packet_size), 1.0)
-  @error += weight * (error - @error)
+  @error = smoothed(@error, error, @gains.weight(packet_size))
 }
 
 // Moves on by one block, and chooses the next one's step.
@@ -66,15 +80,20 @@ pub inline fn Dll.steer(edit self, design: Design) {
   }
 
   // The estimate stands still at top speed, or it would wind up and then overshoot.
-  correction = @drift + @gains.proportional * @error
+  correction = @gains.correction(@drift, @error)
   @step = step_for(correction)
   if correction.abs() < top_speed {
-    @drift += @gains.integral * @error
+    @drift = @gains.next_drift(@drift, @error)
     @ratio = ratio_for(correction)
   } else {
     hint.cold_path()
     @ratio = in_samples(@step)
   }
+}
+
+// Returns a settled loop as it is after some blocks that were worked out elsewhere.
+pub fn Dll.moved_to(self, ratio: F64, drift: F64, error: F64) -> Dll {
+  Dll { ..self, step: step_for(ratio - 1.0), ratio, drift, error }
 }
 
 pub fn Dll.is_settled(self, design: Design) -> Bool { @age >= design.settle_time }

@@ -7,11 +7,15 @@
 // until an overrun or an underrun. That throws away what's waiting, and the next packet to be
 // kept begins a new run at the right time, so a fault doesn't leave the stream out of step.
 
+part timeline_lanes
+
+import arrays
 import hint
 
-import ./dll { Dll }
+import ./dll { Dll, Gains, smoothed, top_speed }
 import ./interpolator { lookahead }
-import ./position { Fraction, Step, advance, in_samples, one }
+import ./lanes { Lane, Lanes, Mask, greater, lane_count, lesser }
+import ./position { Fraction, Step, advance, in_samples, one, ratio_for }
 import ./settings { ChunkSize, Design, Settings }
 
 pub type WriteReport =

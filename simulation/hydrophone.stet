@@ -1,9 +1,14 @@
 // A simulated hydrophone's timing: its drifting clock, and the jitter on its packets and on the
 // calls that write and read them. Times are in seconds on the master clock.
 
+part hydrophone_lanes
+
+import arrays
 import random
 
+import ../core/lanes { Lane, Lanes, Mask, lane_count }
 import ../core/settings { Settings, max_drift, max_wander }
+import ./random_lanes { RngLanes }
 
 pub type Drift =
   | steady

@@ -1,9 +1,15 @@
 // The timing-only run: a simulated hydrophone and a Timeline, stepped a block at a time.
 
+part side_by_side
+
+import arrays
+import cpu/simd512
+
+import ../core/lanes { Lanes, Mask, greater, lane_count, lesser }
 import ../core/position { in_samples }
 import ../core/settings { Settings }
-import ../core/timeline { Timeline }
-import ./hydrophone { Conditions, Hydrophone }
+import ../core/timeline { Timeline, TimelineLanes }
+import ./hydrophone { Conditions, Hydrophone, HydrophoneLanes }
 
 pub data TimingRun {
   timeline: Timeline,
@@ -27,18 +33,28 @@ pub fn TimingRun.new(settings: Settings, conditions: Conditions) -> TimingRun {
 
 // Writes and reads until the master clock has reached this time.
 pub fn TimingRun.run_until(edit self, end: Duration) {
-  while F64(@timeline.frames_read) * @frame_period < end.float_seconds() {
-    now = @hydrophone.read_time(@timeline.frames_read)
-    while @hydrophone.packet_by(now) is some(packet) {
-      _ = @timeline.write(packet.size, packet.stamp)
-    }
+  while @is_before(end) { @play_block(@next_read_time()) }
+}
 
-    _ = @timeline.read()
-    if @timeline.is_settled() {
-      lag = @lag()
-      if lag < @least_lag { @least_lag = lag }
-      if lag > @most_lag { @most_lag = lag }
-    }
+inline fn TimingRun.is_before(self, end: Duration) -> Bool {
+  F64(@timeline.frames_read) * @frame_period < end.float_seconds()
+}
+
+inline fn TimingRun.next_read_time(edit self) -> F64 {
+  @hydrophone.read_time(@timeline.frames_read)
+}
+
+// Writes the packets that have come by this time, and then reads a block.
+inline fn TimingRun.play_block(edit self, now: F64) {
+  while @hydrophone.packet_by(now) is some(packet) {
+    _ = @timeline.write(packet.size, packet.stamp)
+  }
+
+  _ = @timeline.read()
+  if @timeline.is_settled() {
+    lag = @lag()
+    @least_lag = lesser(lag, @least_lag)
+    @most_lag = greater(lag, @most_lag)
   }
 }
 

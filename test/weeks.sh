@@ -23,6 +23,9 @@ In 14 days, no two were more than 58.3 us apart.
 The tolerance is 132.0 us.
 END
 
+tmp/test-weeks 14 --singly > tmp/test-weeks-singly.txt
+diff tmp/test-weeks.txt tmp/test-weeks-singly.txt
+
 status=0
 tmp/test-weeks 0 2> /dev/null || status=$?
 test "$status" = 2

@@ -1,37 +1,61 @@
 // Runs the timing of a dozen hydrophones for a number of days, with no audio, and reports how well
 // they stayed aligned. It exits with 1 if they didn't, or if any overran or underran.
+//
+// It steps four hydrophones at once. With --singly it makes every call on a Timeline, as a caller
+// of the package would, and prints the same.
 
 import parallel
 
+import ../core/lanes { lane_count }
 import ../driftbuffer { Settings }
 import ../simulation/array { dozen }
-import ../simulation/timing_run { TimingRun }
+import ../simulation/timing_run { TimingRun, run_side_by_side }
 
 // A simulated clock keeps its time in an F64, which is too coarse for the wander after a year.
 type Days = Int where 1 <= it <= 365
 
-fn requested_days() -> Days? {
+type Request { days: Days = 14, is_singly: Bool = false }
+
+fn parse_request() -> Request? {
   match Env.args() {
-    [] => 14
-    [days] => Days.of(try days.to_int())
+    [] => Request {}
+    ["--singly"] => Request { is_singly: true }
+    [days] => Request { days: try Days.of(try days.to_int()) }
+    [days, "--singly"] => Request { days: try Days.of(try days.to_int()), is_singly: true }
     else => none
   }
+}
+
+// Each thread makes its own runs, since neighbors in one list would fight over a cache line.
+fn run_dozen(settings: Settings, end: Duration, is_singly: Bool) -> List<TimingRun> {
+  if is_singly {
+    return parallel.map(dozen, conditions => {
+      var run = TimingRun.new(settings, conditions)
+      run.run_until(end)
+      run
+    })
+  }
+
+  groups = parallel.map(dozen.chunks(lane_count).list(), group => {
+    var runs = group.map(conditions => TimingRun.new(settings, conditions))
+    run_side_by_side(edit runs, end)
+    runs
+  })
+
+  groups.flatten()
 }
 
 fn micros(seconds: F64) -> Text { (seconds * 1e6).to_fixed(1) }
 
 fn main() -> u8 {
-  days = requested_days() else {
-    Log.line("usage: weeks [DAYS], where DAYS is from 1 to 365, and 14 if it's left out")
+  request = parse_request() else {
+    Log.line("usage: weeks [DAYS] [--singly], where DAYS is from 1 to 365, and 14 if it's left out")
     return 2
   }
 
+  days = request.days
   settings = Settings {}
-  runs = parallel.map(dozen, conditions => {
-    var run = TimingRun.new(settings, conditions)
-    run.run_until(days * 24h)
-    run
-  })
+  runs = run_dozen(settings, days * 24h, request.is_singly)
 
   Console.print("  #          written         consumed  waiting  faults  lag once settled, in us")
   var least = F64.infinity(), most = -F64.infinity()

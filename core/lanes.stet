@@ -1,0 +1,18 @@
+// Numbers for several streams side by side, which a `simd fn` keeps in one vector.
+
+pub const lane_count = 4
+
+pub type Lane = Int where 0 <= it < lane_count
+pub type Lanes = [F64; lane_count]
+
+// Which lanes a step is for.
+pub type Mask = [Bool; lane_count]
+
+// These take one instruction, since unlike `min` and `max` they don't look for a NaN or for -0.
+pub inline fn lesser(new: F64, so_far: F64) -> F64 {
+  if new < so_far { new } else { so_far }
+}
+
+pub inline fn greater(new: F64, so_far: F64) -> F64 {
+  if new > so_far { new } else { so_far }
+}
