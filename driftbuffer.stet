@@ -122,7 +122,7 @@ pub fn Stream.read(edit self, edit output: [F32]) -> ReadReport {
 }
 
 // Fills `output` from the ring's newest `count` samples, in two pieces if they go around its end.
-fn play(ring: Ring, count: Size, start: Fraction, step: Step, edit output: [F32]) {
+inline fn play(ring: Ring, count: Size, start: Fraction, step: Step, edit output: [F32]) {
   require 1 <= output.size <= max_frames, ring.overlap == taps - 1
   require (start + (output.size - 1) * step) / one + taps <= count <= ring.size
 

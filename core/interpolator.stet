@@ -30,6 +30,9 @@ const row_size = 16
 // Fewer frames than this are quicker to work out singly.
 const fewest_for_row = 6
 
+// So is a whole block, if its step is further than this from one sample. That's about 650 ppm.
+const most_slip_for_rows = phase_width / fewest_for_row
+
 type Row = [F32; row_size]
 
 // The taps at one fraction, and how much each has changed by the next.
@@ -76,11 +79,21 @@ fn bessel_i0(x: F64) -> F64 {
 // Fills `output` with the signal at evenly spaced positions. The first is `start` past
 // `input[history]`. It stops early at a frame that `input` doesn't reach `lookahead` samples
 // beyond, and returns how many it filled. It may write over the rest.
-//
+pub inline fn resample(input: [F32], start: Fraction, step: Step, edit output: [F32]) -> Size {
+  require 1 <= output.size <= max_frames, taps <= input.size
+  tested claim 1 <= result <= output.size
+
+  if output.size < row_size or (step - one).abs() > most_slip_for_rows {
+    resample_singly(input, start, step, edit output)
+  } else {
+    resample_by_rows(input, start, step, edit output)
+  }
+}
+
 // A step is so near to one sample that a stretch of frames share a phase: 19 of them at 200 ppm,
 // and more with less drift. Those are worked out side by side, up to three rows at a time. A row
 // that runs past the end of its stretch is wrong from there, and the next stretch writes over that.
-pub simd fn resample(input: [F32], start: Fraction, step: Step, edit output: [F32]) -> Size {
+simd fn resample_by_rows(input: [F32], start: Fraction, step: Step, edit output: [F32]) -> Size {
   require 1 <= output.size <= max_frames, taps <= input.size
   tested claim 1 <= result <= output.size
 
@@ -107,8 +120,7 @@ pub simd fn resample(input: [F32], start: Fraction, step: Step, edit output: [F3
       frame += min(stretch, row_size - 1)
     } else {
       count = min(stretch, room)
-      phase.fill_singly(samples, blend, edit output[frame..frame + count])
-      frame += count
+      frame += resample_singly(samples, at & (one - 1), step, edit output[frame..frame + count])
     }
   }
 
@@ -136,17 +148,24 @@ inline fn frames_in_phase(offset: Int, slip: Int) -> Int {
   Int(u32(to_edge) / u32(slip.abs())) + 1
 }
 
-// Works out one frame at a time, with a strand in each lane.
-inline fn Phase.fill_singly(self, samples: [F32], blend: Ramp, edit output: [F32]) {
-  require output.size <= max_frames, output.size + taps - 1 <= samples.size
+// Like `resample`, but one frame at a time, with a strand in each lane.
+simd fn resample_singly(input: [F32], start: Fraction, step: Step, edit output: [F32]) -> Size {
+  require 1 <= output.size <= max_frames, taps <= input.size
+  tested claim 1 <= result <= output.size
 
-  var blends = [blend.first; strands]
   for frame, edit value in output {
+    at = start + frame * step
+    first = at >> fraction_bits
+    if first + taps > input.size { return frame }
+
+    samples = input[first..first + taps]
+    phase = phases[(at >> blend_bits) & (phase_count - 1)]
+    blend = in_phases(at & (phase_width - 1))
     var sums = [F32(0); strands]
     for turn in 0..taps / strands {
       for strand in 0..strands {
         tap = turn * strands + strand
-        sums[strand] = @weight(tap, blends[strand]).mul_add(samples[frame + tap], sums[strand])
+        sums[strand] = phase.weight(tap, blend).mul_add(samples[tap], sums[strand])
       }
     }
 
@@ -154,12 +173,13 @@ inline fn Phase.fill_singly(self, samples: [F32], blend: Ramp, edit output: [F32
     for strand in 0..4 { halves[strand] = sums[strand] + sums[strand + 4] }
     for strand in 0..4 { quarters[strand] = halves[strand] + halves[strand ^ 2] }
     value = quarters[0] + quarters[1]
-    for strand in 0..strands { blends[strand] += blend.change }
   }
+
+  output.size
 }
 
 // Works out n rows of frames, of which the very last is wrong. It has a frame in each lane, and
-// adds in the same order as `fill_singly`.
+// adds in the same order as `resample_singly`.
 inline fn Phase.fill_rows<n>(self, samples: [F32], blend: Ramp, edit output: [F32]) {
   require n * row_size <= output.size, n * row_size + taps - 1 <= samples.size
 
