@@ -27,7 +27,7 @@ pub type Step = position.Step
 
 // The ring has the samples that are waiting, and the interpolator's history before those.
 pub type Stream { pub readonly timeline: Timeline, ring: Ring }
-  tested claim @ring.size == history + @timeline.capacity() and @ring.overlap == taps - 1
+  claim @ring.size == history + @timeline.capacity() and @ring.overlap == taps - 1
 
 // The sample with this number, counting all that were ever written from 0, if it's still waiting.
 pub spec fn Stream.waiting_sample(self, number: Int) -> F32? {
@@ -36,7 +36,7 @@ pub spec fn Stream.waiting_sample(self, number: Int) -> F32? {
 
 // This is the only call that allocates.
 pub fn Stream.new(settings: Settings = Settings {}) -> Stream {
-  tested claim result.timeline.written == 0 and result.timeline.block_size() == settings.block_size
+  claim result.timeline.written == 0 and result.timeline.block_size() == settings.block_size
 
   fresh = Timeline.new(settings)
   Stream { ring: Ring.new(history + fresh.capacity(), taps - 1), timeline: fresh }
@@ -49,16 +49,15 @@ pub fn Stream.write(edit self, samples: [F32], stamp: Duration) -> WriteReport {
 
   claim never allocates
   claim never frees
-  tested claim @timeline.written == before.timeline.written + samples.size
-  tested claim (result is :overrun(_))
-    == (before.timeline.waiting + samples.size > @timeline.capacity())
-  tested claim match result {
+  claim @timeline.written == before.timeline.written + samples.size
+  claim (result is :overrun(_)) == (before.timeline.waiting + samples.size > @timeline.capacity())
+  claim match result {
     :stored => @timeline.position() == before.timeline.position()
     :overrun(lost) => @timeline.consumed == before.timeline.consumed + lost
   }
 
   // What's waiting is what was written, in order.
-  tested claim every number in @timeline.consumed..@timeline.written {
+  claim every number in @timeline.consumed..@timeline.written {
     identical(
       @waiting_sample(number),
       if number < before.timeline.written {
@@ -87,19 +86,16 @@ pub fn Stream.read(edit self, edit output: [F32]) -> ReadReport {
 
   claim never allocates
   claim never frees
-  tested claim @timeline.written == before.timeline.written
-  tested claim (result is :underrun(_))
-    == not before.timeline.has_input_for(before.timeline.frames_due())
-  tested claim if result is :starting(silence) {
-    silence == output.size - before.timeline.frames_due()
-  }
+  claim @timeline.written == before.timeline.written
+  claim (result is :underrun(_)) == not before.timeline.has_input_for(before.timeline.frames_due())
+  claim if result is :starting(silence) { silence == output.size - before.timeline.frames_due() }
 
-  tested claim every number in @timeline.consumed..@timeline.written {
+  claim every number in @timeline.consumed..@timeline.written {
     identical(@waiting_sample(number), before.waiting_sample(number))
   }
 
   // The position moves one step for each frame of sound, and the report says where there's none.
-  tested claim match result {
+  claim match result {
     :played => @timeline.position() == before.position_after(output.size)
     :starting(silence) => @timeline.position() == before.position_after(output.size - silence)
       and is_silent(output[..silence])

@@ -81,7 +81,7 @@ fn bessel_i0(x: F64) -> F64 {
 // beyond, and returns how many it filled. It may write over the rest.
 pub inline fn resample(input: [F32], start: Fraction, step: Step, edit output: [F32]) -> Size {
   require 1 <= output.size <= max_frames, taps <= input.size
-  tested claim 1 <= result <= output.size
+  claim 1 <= result <= output.size
 
   if output.size < row_size or (step - one).abs() > most_slip_for_rows {
     resample_singly(input, start, step, edit output)
@@ -95,7 +95,7 @@ pub inline fn resample(input: [F32], start: Fraction, step: Step, edit output: [
 // that runs past the end of its stretch is wrong from there, and the next stretch writes over that.
 simd fn resample_by_rows(input: [F32], start: Fraction, step: Step, edit output: [F32]) -> Size {
   require 1 <= output.size <= max_frames, taps <= input.size
-  tested claim 1 <= result <= output.size
+  claim 1 <= result <= output.size
 
   slip = step - one
   var frame: Size = 0
@@ -151,7 +151,7 @@ inline fn frames_in_phase(offset: Int, slip: Int) -> Int {
 // Like `resample`, but one frame at a time, with a strand in each lane.
 simd fn resample_singly(input: [F32], start: Fraction, step: Step, edit output: [F32]) -> Size {
   require 1 <= output.size <= max_frames, taps <= input.size
-  tested claim 1 <= result <= output.size
+  claim 1 <= result <= output.size
 
   for frame, edit value in output {
     at = start + frame * step

@@ -6,7 +6,7 @@
 // The next sample goes in at `head`.
 pub type Ring { pub readonly size: Size, pub readonly overlap: Size, slots: List<F32>, head: Size }
   where slots.size == size + overlap and head < size and overlap <= size
-  tested claim every at in 0..@overlap { identical(@slots[at], @slots[at + @size]) }
+  claim every at in 0..@overlap { identical(@slots[at], @slots[at + @size]) }
 
 // The sample that was pushed this many before the last.
 pub spec fn Ring.recent(self, age: Int) -> F32? {
@@ -22,7 +22,7 @@ pub spec fn Ring.recent(self, age: Int) -> F32? {
 // Returns a ring that's full of silence.
 pub fn Ring.new(size: Size, overlap: Size) -> Ring {
   require 1 <= size <= 1 << 40, overlap <= size
-  tested claim result.size == size and result.overlap == overlap
+  claim result.size == size and result.overlap == overlap
 
   Ring { size, overlap, slots: List.filled(size + overlap, F32(0)), head: 0 }
 }
@@ -30,12 +30,12 @@ pub fn Ring.new(size: Size, overlap: Size) -> Ring {
 // Adds samples, and forgets as many of the oldest.
 pub fn Ring.push(edit self, samples: [F32]) {
   require samples.size <= @size
-  tested claim @size == old @size and @overlap == old @overlap
-  tested claim every age in 0..samples.size {
+  claim @size == old @size and @overlap == old @overlap
+  claim every age in 0..samples.size {
     identical(@recent(age), some(samples[samples.size - 1 - age]))
   }
 
-  tested claim every age in samples.size..@size {
+  claim every age in samples.size..@size {
     identical(@recent(age), (old self).recent(age - samples.size))
   }
 
@@ -55,8 +55,8 @@ pub fn Ring.push(edit self, samples: [F32]) {
 // ring it may return just the first of them, but always more than `overlap`.
 pub fn Ring.newest(self, count: Size) -> [F32] {
   require count <= @size
-  tested claim min(count, @overlap + 1) <= result.size <= count
-  tested claim every at in 0..result.size { identical(some(result[at]), @recent(count - 1 - at)) }
+  claim min(count, @overlap + 1) <= result.size <= count
+  claim every at in 0..result.size { identical(some(result[at]), @recent(count - 1 - at)) }
 
   start = if count <= @head { @head - count } else { @head + @size - count }
   @slots[start..min(start + count, @slots.size)]

@@ -83,13 +83,9 @@ pub type Timeline {
   dll: Dll,
   gauge: Gauge = Gauge {},
 }
-  tested claim @written == @consumed + @waiting
-  tested claim @discarded <= @consumed and @waiting <= @design.capacity
-  tested claim if @is_running {
-    @written > 0
-  } else {
-    @waiting == 0 and @fraction == 0 and @lead_in == 0
-  }
+  claim @written == @consumed + @waiting
+  claim @discarded <= @consumed and @waiting <= @design.capacity
+  claim if @is_running { @written > 0 } else { @waiting == 0 and @fraction == 0 and @lead_in == 0 }
 
 // The read position, in units of 2^-32 samples from the first that was written.
 pub spec fn Timeline.position(self) -> Int { @consumed * one + @fraction }
@@ -105,7 +101,7 @@ pub spec fn Timeline.has_input_for(self, frames: Int) -> Bool {
 }
 
 pub fn Timeline.new(settings: Settings = Settings {}) -> Timeline {
-  tested claim result.written == 0 and result.block_size() == settings.block_size
+  claim result.written == 0 and result.block_size() == settings.block_size
 
   design = Design.new(settings)
   Timeline { design, dll: Dll.new(design) }
@@ -116,13 +112,13 @@ pub fn Timeline.new(settings: Settings = Settings {}) -> Timeline {
 pub inline fn Timeline.write(edit self, size: Size, stamp: Duration) -> WriteReport {
   claim never allocates
   claim never frees
-  tested claim @written == old @written + size
-  tested claim (result is :overrun(_)) == (old @waiting + size > @capacity())
-  tested claim @underruns == old @underruns and @frames_read == old @frames_read
-  tested claim if old @is_running and result is :stored { @is_running and @lead_in == old @lead_in }
+  claim @written == old @written + size
+  claim (result is :overrun(_)) == (old @waiting + size > @capacity())
+  claim @underruns == old @underruns and @frames_read == old @frames_read
+  claim if old @is_running and result is :stored { @is_running and @lead_in == old @lead_in }
 
-  tested claim @capacity() == (old self).capacity() and @block_size() == (old self).block_size()
-  tested claim match result {
+  claim @capacity() == (old self).capacity() and @block_size() == (old self).block_size()
+  claim match result {
     :stored => @position() == (old self).position()
       and @discarded == old @discarded
       and @overruns == old @overruns
@@ -184,13 +180,13 @@ pub inline fn Timeline.read(edit self) -> ReadReport {
 
   claim never allocates
   claim never frees
-  tested claim @frames_read == old @frames_read + @block_size()
-  tested claim (result is :underrun(_)) == not (old self).has_input_for(wanted)
-  tested claim @written == old @written and @overruns == old @overruns
-  tested claim @capacity() == (old self).capacity() and @block_size() == (old self).block_size()
-  tested claim if result is :played { wanted == @block_size() }
-  tested claim if result is :starting(silence) { silence > 0 and silence == @block_size() - wanted }
-  tested claim if result is :underrun(lost) {
+  claim @frames_read == old @frames_read + @block_size()
+  claim (result is :underrun(_)) == not (old self).has_input_for(wanted)
+  claim @written == old @written and @overruns == old @overruns
+  claim @capacity() == (old self).capacity() and @block_size() == (old self).block_size()
+  claim if result is :played { wanted == @block_size() }
+  claim if result is :starting(silence) { silence > 0 and silence == @block_size() - wanted }
+  claim if result is :underrun(lost) {
     lost == old @waiting
       and @waiting == 0
       and @discarded == old @discarded + lost
@@ -202,7 +198,7 @@ pub inline fn Timeline.read(edit self) -> ReadReport {
   }
 
   // Silence never comes in the middle of a run.
-  tested claim if result is not :underrun(_) {
+  claim if result is not :underrun(_) {
     @lead_in == max(old @lead_in - @block_size(), 0) and @is_running == old @is_running
   }
 
