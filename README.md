@@ -67,11 +67,24 @@ about one miss in 10^10 moments. Better stamps tighten it: ±10 µs gives 13 µs
 ```sh
 stet build demo/main.stet -o tmp/demo && tmp/demo        # two hydrophones and a click: start here
 stet build minute/main.stet -o tmp/minute && tmp/minute  # a minute of whale calls, on a dozen
+stet build live/main.stet -o tmp/live && tmp/live 30     # half an hour of a dozen, each in turn
 stet build weeks/main.stet -o tmp/weeks && tmp/weeks 14  # 14 days of a dozen, timing only
 ```
-On a four-core server, the minute takes about a second on one core, of which the streams take a
-quarter. The 14 days take 12 s on all four, mostly in simulating the clocks, and no two streams are
-ever more than 59 µs apart.
+In the 14 days, no two streams are ever more than 59 µs apart. `weeks` steps four hydrophones at
+once, in the lanes of a vector. With `--singly` it makes every call on a `Timeline`, as your own
+program would, and prints the same.
+
+These times are from a shared four-core server with AVX-512, and vary with how busy it is:
+
+| | Time | Cores |
+|-|-|-|
+| `minute` | 0.9 s, of which the streams take 0.08 | 1 |
+| `live 30` | 1.6 to 1.8 s | 1 |
+| `weeks 14` | 1.9 to 2.6 s | 3 |
+| `weeks 14 --singly` | 7 to 12 s, mostly in simulating the clocks | 4 |
+
+With only AVX2, `live` and `weeks` take about 1.7 times as long, and give the same answers. A stream
+with the default settings takes 12 KB, and all streams share one table of 64 KB.
 
 ## How sure it is
 Proved, for any calls at all:
@@ -95,6 +108,9 @@ Only tested:
 - The values that come out. The interpolator is compared with a plain version and with exact tones,
   and the stream with one that has no ring, which also shows that nothing is heard from before a
   fault.
+- That the fast paths change no answer. Frames that are resampled side by side have the same bits as
+  single ones, a `Timeline` agrees with a plain one, and timing runs in lanes end as they would
+  alone.
 
 Checked on every call: that settings are in their ranges, and that a read is given exactly one
 block. Breaking either is a panic. Setup also checks the sizes that it works out, which the tests
