@@ -80,10 +80,10 @@ These times are from a shared four-core server with AVX-512, and vary with how b
 |-|-|-|
 | `minute` | 0.9 s, of which the streams take 0.08 | 1 |
 | `live 30` | 1.6 to 1.8 s | 1 |
-| `weeks 14` | 1.9 to 2.6 s | 3 |
-| `weeks 14 --singly` | 7 to 12 s, mostly in simulating the clocks | 4 |
+| `weeks 14` | 2.0 to 2.6 s | 3 |
+| `weeks 14 --singly` | 8 to 11 s, mostly in simulating the clocks | 4 |
 
-With only AVX2, `live` and `weeks` take about 1.7 times as long, and give the same answers. A stream
+With only AVX2, `live` and `weeks` take 1.5 to 1.8 times as long, and give the same answers. A stream
 with the default settings takes 12 KB, and all streams share one table of 64 KB.
 
 ## How sure it is

@@ -5,8 +5,6 @@
 // come from one time, its memory. That's the time since it started, between the design's bounds,
 // so it begins much like a straight-line fit to all that it has seen, and ends as a fixed filter.
 
-import hint
-
 import ./position { Step, in_samples, max_correction, one, ratio_for, step_for }
 import ./settings { Design }
 
@@ -74,7 +72,6 @@ pub inline fn Dll.observe(edit self, error: F64, packet_size: Size) {
 pub inline fn Dll.steer(edit self, design: Design) {
   has_lost_lock = @error.abs() > design.lock_threshold
   if has_lost_lock or not @is_settled(design) {
-    hint.cold_path()
     @age = if has_lost_lock { 0.0 } else { @age + F64(design.block_size) }
     @gains = Gains.new(design, min(max(@age, design.shortest_memory), design.longest_memory))
   }
@@ -86,7 +83,6 @@ pub inline fn Dll.steer(edit self, design: Design) {
     @drift = @gains.next_drift(@drift, @error)
     @ratio = ratio_for(correction)
   } else {
-    hint.cold_path()
     @ratio = in_samples(@step)
   }
 }

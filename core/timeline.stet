@@ -9,12 +9,9 @@
 
 part timeline_lanes
 
-import arrays
-import hint
-
 import ./dll { Dll, Gains, smoothed, top_speed }
 import ./interpolator { lookahead }
-import ./lanes { Lane, Lanes, Mask, greater, lane_count, lesser }
+import ./lanes { Lane, Lanes, Mask, greater, lane_count, lesser, map_lanes }
 import ./position { Fraction, Step, advance, in_samples, one, ratio_for }
 import ./settings { ChunkSize, Design, Settings }
 
@@ -140,7 +137,6 @@ pub inline fn Timeline.write(edit self, size: Size, stamp: Duration) -> WriteRep
     return :stored
   }
 
-  hint.cold_path()
   @write_outside_run(size, stamp)
 }
 
@@ -148,7 +144,6 @@ pub inline fn Timeline.write(edit self, size: Size, stamp: Duration) -> WriteRep
 fn Timeline.write_outside_run(edit self, size: Size, stamp: Duration) -> WriteReport {
   proved require size > 0 and (not @is_running or @waiting + size > @design.capacity)
 
-  hint.no_inline()
   if size > @design.capacity {
     @written = add_to_count(@written, size)
     @consumed += size
@@ -208,10 +203,7 @@ pub inline fn Timeline.read(edit self) -> ReadReport {
   // Nearly every block is all sound, with samples to spare.
   (passed, fraction) = advance(@fraction, @step(), block)
   left = @waiting - passed
-  if @lead_in > 0 or left <= lookahead {
-    hint.cold_path()
-    return @read_near_edge()
-  }
+  if @lead_in > 0 or left <= lookahead { return @read_near_edge() }
 
   @consumed = @written - left
   @waiting = left
@@ -223,7 +215,6 @@ pub inline fn Timeline.read(edit self) -> ReadReport {
 
 // Reads a block that may come before the start of a run, or go past its last sample.
 fn Timeline.read_near_edge(edit self) -> ReadReport {
-  hint.no_inline()
   block = @design.block_size
   if @written == 0 { return :starting(block) }
 

@@ -46,11 +46,11 @@ pub fn TimelineLanes.new(
     design,
     gains: timelines[0].dll.gains,
     packet_size,
-    unplayed: arrays.map(timelines, timeline => F64(timeline.waiting) - timeline.gauge.fraction),
-    frames_read: arrays.map(timelines, timeline => F64(timeline.frames_read)),
-    ratio: arrays.map(timelines, timeline => timeline.dll.ratio),
-    drift: arrays.map(timelines, timeline => timeline.dll.drift),
-    error: arrays.map(timelines, timeline => timeline.dll.error),
+    unplayed: map_lanes(timelines, timeline => F64(timeline.waiting) - timeline.gauge.fraction),
+    frames_read: map_lanes(timelines, timeline => F64(timeline.frames_read)),
+    ratio: map_lanes(timelines, timeline => timeline.dll.ratio),
+    drift: map_lanes(timelines, timeline => timeline.dll.drift),
+    error: map_lanes(timelines, timeline => timeline.dll.error),
   }
 }
 

@@ -3,10 +3,9 @@
 
 part hydrophone_lanes
 
-import arrays
 import random
 
-import ../core/lanes { Lane, Lanes, Mask, lane_count }
+import ../core/lanes { Lane, Lanes, Mask, lane_count, map_lanes }
 import ../core/settings { Settings, max_drift, max_wander }
 import ./random_lanes { RngLanes }
 

@@ -36,13 +36,13 @@ pub fn HydrophoneLanes.new(all: [Hydrophone; lane_count]) -> HydrophoneLanes? {
     packet_size: F64(first.packet_size),
     stamp_jitter: first.stamp_jitter,
     call_jitter: first.call_jitter,
-    rng: RngLanes.new(arrays.map(all, each => each.rng)),
-    drift: arrays.map(all, each => each.drift),
-    wander: arrays.map(all, each => max_wander.copysign(each.drift_goal - each.drift)),
-    start: arrays.map(all, each => each.pending.start),
-    sample_period: arrays.map(all, each => each.pending.sample_period),
-    stamp: arrays.map(all, each => F64(each.pending.stamp.micros())),
-    written_at: arrays.map(all, each => each.pending.written_at),
+    rng: RngLanes.new(map_lanes(all, each => each.rng)),
+    drift: map_lanes(all, each => each.drift),
+    wander: map_lanes(all, each => max_wander.copysign(each.drift_goal - each.drift)),
+    start: map_lanes(all, each => each.pending.start),
+    sample_period: map_lanes(all, each => each.pending.sample_period),
+    stamp: map_lanes(all, each => F64(each.pending.stamp.micros())),
+    written_at: map_lanes(all, each => each.pending.written_at),
   }
 
   lanes.look_ahead()

@@ -1,9 +1,10 @@
 // Several of `random`'s generators side by side. Each lane gives the numbers that its own would.
 
-import arrays
 import random { Rng }
 
-import ../core/lanes { Lane, Lanes, Mask, lane_count }
+import ../core/lanes { Lane, Lanes, Mask, lane_count, map_lanes }
+
+const bits_of_one = F64(1).bits()
 
 type Words = [u64; lane_count]
 
@@ -11,12 +12,12 @@ type Words = [u64; lane_count]
 pub type RngLanes { a: Words, b: Words, c: Words, d: Words }
 
 pub fn RngLanes.new(rngs: [Rng; lane_count]) -> RngLanes {
-  states = arrays.map(rngs, rng => rng.stand_in())
+  states = map_lanes(rngs, rng => rng.stand_in())
   RngLanes {
-    a: arrays.map(states, state => state.0),
-    b: arrays.map(states, state => state.1),
-    c: arrays.map(states, state => state.2),
-    d: arrays.map(states, state => state.3),
+    a: map_lanes(states, state => state.0),
+    b: map_lanes(states, state => state.1),
+    c: map_lanes(states, state => state.2),
+    d: map_lanes(states, state => state.3),
   }
 }
 
@@ -32,7 +33,11 @@ pub inline fn RngLanes.within(edit self, limit: F64, is_chosen: Mask) -> Lanes {
     (a, b, c, d) = (@a[lane], @b[lane], @c[lane], @d[lane])
     rotated = (b +% (b <<% 2)).rotate_left(7)
     bits = rotated +% (rotated <<% 3)
-    numbers[lane] = F64(Int(bits >> 11)).mul_add(limit / F64(1 << 52), -limit)
+
+    // The top bit picks the half of the range, and the next 52 a place in it. Vectors are slow to
+    // convert an Int, so those go straight into a float from 1 to 2.
+    place = F64.from_bits((bits >> 11) | bits_of_one)
+    numbers[lane] = place.mul_add(limit, if Int.wrap(bits) < 0 { -limit } else { -2.0 * limit })
 
     @a[lane] = if is_chosen[lane] { a ^ d ^ b } else { a }
     @b[lane] = if is_chosen[lane] { b ^ c ^ a } else { b }

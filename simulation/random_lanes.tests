@@ -1,5 +1,5 @@
 test "each lane gives its own generator's numbers" (seed: u32, masks: List<Mask>) {
-  var rngs = arrays.map([0, 1, 2, 3], index => random.stream(seed, index))
+  var rngs = map_lanes([0, 1, 2, 3], index => random.stream(seed, index))
   var lanes = RngLanes.new(rngs)
   for is_chosen in masks {
     numbers = lanes.within(0.005, is_chosen)

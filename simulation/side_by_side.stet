@@ -51,16 +51,16 @@ fn after_leg(before: [TimingRun], packets: Size, end: Duration) -> [TimingRun; l
   var read_at = [0.0; lane_count]
   for lane, edit run in runs { read_at[lane] = run.next_read_time() }
   start = RunLanes {
-    hydrophones: try HydrophoneLanes.new(arrays.map(runs, run => run.hydrophone)),
+    hydrophones: try HydrophoneLanes.new(map_lanes(runs, run => run.hydrophone)),
     timelines: try TimelineLanes.new(
-      arrays.map(runs, run => run.timeline),
+      map_lanes(runs, run => run.timeline),
       first.hydrophone.pending.size,
     ),
     frame_period: first.frame_period,
     delay: F64(first.delay),
     read_at,
-    least_lag: arrays.map(runs, run => run.least_lag),
-    most_lag: arrays.map(runs, run => run.most_lag),
+    least_lag: map_lanes(runs, run => run.least_lag),
+    most_lag: map_lanes(runs, run => run.most_lag),
   }
 
   lanes = start.after(packets)
@@ -90,9 +90,6 @@ type RunLanes {
 
 // The lanes keep step by packets and not by blocks, which leaves no branch to mispredict.
 simd fn RunLanes.after(self, packets: Size) -> RunLanes {
-  // This needs AVX-512's extra registers, more than its width.
-  simd512.enable()
-
   var lanes = copy self, left = packets
   while left > 0 {
     lanes.read(lanes.reads_first())

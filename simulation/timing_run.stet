@@ -2,10 +2,7 @@
 
 part side_by_side
 
-import arrays
-import cpu/simd512
-
-import ../core/lanes { Lanes, Mask, greater, lane_count, lesser }
+import ../core/lanes { Lanes, Mask, greater, lane_count, lesser, map_lanes }
 import ../core/position { in_samples }
 import ../core/settings { Settings }
 import ../core/timeline { Timeline, TimelineLanes }
