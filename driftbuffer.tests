@@ -1,4 +1,5 @@
 import math { tau }
+import random
 
 import ./core/interpolator { lookahead }
 import ./core/position { one }
@@ -54,17 +55,17 @@ fn PlainStream.write(edit self, samples: [F32], report: WriteReport) {
   @run.extend(samples)
 }
 
-fn PlainStream.read(edit self, step: Int, report: ReadReport) -> List<F32> {
+fn PlainStream.read(edit self, size: Size, step: Int, report: ReadReport) -> List<F32> {
   if report is :underrun(lost) {
     expect lost == @run.size - @position / one
-    expect @run.size <= (@position + 7 * step) / one + lookahead
+    expect @run.size <= (@position + (size - 1) * step) / one + lookahead
     self = PlainStream {}
-    return List.filled(8, F32(0))
+    return List.filled(size, F32(0))
   }
 
   var output = List.filled(if report is :starting(silence) { silence } else { 0 }, F32(0))
   padded = List.filled(history, F32(0)) + @run
-  while output.size < 8 {
+  while output.size < size {
     var frame = [F32(0)]
     expect resample(padded[@position / one..], @position % one, one, edit frame) == 1
     output.extend(frame)
@@ -74,27 +75,109 @@ fn PlainStream.read(edit self, step: Int, report: ReadReport) -> List<F32> {
   output
 }
 
+fn bits_of(frames: [F32]) -> List<u32> { frames.map(frame => frame.bits()) }
+
+// A stream and a plain one, which are given the same calls and have to play the same bits.
+type Pair { settings: Settings, stream: Stream, plain: PlainStream, rng: random.Rng }
+
+fn Pair.new(settings: Settings) -> Pair {
+  Pair { settings, stream: Stream.new(settings), plain: PlainStream {}, rng: random.new(0) }
+}
+
+// Writes noise, with a stamp that's this many frames later than would leave the stream on target.
+fn Pair.write(edit self, size: Size, lateness: Int) -> WriteReport {
+  samples = List.filled_by(size, _ => F32(2.0 * @rng.float() - 1.0))
+  timeline = @stream.timeline
+  frame = timeline.frames_read + timeline.waiting + size - @settings.delay_frames() + lateness
+  report = @stream.write(samples, frame * 1s / @settings.sample_rate)
+  @plain.write(samples, report)
+  report
+}
+
+// Overruns with a packet that fills the stream, and begins a run after this much silence.
+fn Pair.flood(edit self, lead_in: Size) {
+  waiting = @stream.timeline.waiting
+  expect @write(@settings.capacity(), lead_in - waiting) == :overrun(waiting)
+}
+
+fn Pair.read(edit self) -> ReadReport {
+  var block = List.filled(@settings.block_size, F32(9))
+  step = @stream.timeline.step()
+  report = @stream.read(edit block)
+  expect bits_of(block) == bits_of(@plain.read(block.size, step, report))
+  report
+}
+
 type Call = write(PacketSize, Lateness) | read(ReadCount)
 type PacketSize = Int where 0 <= it <= 50
 type Lateness = Int where -20 <= it <= 20
 type ReadCount = Int where 1 <= it <= 4
 
+// Blocks of 8 frames are resampled singly, and the larger ones by one, two and three rows.
 test "whatever the calls, it plays what a stream with no ring would" (calls: List<Call>) {
-  var stream = Stream.new(tiny), plain = PlainStream {}, block = [F32(9); 8]
+  scale = each(1, 3, 5, 13)
+  var pair = Pair.new(Settings { ..tiny, block_size: 8 * scale, packet_size: 8 * scale })
   for call in calls {
     match call {
-      :write(size, lateness) => {
-        samples = List.filled_by(size, index => F32(stream.timeline.written + index + 1))
-        on_time = stream.timeline.frames_read + stream.timeline.waiting + size - tiny.delay_frames()
-        plain.write(samples, stream.write(samples, (on_time + lateness) * 1ms))
-      }
-      :read(count) => for _ in 0..count {
-        step = stream.timeline.step()
-        report = stream.read(edit block)
-        expect block[..] == plain.read(step, report)
-      }
+      :write(size, lateness) => _ = pair.write(size * scale, lateness * scale)
+      :read(count) => for _ in 0..count { _ = pair.read() }
     }
   }
+}
+
+const roomy = Settings { ..tiny, block_size: 100, packet_size: 100 }
+
+test "rows meet a lead-in, a fault and the ring's end, wherever in the ring a run begins" {
+  var pair = Pair.new(roomy)
+  capacity = roomy.capacity()
+
+  // Two runs that end in underruns move the ring's head on, to each of its slots in turn.
+  offset = each(0..history + capacity)
+  for size in [1 + offset / 2, 1 + (offset + 1) / 2] {
+    expect pair.write(size, 0) == :stored
+    while pair.read() is not :underrun(_) {}
+  }
+
+  lead_in = 1 + offset % 84
+  expect pair.write(capacity - 1, lead_in) == :stored
+  expect pair.read() == :starting(lead_in)
+
+  // Stamps that are off target pull the step away from one sample, and so shorten the stretches.
+  lateness = each(-2, 2)
+  for _ in 0..4 {
+    expect pair.read() == :played
+    expect pair.write(100, lateness) == :stored
+  }
+
+  expect (pair.stream.timeline.step() - one).abs() > one / 2000
+  pair.flood(0)
+  expect pair.read() == :played and pair.read() == :played
+  expect pair.read() is :underrun(_)
+}
+
+type BlockSize = Int where 16 <= it <= 300
+
+test "a long run with mishaps plays what a stream with no ring would" (
+  seed: u32,
+  block_size: BlockSize,
+) {
+  var rng = random.new(seed)
+  settings = Settings { ..tiny, block_size, packet_size: rng.between(10, 300) }
+  var pair = Pair.new(settings), played = 0
+  for block in 0..60 {
+    while pair.stream.timeline.waiting <= block_size + lookahead {
+      expect pair.write(rng.between(0, settings.packet_size), rng.between(-2, 2)) == :stored
+    }
+
+    if block % 20 == 9 { pair.flood(rng.below(40)) }
+
+    if pair.read() is :played { played += 1 }
+    if block % 20 == 19 {
+      while pair.read() is not :underrun(_) {}
+    }
+  }
+
+  expect played >= 45
 }
 
 // Returns what comes out of a stream whose hydrophone hears a sine wave.
