@@ -180,6 +180,49 @@ test "a long run with mishaps plays what a stream with no ring would" (
   expect played >= 45
 }
 
+// Plays the input in step with the reads, with stamps that are this late after the first. Returns
+// each frame of sound, beside the number of the sample that the position was on.
+fn play_through(settings: Settings, input: [F32], lateness: Duration) -> List<(Int, F32)> {
+  var stream = Stream.new(settings), block = List.filled(settings.block_size, F32(9))
+  var frames = List<(Int, F32)>()
+  for packet in input.chunks(settings.block_size) {
+    start = stream.timeline.consumed * one + stream.timeline.fraction
+    step = stream.timeline.step()
+    report = stream.read(edit block)
+    expect report is not :underrun(_)
+    silence = if report is :starting(count) { count } else { 0 }
+    for at, frame in block[silence..] { frames.push(((start + at * step) / one, frame)) }
+
+    on_time = (stream.timeline.written + packet.size) * 1ms
+    stamp = if stream.timeline.is_running { on_time + lateness } else { on_time }
+    expect stream.write(packet, stamp) == :stored
+  }
+
+  frames
+}
+
+// The bad sample is tried in every slot of the ring, and as the very first of the run.
+test "a NaN spreads to the 32 or so frames around it, and changes no other" {
+  settings = each(tiny, roomy)
+  lateness = each(-500us, 0s, 500us)
+  bad = each(0..=history + settings.capacity())
+  var input = List.filled_by(5 * settings.capacity(), index => F32(index % 17))
+  clean = play_through(settings, input, lateness)
+  input[bad] = F32.nan()
+  spoiled = play_through(settings, input, lateness)
+
+  expect spoiled.size == clean.size
+  for at, (sample, frame) in spoiled {
+    expect if -16 <= sample - bad <= 15 { frame.is_nan() } else { (sample, frame) == clean[at] }
+  }
+
+  // A run has no frames before its first sample.
+  expect (spoiled.count(((_, frame)) => frame.is_nan()) - min(bad + 16, 32)).abs() <= 1
+
+  // It ran until the bad sample's slot had been played again.
+  expect spoiled[spoiled.size - 1].0 > bad + history + settings.capacity() + 15
+}
+
 // Returns what comes out of a stream whose hydrophone hears a sine wave.
 fn record_tone(settings: Settings, conditions: Conditions, hertz: F64, seconds: Int) -> List<F32> {
   var stream = Stream.new(settings), hydrophone = Hydrophone.new(settings, conditions)
