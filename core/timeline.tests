@@ -236,6 +236,26 @@ test "it agrees with the plain version as it settles, is upset and recovers" (se
   }
 }
 
+// Stamps are measured in floats, which get coarser as the master clock goes on.
+test "after a century it keeps within a microsecond of where it would on the first day" {
+  century = 100 * 8766h
+  var young = Timeline.new()
+  var aged = Timeline { ..Timeline.new(), frames_read: century.seconds() * 48_000 }
+  rate = 48_000 + each(-9, 9)
+  while young.frames_read < 100 * 48_000 {
+    while (young.written + 480) * 48_000 / rate <= young.frames_read {
+      stamp = (young.written + 480) * 1s / rate
+      expect young.write(480, stamp) == :stored and aged.write(480, century + stamp) == :stored
+    }
+
+    expect aged.read() == young.read()
+    gap = in_samples((aged.consumed - young.consumed) * one + aged.fraction - young.fraction)
+    expect gap.abs() <= 48_000.0 * 1e-6
+  }
+
+  expect aged.is_settled() and aged.underruns == 0
+}
+
 // At 1 kHz, a millisecond is a frame.
 const slow = Settings { sample_rate: 1000, block_size: 100, packet_size: 100 }
 

@@ -77,6 +77,102 @@ test "drift and jitter that swing in time with the loop cause no fault" {
   expect run.faults() == 0
 }
 
+// Returns a number from 1 to `most`. Each order of magnitude is as likely, and so are the two ends.
+fn any_magnitude(edit rng: random.Rng, most: Int) -> Int {
+  F64(most).pow(1.2 * rng.float() - 0.1).round().to_int_clamped(1, most)
+}
+
+// Draws from the whole of each setting's range, but only settings that settle in 60,000 calls.
+fn any_settings(edit rng: random.Rng) -> Settings {
+  loop {
+    settings = Settings {
+      sample_rate: any_magnitude(edit rng, 1 << 24),
+      block_size: any_magnitude(edit rng, 1 << 24),
+      packet_size: any_magnitude(edit rng, 1 << 24),
+      stamp_jitter: (any_magnitude(edit rng, 10_000_001) - 1) * 1us,
+      call_jitter: (any_magnitude(edit rng, 10_000_001) - 1) * 1us,
+    }
+
+    frames = settings.settle_time().float_seconds() * F64(settings.sample_rate)
+    if frames <= 60_000.0 * F64(min(settings.block_size, settings.packet_size)) { return settings }
+  }
+}
+
+// Like `run_until`, but checks at every block, settled or not, that the stream is on course.
+fn TimingRun.run_on_course(edit self, settings: Settings, end: Duration) {
+  limit = 2.0 * settings.stamp_jitter.float_seconds()
+    + @frame_period
+    + settings.settle_time().float_seconds() / 12_500.0
+  while @is_before(end) {
+    @play_block(@next_read_time())
+    lag = @lag() + F64(@timeline.lead_in) * @frame_period
+    if @timeline.written > 0 { expect lag.abs() <= limit }
+  }
+
+  expect @faults() == 0
+}
+
+test "with any settings, it settles on time and stays aligned" (
+  seed: u32,
+  drift_ppm: DriftPpm,
+  calls: CallJitter,
+  is_ragged: Bool,
+) {
+  var rng = random.new(seed)
+  settings = any_settings(edit rng)
+  start = rng.float() * F64(settings.block_size) / F64(settings.sample_rate)
+  var run = TimingRun.new(settings, Conditions {
+    seed,
+    start,
+    drift_ppm: F64(drift_ppm),
+    stamps: :extreme,
+    calls,
+    is_ragged,
+  })
+
+  // The hydrophone starts within a block, which is at most an eight-hundredth of the settle time.
+  settle_time = settings.settle_time()
+  run.run_on_course(settings, settle_time / 800 + settle_time + settle_time / 500)
+  expect run.timeline.is_settled()
+  run.run_on_course(settings, settle_time * 2)
+  expect run.timeline.is_settled() and run.stayed_aligned(settings)
+}
+
+test "with any settings, drift and jitter that swing between their limits cause no fault" (
+  seed: u32,
+  is_fast: Bool,
+  is_starving: Bool,
+  is_ragged: Bool,
+) {
+  var rng = random.new(seed)
+  settings = any_settings(edit rng)
+  half_period = settings.settle_time().float_seconds() * F64(any_magnitude(edit rng, 300)) / 200.0
+  var run = TimingRun.new(settings, Conditions {
+    seed,
+    start: rng.float() * F64(settings.block_size) / F64(settings.sample_rate),
+    drift_ppm: if is_fast { 200.0 } else { -200.0 },
+    drift: :flipping(half_period),
+    stamps: :flipping(half_period),
+    calls: if is_starving { :starving } else { :flooding },
+    is_ragged,
+  })
+
+  run.run_on_course(settings, settings.settle_time() * 3)
+}
+
+test "a hydrophone that starts long before the first read overruns, and then settles" {
+  var run = TimingRun.new(
+    Settings {},
+    Conditions { start: -0.1 - F64(each(0..20)) * 0.003, drift_ppm: each(-200.0, 200.0) },
+  )
+
+  run.run_until(5s)
+  faults = run.faults()
+  expect run.timeline.overruns > 0 and run.timeline.discarded > 0
+  run.run_until(70s)
+  expect run.faults() == faults and run.timeline.is_settled() and run.stayed_aligned(Settings {})
+}
+
 test "once settled, the step stays close to the hydrophone's true rate" (seed: u32) {
   var run = TimingRun.new(Settings {}, Conditions { seed, drift_ppm: 120.0 })
   for tenth in 410..1200 {
