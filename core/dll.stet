@@ -18,7 +18,8 @@ pub const top_speed = in_samples(max_correction)
 // The gains for one memory. `integral` is for a whole block.
 pub data Gains { smoothing: F64, proportional: F64, integral: F64 }
 
-fn Gains.new(design: Design, memory: F64) -> Gains {
+fn Gains.new(design: Design, age: F64) -> Gains {
+  memory = min(max(age, design.shortest_memory), design.longest_memory)
   agility = 1.0 / memory
   Gains {
     smoothing: smoothing_gain * agility,
@@ -60,8 +61,12 @@ pub type Dll {
   pub readonly gains: Gains,
 }
 
+pub spec fn Dll.has_gains_for_its_age(self, design: Design) -> Bool {
+  identical(@gains, Gains.new(design, @age))
+}
+
 // Returns a loop that knows nothing of the drift.
-pub fn Dll.new(design: Design) -> Dll { Dll { gains: Gains.new(design, design.shortest_memory) } }
+pub fn Dll.new(design: Design) -> Dll { Dll { gains: Gains.new(design, 0.0) } }
 
 // Takes in the error that was measured when a packet of this size arrived.
 pub inline fn Dll.observe(edit self, error: F64, packet_size: Size) {
@@ -73,7 +78,7 @@ pub inline fn Dll.steer(edit self, design: Design) {
   has_lost_lock = @error.abs() > design.lock_threshold
   if has_lost_lock or not @is_settled(design) {
     @age = if has_lost_lock { 0.0 } else { @age + F64(design.block_size) }
-    @gains = Gains.new(design, min(max(@age, design.shortest_memory), design.longest_memory))
+    @gains = Gains.new(design, @age)
   }
 
   // The estimate stands still at top speed, or it would wind up and then overshoot.
@@ -85,6 +90,17 @@ pub inline fn Dll.steer(edit self, design: Design) {
   } else {
     @ratio = in_samples(@step)
   }
+}
+
+// These two are for claims, which can't make a call that edits.
+pub fn Dll.after_observing(take self, error: F64, packet_size: Size) -> Dll {
+  @observe(error, packet_size)
+  self
+}
+
+pub fn Dll.after_steering(take self, design: Design) -> Dll {
+  @steer(design)
+  self
 }
 
 // Returns a settled loop as it is after some blocks that were worked out elsewhere.

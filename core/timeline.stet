@@ -84,6 +84,14 @@ pub type Timeline {
   claim @discarded <= @consumed and @waiting <= @design.capacity
   claim if @is_running { @written > 0 } else { @waiting == 0 and @fraction == 0 and @lead_in == 0 }
 
+  // The gains and the gauge are never stale. Outside a run nothing reads the gauge.
+  claim @dll.has_gains_for_its_age(@design)
+  claim if @is_running {
+    identical(@gauge.horizon, F64(@design.delay - @frames_read))
+      and identical(@gauge.lead_in, F64(@lead_in))
+      and identical(@gauge.fraction, in_samples(@fraction))
+  }
+
 // The read position, in units of 2^-32 samples from the first that was written.
 pub spec fn Timeline.position(self) -> Int { @consumed * one + @fraction }
 
@@ -95,6 +103,12 @@ pub spec fn Timeline.frames_due(self) -> Int {
 // Whether the input reaches as far as the interpolator looks, for each of so many frames.
 pub spec fn Timeline.has_input_for(self, frames: Int) -> Bool {
   frames == 0 or (@position() + (frames - 1) * @step()) / one + lookahead < @written
+}
+
+// How many more samples are waiting than should be, if the last of them has this stamp.
+spec fn Timeline.surplus(self, stamp: Duration) -> F64 {
+  due = F64(stamp.micros()) * @design.frames_per_microsecond + F64(@design.delay - @frames_read)
+  F64(@waiting) - in_samples(@fraction) - (due - F64(@lead_in)) * @dll.ratio
 }
 
 pub fn Timeline.new(settings: Settings = Settings {}) -> Timeline {
@@ -123,6 +137,18 @@ pub inline fn Timeline.write(edit self, size: Size, stamp: Duration) -> WriteRep
       and @position() == (old @consumed + lost) * one
       and @discarded == old @discarded + lost
       and @overruns == old @overruns + 1
+  }
+
+  // The loop is told of each packet that's added to a run, and starts again after an overrun.
+  claim identical(@design, old @design)
+  claim if size == 0 {
+    identical(self, old self)
+  } else if result is :overrun(_) {
+    identical(@dll, Dll.new(@design))
+  } else if old @is_running {
+    identical(@dll, (old @dll).after_observing(@surplus(stamp), size))
+  } else {
+    identical(@dll, old @dll)
   }
 
   if size == 0 { return :stored }
@@ -197,14 +223,23 @@ pub inline fn Timeline.read(edit self) -> ReadReport {
     @lead_in == max(old @lead_in - @block_size(), 0) and @is_running == old @is_running
   }
 
-  block = @design.block_size
-  @frames_read = add_to_count(@frames_read, block)
+  // The loop steers once for each block of a run, and starts again after an underrun.
+  claim identical(@design, old @design)
+  claim if result is :underrun(_) {
+    identical(@dll, Dll.new(@design)) and not @is_running
+  } else if @is_running {
+    identical(@dll, (old @dll).after_steering(@design))
+  } else {
+    identical(@dll, old @dll)
+  }
 
   // Nearly every block is all sound, with samples to spare.
+  block = @design.block_size
   (passed, fraction) = advance(@fraction, @step(), block)
   left = @waiting - passed
   if @lead_in > 0 or left <= lookahead { return @read_near_edge() }
 
+  @frames_read = add_to_count(@frames_read, block)
   @consumed = @written - left
   @waiting = left
   @fraction = fraction
@@ -216,16 +251,23 @@ pub inline fn Timeline.read(edit self) -> ReadReport {
 // Reads a block that may come before the start of a run, or go past its last sample.
 fn Timeline.read_near_edge(edit self) -> ReadReport {
   block = @design.block_size
-  if @written == 0 { return :starting(block) }
+  frames_read = add_to_count(@frames_read, block)
+  if @written == 0 {
+    @frames_read = frames_read
+    return :starting(block)
+  }
 
   silence = min(@lead_in, block)
   frames = block - silence
   if frames > 0 and @waiting <= advance(@fraction, @step(), frames - 1).0 + lookahead {
+    lost = @interrupt()
+    @frames_read = frames_read
     @underruns += 1
-    return :underrun(@interrupt())
+    return :underrun(lost)
   }
 
   (passed, fraction) = advance(@fraction, @step(), frames)
+  @frames_read = frames_read
   @consumed += passed
   @waiting -= passed
   @fraction = fraction

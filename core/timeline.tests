@@ -194,6 +194,7 @@ fn expect_same_state(timeline: Timeline, plain: PlainTimeline) {
   expect timeline.is_running == run.has_begun and timeline.lead_in == run.lead_in
   expect timeline.waiting == run.waiting and timeline.consumed == plain.written - run.waiting
   expect timeline.fraction == run.fraction and timeline.step() == run.step
+  expect timeline.dll.ratio == in_samples(run.step) and timeline.dll.error == run.error
   expect timeline.drift_ppm().bits() == (run.drift * 1e6).bits()
   expect timeline.is_settled() == (run.age >= plain.design.settle_time)
 }
