@@ -76,6 +76,50 @@ fn bessel_i0(x: F64) -> F64 {
   sum
 }
 
+// The signal at `at` past `input[history]`, in fixed point, down to the order of its additions.
+pub spec fn signal_at(input: [F32], at: Int) -> F32? {
+  if at < 0 or at / one + taps > input.size { return none }
+  filtered(input[at / one..at / one + taps], at % one)
+}
+
+// Whether these are the signal at `start`, and at each `step` after that.
+pub spec fn is_resampled(frames: [F32], input: [F32], start: Int, step: Int) -> Bool {
+  every index, frame in frames {
+    identical(some(frame), signal_at(input, start + index * step))
+  }
+}
+
+spec fn filtered(window: [F32], fraction: Int) -> F32 {
+  require window.size == taps, 0 <= fraction < one
+
+  phases[fraction / phase_width].sum(window, in_phases(fraction % phase_width))
+}
+
+spec fn Phase.sum(self, window: [F32], blend: F32) -> F32 {
+  opaque
+
+  require window.size == taps
+
+  @half_sum(0, window, blend) + @half_sum(1, window, blend)
+}
+
+// The sum of the even strands, or of the odd ones.
+spec fn Phase.half_sum(self, first: Int, window: [F32], blend: F32) -> F32 {
+  require 0 <= first < 2, window.size == taps
+
+  (@strand_sum(first, window, blend) + @strand_sum(first + 4, window, blend))
+    + (@strand_sum(first + 2, window, blend) + @strand_sum(first + 6, window, blend))
+}
+
+spec fn Phase.strand_sum(self, strand: Int, window: [F32], blend: F32) -> F32 {
+  require 0 <= strand < strands, window.size == taps
+
+  first = @weight(strand, blend).mul_add(window[strand], 0.0)
+  second = @weight(strand + 8, blend).mul_add(window[strand + 8], first)
+  third = @weight(strand + 16, blend).mul_add(window[strand + 16], second)
+  @weight(strand + 24, blend).mul_add(window[strand + 24], third)
+}
+
 // Fills `output` with the signal at evenly spaced positions. The first is `start` past
 // `input[history]`. It stops early at a frame that `input` doesn't reach `lookahead` samples
 // beyond, and returns how many it filled. It may write over the rest.
@@ -152,30 +196,40 @@ inline fn frames_in_phase(offset: Int, slip: Int) -> Int {
 simd fn resample_singly(input: [F32], start: Fraction, step: Step, edit output: [F32]) -> Size {
   require 1 <= output.size <= max_frames, taps <= input.size
   claim 1 <= result <= output.size
+  claim is_resampled(output[..result], input, start, step)
 
   for frame, edit value in output {
+    invariant is_resampled(output[..frame], input, start, step)
+
     at = start + frame * step
     first = at >> fraction_bits
     if first + taps > input.size { return frame }
 
-    samples = input[first..first + taps]
     phase = phases[(at >> blend_bits) & (phase_count - 1)]
-    blend = in_phases(at & (phase_width - 1))
-    var sums = [F32(0); strands]
-    for turn in 0..taps / strands {
-      for strand in 0..strands {
-        tap = turn * strands + strand
-        sums[strand] = phase.weight(tap, blend).mul_add(samples[tap], sums[strand])
-      }
-    }
-
-    var halves = [F32(0); 4], quarters = [F32(0); 4]
-    for strand in 0..4 { halves[strand] = sums[strand] + sums[strand + 4] }
-    for strand in 0..4 { quarters[strand] = halves[strand] + halves[strand ^ 2] }
-    value = quarters[0] + quarters[1]
+    value = phase.single_frame(input[first..first + taps], in_phases(at & (phase_width - 1)))
+    prove identical(some(value), signal_at(input, at))
   }
 
   output.size
+}
+
+inline fn Phase.single_frame(self, samples: [F32], blend: F32) -> F32 {
+  require samples.size == taps
+  claim identical(result, @sum(samples, blend))
+
+  var sums = [F32(0); strands]
+  for turn in 0..taps / strands {
+    for strand in 0..strands {
+      tap = turn * strands + strand
+      sums[strand] = @weight(tap, blend).mul_add(samples[tap], sums[strand])
+    }
+  }
+
+  prove every strand in 0..strands { identical(sums[strand], @strand_sum(strand, samples, blend)) }
+  var halves = [F32(0); 4], quarters = [F32(0); 4]
+  for strand in 0..4 { halves[strand] = sums[strand] + sums[strand + 4] }
+  for strand in 0..4 { quarters[strand] = halves[strand] + halves[strand ^ 2] }
+  quarters[0] + quarters[1]
 }
 
 // Works out n rows of frames, of which the very last is wrong. It has a frame in each lane, and
