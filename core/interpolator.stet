@@ -35,7 +35,7 @@ const most_slip_for_rows = phase_width / fewest_for_row
 
 type Row = [F32; row_size]
 
-// The taps at one fraction, and how much each has changed by the next.
+// The taps at one fraction, and how much each changes for every 2^-32 of a sample after it.
 type Phase { weights: [F32; taps], slopes: [F32; taps] }
 
 const phases: [Phase; phase_count] = tabulate_phases()
@@ -46,8 +46,9 @@ fn tabulate_phases() -> [Phase; phase_count] {
     for tap in 0..taps {
       distance = F64(tap - history) - F64(index) / F64(phase_count)
       weight = windowed_sinc(distance)
+      next_weight = windowed_sinc(distance - 1.0 / F64(phase_count))
       phase.weights[tap] = F32(weight)
-      phase.slopes[tap] = F32(windowed_sinc(distance - 1.0 / F64(phase_count)) - weight)
+      phase.slopes[tap] = F32((next_weight - weight) / F64(phase_width))
     }
   }
 
@@ -92,7 +93,7 @@ pub spec fn is_resampled(frames: [F32], input: [F32], start: Int, step: Int) -> 
 spec fn filtered(window: [F32], fraction: Int) -> F32 {
   require window.size == taps, 0 <= fraction < one
 
-  phases[fraction / phase_width].sum(window, in_phases(fraction % phase_width))
+  phases[fraction / phase_width].sum(window, F32(i32(fraction % phase_width)))
 }
 
 spec fn Phase.sum(self, window: [F32], blend: F32) -> F32 {
@@ -126,6 +127,7 @@ spec fn Phase.strand_sum(self, strand: Int, window: [F32], blend: F32) -> F32 {
 pub inline fn resample(input: [F32], start: Fraction, step: Step, edit output: [F32]) -> Size {
   require 1 <= output.size <= max_frames, taps <= input.size
   claim 1 <= result <= output.size
+  claim is_resampled(output[..result], input, start, step)
 
   if output.size < row_size or (step - one).abs() > most_slip_for_rows {
     resample_singly(input, start, step, edit output)
@@ -140,19 +142,30 @@ pub inline fn resample(input: [F32], start: Fraction, step: Step, edit output: [
 simd fn resample_by_rows(input: [F32], start: Fraction, step: Step, edit output: [F32]) -> Size {
   require 1 <= output.size <= max_frames, taps <= input.size
   claim 1 <= result <= output.size
+  claim is_resampled(output[..result], input, start, step)
 
   slip = step - one
   var frame: Size = 0
   while frame < output.size {
+    invariant frame <= output.size and is_resampled(output[..frame], input, start, step)
+
     at = start + frame * step
     if (at >> fraction_bits) + taps > input.size { break }
 
     samples = input[at >> fraction_bits..]
     phase = phases[(at >> blend_bits) & (phase_count - 1)]
     offset = at & (phase_width - 1)
-    blend = Ramp { first: in_phases(offset), change: in_phases(slip) }
+    blend = Ramp { offset: i32(offset), slip: i32(slip) }
     stretch = frames_in_phase(offset, slip)
     room = min(output.size - frame, samples.size - (taps - 1))
+
+    // All through a stretch, each frame has the same phase and is one sample further on.
+    prove every later in frame..frame + min(min(stretch, room), 3 * row_size) {
+      index = later - frame
+      value = phase.sum(samples[index..index + taps], blend.at(i32(index)))
+      identical(signal_at(input, start + later * step), some(value))
+    }
+
     if stretch >= 2 * row_size and room >= 3 * row_size {
       phase.fill_rows<3>(samples, blend, edit output[frame..])
       frame += min(stretch, 3 * row_size - 1)
@@ -171,21 +184,29 @@ simd fn resample_by_rows(input: [F32], start: Fraction, step: Step, edit output:
   frame
 }
 
-// How far each frame of a stretch is from its phase to the next, from 0 to 1. These are all whole
-// multiples of 2^-24, so an F32 has them exactly.
-type Ramp { first: F32, change: F32 }
+// How far into its phase a stretch's first frame is, and how much further each one after it is.
+type Ramp { offset: i32, slip: i32 }
+  where 0 <= offset < phase_width and -phase_width < slip < phase_width
 
-inline fn Ramp.at(self, frame: i32) -> F32 { F32(frame).mul_add(@change, @first) }
+// This is added up as integers, since the prover can't tell that floats would be exact too.
+inline fn Ramp.at(self, frame: i32) -> F32 {
+  require 0 <= frame < 3 * row_size
 
-inline fn in_phases(distance: Int) -> F32 {
-  require distance.abs() < phase_width
+  F32(@offset + frame * @slip)
+}
 
-  F32(i32(distance)) / F32(phase_width)
+// Where the frame before is. As `at(frame - 1)` it's compiled to shuffles, which are slower.
+inline fn Ramp.before(self, frame: i32) -> F32 {
+  require 0 <= frame < 3 * row_size
+
+  F32(@offset - @slip + frame * @slip)
 }
 
 // How many frames stay in a phase, if the first is `offset` into it and each moves on by `slip`.
 inline fn frames_in_phase(offset: Int, slip: Int) -> Int {
   require 0 <= offset < phase_width, slip.abs() < phase_width
+  claim result >= 1
+  claim every frame in 0..result { 0 <= offset + frame * slip < phase_width }
 
   if slip == 0 { return max_frames }
   to_edge = if slip < 0 { offset } else { phase_width - 1 - offset }
@@ -206,7 +227,7 @@ simd fn resample_singly(input: [F32], start: Fraction, step: Step, edit output: 
     if first + taps > input.size { return frame }
 
     phase = phases[(at >> blend_bits) & (phase_count - 1)]
-    value = phase.single_frame(input[first..first + taps], in_phases(at & (phase_width - 1)))
+    value = phase.single_frame(input[first..first + taps], F32(i32(at & (phase_width - 1))))
     prove identical(some(value), signal_at(input, at))
   }
 
@@ -236,31 +257,67 @@ inline fn Phase.single_frame(self, samples: [F32], blend: F32) -> F32 {
 // adds in the same order as `resample_singly`.
 inline fn Phase.fill_rows<n>(self, samples: [F32], blend: Ramp, edit output: [F32]) {
   require n * row_size <= output.size, n * row_size + taps - 1 <= samples.size
+  claim every frame in 0..n * row_size - 1 {
+    identical(output[frame], @sum(samples[frame..frame + taps], blend.at(i32(frame))))
+  }
 
   first = @two_strands<n>(0, samples, blend).plus(@two_strands<n>(4, samples, blend))
   second = @two_strands<n>(2, samples, blend).plus(@two_strands<n>(6, samples, blend))
-  sums = first.plus(second)
-  for row in 0..n {
-    var odd: Row = [0.0; row_size]
-    for lane in 0..row_size {
-      odd[lane] = if lane + 1 < row_size {
-        sums.odd[row][lane + 1]
-      } else {
-        sums.odd[min(row + 1, n - 1)][0]
-      }
-    }
-
-    for lane in 0..row_size {
-      output[row * row_size + lane] = sums.even[row][lane] + odd[lane]
-    }
-  }
+  first.plus(second).add_up(edit output)
 }
 
 // Sums of even strands, and of odd ones. The odd ones are one lane later, since a frame's odd tap
 // is on the same sample as the next frame's even tap. That halves the loads of samples.
 type Sums<n> { even: [Row; n], odd: [Row; n] }
 
+spec fn Sums.even_at(self, frame: Int) -> F32 {
+  require 0 <= frame < n * row_size - 1
+
+  @even[frame / row_size][frame % row_size]
+}
+
+spec fn Sums.odd_at(self, frame: Int) -> F32 {
+  require 0 <= frame < n * row_size - 1
+
+  @odd[(frame + 1) / row_size][(frame + 1) % row_size]
+}
+
+inline fn Sums.add_up(self, edit output: [F32]) {
+  require n * row_size <= output.size
+  claim every frame in 0..n * row_size - 1 {
+    identical(output[frame], @even_at(frame) + @odd_at(frame))
+  }
+
+  for row in 0..n {
+    invariant every frame in 0..min(row * row_size, n * row_size - 1) {
+      identical(output[frame], @even_at(frame) + @odd_at(frame))
+    }
+
+    var odd: Row = [0.0; row_size]
+    for lane in 0..row_size {
+      odd[lane] = if lane + 1 < row_size {
+        @odd[row][lane + 1]
+      } else {
+        @odd[min(row + 1, n - 1)][0]
+      }
+    }
+
+    for lane in 0..row_size {
+      invariant every frame in 0..min(row * row_size + lane, n * row_size - 1) {
+        identical(output[frame], @even_at(frame) + @odd_at(frame))
+      }
+
+      output[row * row_size + lane] = @even[row][lane] + odd[lane]
+    }
+  }
+}
+
 inline fn Sums.plus(take self, other: Sums<n>) -> Sums<n> {
+  claim every frame in 0..n * row_size - 1 {
+    identical(result.even_at(frame), (old self).even_at(frame) + other.even_at(frame))
+      and identical(result.odd_at(frame), (old self).odd_at(frame) + other.odd_at(frame))
+  }
+
   for row in 0..n {
     for lane in 0..row_size {
       @even[row][lane] += other.even[row][lane]
@@ -274,6 +331,11 @@ inline fn Sums.plus(take self, other: Sums<n>) -> Sums<n> {
 // Adds up an even strand, and the odd one after it.
 inline fn Phase.two_strands<n>(self, strand: Int, samples: [F32], blend: Ramp) -> Sums<n> {
   require 0 <= strand < strands - 1, n * row_size + taps - 1 <= samples.size
+  claim every frame in 0..n * row_size - 1 {
+    window = samples[frame..frame + taps]
+    identical(result.even_at(frame), @strand_sum(strand, window, blend.at(i32(frame))))
+      and identical(result.odd_at(frame), @strand_sum(strand + 1, window, blend.at(i32(frame))))
+  }
 
   var even: [Row; n] = [[0.0; row_size]; n], odd: [Row; n] = [[0.0; row_size]; n]
   for turn in 0..taps / strands {
@@ -283,7 +345,7 @@ inline fn Phase.two_strands<n>(self, strand: Int, samples: [F32], blend: Ramp) -
         frame = row * row_size + lane
         sample = samples[frame + tap]
         even[row][lane] = @weight(tap, blend.at(i32(frame))).mul_add(sample, even[row][lane])
-        odd[row][lane] = @weight(tap + 1, blend.at(i32(frame - 1))).mul_add(sample, odd[row][lane])
+        odd[row][lane] = @weight(tap + 1, blend.before(i32(frame))).mul_add(sample, odd[row][lane])
       }
     }
   }

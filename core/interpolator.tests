@@ -58,7 +58,7 @@ fn frame_by_frame(input: [F32], start: Fraction, step: Step, size: Size) -> List
     blend = F32(at % (one / 256)) / F32(one / 256)
     var sums = [F32(0); 8]
     for tap in 0..32 {
-      weight = phase.slopes[tap].mul_add(blend, phase.weights[tap])
+      weight = (phase.slopes[tap] * F32(one / 256)).mul_add(blend, phase.weights[tap])
       sums[tap % 8] = weight.mul_add(input[at / one + tap], sums[tap % 8])
     }
 
