@@ -37,6 +37,8 @@ pub spec fn Stream.waiting_sample(self, number: Int) -> F32? {
 // This is the only call that allocates.
 pub fn Stream.new(settings: Settings = Settings {}) -> Stream {
   claim result.timeline.written == 0 and result.timeline.block_size() == settings.block_size
+  claim result.timeline.overruns == 0 and result.timeline.underruns == 0
+  claim identical(result.timeline, Timeline.new(settings))
 
   fresh = Timeline.new(settings)
   Stream { ring: Ring.new(history + fresh.capacity(), taps - 1), timeline: fresh }
@@ -51,9 +53,16 @@ pub fn Stream.write(edit self, samples: [F32], stamp: Duration) -> WriteReport {
   claim never frees
   claim @timeline.written == before.timeline.written + samples.size
   claim (result is :overrun(_)) == (before.timeline.waiting + samples.size > @timeline.capacity())
+  claim identical((@timeline, result), after_write(before.timeline, samples.size, stamp))
+
+  // An overrun costs all that was waiting, and the packet too if it could never fit.
+  spec refused = if samples.size > before.timeline.capacity() { samples.size } else { 0 }
   claim match result {
     :stored => @timeline.position() == before.timeline.position()
-    :overrun(lost) => @timeline.consumed == before.timeline.consumed + lost
+      and @has_counted(before, overruns: 0, underruns: 0, discarded: 0)
+    :overrun(lost) => lost == before.timeline.waiting + refused
+      and @timeline.consumed == before.timeline.consumed + lost
+      and @has_counted(before, overruns: 1, underruns: 0, discarded: lost)
   }
 
   // What's waiting is what was written, in order.
@@ -89,6 +98,15 @@ pub fn Stream.read(edit self, edit output: [F32]) -> ReadReport {
   claim @timeline.written == before.timeline.written
   claim (result is :underrun(_)) == not before.timeline.has_input_for(before.timeline.frames_due())
   claim if result is :starting(silence) { silence == output.size - before.timeline.frames_due() }
+  claim identical((@timeline, result), after_read(before.timeline))
+
+  // An underrun costs all that was waiting.
+  claim if result is :underrun(lost) {
+    lost == before.timeline.waiting
+      and @has_counted(before, overruns: 0, underruns: 1, discarded: lost)
+  } else {
+    @has_counted(before, overruns: 0, underruns: 0, discarded: 0)
+  }
 
   claim every number in @timeline.consumed..@timeline.written {
     identical(@waiting_sample(number), before.waiting_sample(number))
@@ -135,4 +153,28 @@ spec fn Stream.position_after(self, frames: Int) -> Int {
 
 spec fn is_silent(frames: [F32]) -> Bool {
   every frame in frames { frame == 0.0 }
+}
+
+// Whether the counts of faults, and of the samples that they cost, have gone up by just this much.
+spec fn Stream.has_counted(
+  self,
+  before: Stream,
+  overruns: Int,
+  underruns: Int,
+  discarded: Int,
+) -> Bool {
+  @timeline.overruns == before.timeline.overruns + overruns
+    and @timeline.underruns == before.timeline.underruns + underruns
+    and @timeline.discarded == before.timeline.discarded + discarded
+}
+
+// What a Timeline does by itself. These are for claims, which can't make a call that edits.
+fn after_write(take alone: Timeline, size: Size, stamp: Duration) -> (Timeline, WriteReport) {
+  report = alone.write(size, stamp)
+  (alone, report)
+}
+
+fn after_read(take alone: Timeline) -> (Timeline, ReadReport) {
+  report = alone.read()
+  (alone, report)
 }
