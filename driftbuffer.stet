@@ -8,7 +8,7 @@ pub module
 
 must only panic explicitly
 
-import ./core/interpolator { history, resample, taps }
+import ./core/interpolator { history, is_resampled, piece_sounds_the_same, resample, taps }
 import ./core/position { advance, max_frames, one }
 import ./core/ring { Ring }
 import ./core/settings
@@ -139,11 +139,25 @@ pub fn Stream.read(edit self, edit output: [F32]) -> ReadReport {
 inline fn play(ring: Ring, count: Size, start: Fraction, step: Step, edit output: [F32]) {
   require 1 <= output.size <= max_frames, ring.overlap == taps - 1
   require (start + (output.size - 1) * step) / one + taps <= count <= ring.size
+  claim is_resampled(output, ring.last(count), start, step)
 
   var filled: Size = 0
   while filled < output.size {
+    invariant filled <= output.size
+    invariant is_resampled(output[..filled], ring.last(count), start, step)
+
     (passed, fraction) = advance(start, step, filled)
-    filled += resample(ring.newest(count - passed), fraction, step, edit output[filled..])
+    piece = ring.newest(count - passed)
+    end = filled + resample(piece, fraction, step, edit output[filled..])
+    proof piece_sounds_the_same(
+      output[filled..end],
+      piece,
+      ring.last(count),
+      passed,
+      fraction,
+      step,
+    )
+    filled = end
   }
 }
 

@@ -90,6 +90,21 @@ pub spec fn is_resampled(frames: [F32], input: [F32], start: Int, step: Int) -> 
   }
 }
 
+// Frames that were resampled from a piece of some input are those of the whole, at that offset.
+pub proof fn piece_sounds_the_same(
+  frames: [F32],
+  piece: [F32],
+  whole: [F32],
+  offset: Int,
+  start: Int,
+  step: Int,
+) {
+  require 0 <= offset <= whole.size - piece.size
+  require identical(piece, whole[offset..offset + piece.size])
+  require is_resampled(frames, piece, start, step)
+  claim is_resampled(frames, whole, offset * one + start, step)
+}
+
 spec fn filtered(window: [F32], fraction: Int) -> F32 {
   require window.size == taps, 0 <= fraction < one
 

@@ -19,6 +19,15 @@ pub spec fn Ring.recent(self, age: Int) -> F32? {
   }
 }
 
+// The last `count` samples that were pushed, oldest first, in one piece.
+pub spec fn Ring.last(self, count: Int) -> [F32] {
+  require 0 <= count <= @size
+  claim result.size == count
+  claim every at in 0..count { identical(some(result[at]), @recent(count - 1 - at)) }
+
+  (@slots[@head..@size] + @slots[..@head])[@size - count..]
+}
+
 // Returns a ring that's full of silence.
 pub fn Ring.new(size: Size, overlap: Size) -> Ring {
   require 1 <= size <= 1 << 40, overlap <= size
