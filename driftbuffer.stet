@@ -25,9 +25,31 @@ pub type ReadReport = timeline.ReadReport
 pub type Fraction = position.Fraction
 pub type Step = position.Step
 
-// The ring has the samples that are waiting, and the interpolator's history before those.
-pub type Stream { pub readonly timeline: Timeline, ring: Ring }
+pub type Stream {
+  pub readonly timeline: Timeline,
+  ring: Ring,
+
+  // Every sample of the run so far, which only the proofs keep.
+  run: ProofOnly<List<F32>> = proof_only([]),
+}
   claim @ring.size == history + @timeline.capacity() and @ring.overlap == taps - 1
+  claim @timeline.waiting <= @run.size and @timeline.is_running == (@run.size > 0)
+
+  // The ring has the samples that are waiting, and the interpolator's history before those.
+  claim if @timeline.is_running {
+    identical(@ring.last(history + @timeline.waiting), @input()[@run.size - @timeline.waiting..])
+  }
+
+// All the samples that have been kept since the last fault.
+pub spec fn Stream.run_samples(self) -> [F32] { @run }
+
+// The read position, in units of 2^-32 samples from the first of the run.
+pub spec fn Stream.position_in_run(self) -> Int {
+  @timeline.position() - (@timeline.written - @run.size) * one
+}
+
+// What a run's frames are made from. Before its first sample there's only silence.
+pub spec fn Stream.input(self) -> [F32] { [F32(0); history] + @run }
 
 // The sample with this number, counting all that were ever written from 0, if it's still waiting.
 pub spec fn Stream.waiting_sample(self, number: Int) -> F32? {
@@ -39,6 +61,7 @@ pub fn Stream.new(settings: Settings = Settings {}) -> Stream {
   claim result.timeline.written == 0 and result.timeline.block_size() == settings.block_size
   claim result.timeline.overruns == 0 and result.timeline.underruns == 0
   claim identical(result.timeline, Timeline.new(settings))
+  claim result.run_samples().size == 0
 
   fresh = Timeline.new(settings)
   Stream { ring: Ring.new(history + fresh.capacity(), taps - 1), timeline: fresh }
@@ -51,6 +74,7 @@ pub fn Stream.write(edit self, samples: [F32], stamp: Duration) -> WriteReport {
 
   claim never allocates
   claim never frees
+  claim terminates
   claim @timeline.written == before.timeline.written + samples.size
   claim (result is :overrun(_)) == (before.timeline.waiting + samples.size > @timeline.capacity())
   claim identical((@timeline, result), after_write(before.timeline, samples.size, stamp))
@@ -77,12 +101,21 @@ pub fn Stream.write(edit self, samples: [F32], stamp: Duration) -> WriteReport {
     )
   }
 
+  // A packet goes on the end of the run. After an overrun it's all of a new one, from its start.
+  claim match result {
+    :stored => identical(@run_samples(), before.run_samples() + samples)
+      and @position_in_run() == before.position_in_run()
+    :overrun(_) => identical(@run_samples(), samples[refused..]) and @position_in_run() == 0
+  }
+
   was_running = @timeline.is_running
   report = @timeline.write(samples.size, stamp)
+  if report is :overrun(_) { @run = proof_only([]) }
   if @timeline.is_running {
     // Without this, a run's first frames would be blended with the end of the run before.
     if not was_running or report is :overrun(_) { @ring.push([F32(0); history]) }
     @ring.push(samples)
+    @run = proof_only(@run + samples)
   }
 
   report
@@ -95,6 +128,7 @@ pub fn Stream.read(edit self, edit output: [F32]) -> ReadReport {
 
   claim never allocates
   claim never frees
+  claim terminates
   claim @timeline.written == before.timeline.written
   claim (result is :underrun(_)) == not before.timeline.has_input_for(before.timeline.frames_due())
   claim if result is :starting(silence) { silence == output.size - before.timeline.frames_due() }
@@ -120,10 +154,20 @@ pub fn Stream.read(edit self, edit output: [F32]) -> ReadReport {
     :underrun(lost) => @timeline.consumed == before.timeline.consumed + lost and is_silent(output)
   }
 
+  // Each frame of sound is the run's signal at the read position. An underrun ends the run.
+  claim match result {
+    :played => before.sounds_like(output)
+    :starting(silence) => before.sounds_like(output[silence..])
+    :underrun(_) => @run_samples().size == 0 and @position_in_run() == 0
+  }
+
+  claim result is :underrun(_) or identical(@run_samples(), before.run_samples())
+
   count = history + @timeline.waiting
   start = @timeline.fraction
   step = @timeline.step()
   report = @timeline.read()
+  if report is :underrun(_) { @run = proof_only([]) }
   silence = match report {
     :played => 0
     :starting(frames) => frames
@@ -131,7 +175,14 @@ pub fn Stream.read(edit self, edit output: [F32]) -> ReadReport {
   }
 
   output[..silence].fill(0.0)
-  if silence < output.size { play(@ring, count, start, step, edit output[silence..]) }
+  if silence < output.size {
+    play(@ring, count, start, step, edit output[silence..])
+
+    spec passed = before.input().size - count
+    spec sound = output[silence..]
+    proof piece_sounds_the_same(sound, @ring.last(count), before.input(), passed, start, step)
+  }
+
   report
 }
 
@@ -159,6 +210,10 @@ inline fn play(ring: Ring, count: Size, start: Fraction, step: Step, edit output
     )
     filled = end
   }
+}
+
+spec fn Stream.sounds_like(self, frames: [F32]) -> Bool {
+  is_resampled(frames, @input(), @position_in_run(), @timeline.step())
 }
 
 spec fn Stream.position_after(self, frames: Int) -> Int {
