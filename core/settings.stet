@@ -53,7 +53,25 @@ pub data Design {
   tolerance: F64,
 }
 
+pub spec fn frames_in(settings: Settings, time: Duration) -> F64 {
+  time.float_seconds() * F64(settings.sample_rate)
+}
+
 pub fn Design.new(settings: Settings) -> Design {
+  claim never panics
+  claim result.block_size == settings.block_size
+
+  // This is what proved.stet needs, to show that the delay and the capacity are enough.
+  spec room = 2.0 * frames_in(settings, settings.call_jitter)
+    + 3.0 * frames_in(settings, settings.stamp_jitter + 1us)
+    + 89e-6 * result.settle_time
+    + 1.0
+  claim 39.0 * F64(settings.sample_rate) <= result.settle_time <= 2e13
+  claim 799.0 * F64(settings.block_size) <= result.settle_time
+  claim F64(result.delay)
+    >= 1.0009 * (F64(settings.block_size) + F64(settings.packet_size) + 16.0 + room)
+  claim F64(result.capacity) >= 1.0009 * (F64(result.delay) + room) + 1.9
+
   rate = F64(settings.sample_rate)
   packet = F64(settings.packet_size)
   call_jitter = settings.call_jitter.float_seconds() * rate
@@ -101,6 +119,9 @@ pub fn Design.new(settings: Settings) -> Design {
 }
 
 fn whole_frames(frames: F64) -> Size {
+  proved require 0.0 <= frames <= 1e11
+  claim frames <= F64(result) <= frames + 2.0
+
   frames.ceil().to_int(0, 1 << 39) else panic("the settings' ranges keep a size under 2^39")
 }
 
@@ -118,5 +139,20 @@ pub fn Settings.tolerance(self) -> Duration { @duration_of(Design.new(self).tole
 
 // Rounds up to a microsecond.
 fn Settings.duration_of(self, frames: F64) -> Duration {
-  (frames * 1e6 / F64(@sample_rate)).ceil().to_int_clamped() * 1us
+  claim if 39.0 * F64(@sample_rate) <= frames <= 2e13 {
+    result >= 0s and F64(result.micros()) * F64(@sample_rate) <= frames * 1.01e6
+  }
+
+  exact = frames * 1e6 / F64(@sample_rate)
+  micros = exact.ceil().to_int_clamped()
+  spec is_long = 39.0 * F64(@sample_rate) <= frames <= 2e13
+  prove if is_long {
+    1e6 <= exact <= 3e19 and exact * F64(@sample_rate) <= frames * 1.001e6
+  }
+
+  prove if is_long { micros >= 0 }
+  prove if is_long { F64(micros) <= exact * 1.001 }
+  prove if is_long { 0 <= (micros * 1us).micros() <= micros }
+  prove if is_long { F64((micros * 1us).micros()) <= exact * 1.002 }
+  micros * 1us
 }

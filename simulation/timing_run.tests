@@ -99,6 +99,7 @@ fn any_settings(edit rng: random.Rng) -> Settings {
 }
 
 // Like `run_until`, but checks at every block, settled or not, that the stream is on course.
+// proved.stet shows that there can then be no fault, so keep this limit within its `max_lag`.
 fn TimingRun.run_on_course(edit self, settings: Settings, end: Duration) {
   limit = 2.0 * settings.stamp_jitter.float_seconds()
     + @frame_period
