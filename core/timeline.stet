@@ -105,10 +105,14 @@ pub spec fn Timeline.has_input_for(self, frames: Int) -> Bool {
   frames == 0 or (@position() + (frames - 1) * @step()) / one + lookahead < @written
 }
 
+// The frames until a sound that was heard at this time should play.
+spec fn Timeline.due_in(self, stamp: Duration) -> F64 {
+  F64(stamp.micros()) * @design.frames_per_microsecond + F64(@design.delay - @frames_read)
+}
+
 // How many more samples are waiting than should be, if the last of them has this stamp.
 spec fn Timeline.surplus(self, stamp: Duration) -> F64 {
-  due = F64(stamp.micros()) * @design.frames_per_microsecond + F64(@design.delay - @frames_read)
-  F64(@waiting) - in_samples(@fraction) - (due - F64(@lead_in)) * @dll.ratio
+  F64(@waiting) - in_samples(@fraction) - (@due_in(stamp) - F64(@lead_in)) * @dll.ratio
 }
 
 pub fn Timeline.new(settings: Settings = Settings {}) -> Timeline {
@@ -137,6 +141,12 @@ pub inline fn Timeline.write(edit self, size: Size, stamp: Duration) -> WriteRep
       and @position() == (old @consumed + lost) * one
       and @discarded == old @discarded + lost
       and @overruns == old @overruns + 1
+  }
+
+  // A run's first sample plays when it's due, to the nearest frame, or at once if that has passed.
+  claim if @is_running and (not old @is_running or result is :overrun(_)) {
+    wait = @due_in(stamp) - F64(size)
+    if -1e12 <= wait <= 1e12 { (F64(@lead_in) - max(wait, 0.0)).abs() <= 0.51 }
   }
 
   // The loop is told of each packet that's added to a run, and starts again after an overrun.
