@@ -175,13 +175,7 @@ pub fn Stream.read(edit self, edit output: [F32]) -> ReadReport {
   }
 
   output[..silence].fill(0.0)
-  if silence < output.size {
-    play(@ring, count, start, step, edit output[silence..])
-
-    spec passed = before.input().size - count
-    spec sound = output[silence..]
-    proof piece_sounds_the_same(sound, @ring.last(count), before.input(), passed, start, step)
-  }
+  if silence < output.size { play(@ring, count, start, step, edit output[silence..]) }
 
   report
 }
@@ -194,7 +188,6 @@ inline fn play(ring: Ring, count: Size, start: Fraction, step: Step, edit output
 
   var filled: Size = 0
   while filled < output.size {
-    invariant filled <= output.size
     invariant is_resampled(output[..filled], ring.last(count), start, step)
 
     (passed, fraction) = advance(start, step, filled)

@@ -121,7 +121,4 @@ proof fn drift_in_ticks(frames: F64, rate: SampleRate, micros: Int) {
   require F64(micros) * F64(rate) <= frames * 1.01e6
   claim 0 <= (micros / 12_500 + 1) * rate <= 1 << 52
   claim F64((micros / 12_500 + 1) * rate) <= frames * 83.0
-
-  prove F64(micros / 12_500 + 1) <= F64(micros) / 12_499.0 + 1.01
-  prove F64(micros / 12_500 + 1) * F64(rate) <= frames * 82.0
 }

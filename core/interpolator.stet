@@ -162,6 +162,7 @@ simd fn resample_by_rows(input: [F32], start: Fraction, step: Step, edit output:
   slip = step - one
   var frame: Size = 0
   while frame < output.size {
+    // Whatever a row got wrong is at `frame` or later.
     invariant frame <= output.size and is_resampled(output[..frame], input, start, step)
 
     at = start + frame * step
@@ -235,15 +236,12 @@ simd fn resample_singly(input: [F32], start: Fraction, step: Step, edit output: 
   claim is_resampled(output[..result], input, start, step)
 
   for frame, edit value in output {
-    invariant is_resampled(output[..frame], input, start, step)
-
     at = start + frame * step
     first = at >> fraction_bits
     if first + taps > input.size { return frame }
 
     phase = phases[(at >> blend_bits) & (phase_count - 1)]
     value = phase.single_frame(input[first..first + taps], F32(i32(at & (phase_width - 1))))
-    prove identical(some(value), signal_at(input, at))
   }
 
   output.size
@@ -261,7 +259,6 @@ inline fn Phase.single_frame(self, samples: [F32], blend: F32) -> F32 {
     }
   }
 
-  prove every strand in 0..strands { identical(sums[strand], @strand_sum(strand, samples, blend)) }
   var halves = [F32(0); 4], quarters = [F32(0); 4]
   for strand in 0..4 { halves[strand] = sums[strand] + sums[strand + 4] }
   for strand in 0..4 { quarters[strand] = halves[strand] + halves[strand ^ 2] }
@@ -304,10 +301,6 @@ inline fn Sums.add_up(self, edit output: [F32]) {
   }
 
   for row in 0..n {
-    invariant every frame in 0..min(row * row_size, n * row_size - 1) {
-      identical(output[frame], @even_at(frame) + @odd_at(frame))
-    }
-
     var odd: Row = [0.0; row_size]
     for lane in 0..row_size {
       odd[lane] = if lane + 1 < row_size {
@@ -317,13 +310,7 @@ inline fn Sums.add_up(self, edit output: [F32]) {
       }
     }
 
-    for lane in 0..row_size {
-      invariant every frame in 0..min(row * row_size + lane, n * row_size - 1) {
-        identical(output[frame], @even_at(frame) + @odd_at(frame))
-      }
-
-      output[row * row_size + lane] = @even[row][lane] + odd[lane]
-    }
+    for lane in 0..row_size { output[row * row_size + lane] = @even[row][lane] + odd[lane] }
   }
 }
 

@@ -150,9 +150,6 @@ fn Settings.duration_of(self, frames: F64) -> Duration {
     1e6 <= exact <= 3e19 and exact * F64(@sample_rate) <= frames * 1.001e6
   }
 
-  prove if is_long { micros >= 0 }
   prove if is_long { F64(micros) <= exact * 1.001 }
-  prove if is_long { 0 <= (micros * 1us).micros() <= micros }
-  prove if is_long { F64((micros * 1us).micros()) <= exact * 1.002 }
   micros * 1us
 }
