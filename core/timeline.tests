@@ -309,3 +309,21 @@ test "lanes refuse a timeline that's unsettled, or that has other settings" {
   odd = each(Timeline.new(slow), settled(Settings { ..slow, call_jitter: 9ms }))
   expect TimelineLanes.new([usual, usual, odd, usual], 100) is none
 }
+
+test "lanes refuse a settled timeline whose first sample isn't due yet" {
+  var early = Timeline.new(slow)
+  expect early.write(100, 1h) == :stored
+  while not early.is_settled() { expect early.read() == :starting(100) }
+  expect TimelineLanes.new([early; lane_count], 100) is none
+}
+
+test "lanes refuse a timeline that holds too many samples for a float to count exactly" {
+  size = 1 << 21
+  var large = Timeline.new(Settings { ..slow, block_size: size, packet_size: size })
+  while not large.is_settled() {
+    expect large.read() is not :underrun(_)
+    expect large.write(size, (large.written + size) * 1ms) == :stored
+  }
+
+  expect large.lead_in == 0 and TimelineLanes.new([large; lane_count], size) is none
+}
