@@ -8,6 +8,9 @@
   that came later. So rule 1 is for any jitter within the limit, and rule 2 is for jitter that
   averages zero and is independent from packet to packet.
 - **Is a sample that's thrown away "consumed"?** We say yes, and count those separately as well.
+- **May a hydrophone start before the master clock?** The spec doesn't say. Nothing is read before
+  time 0, so no capacity could hold all of that sound. We count it as beyond the limits: any overrun
+  is reported, and the stream then settles.
 
 ## Rules that must always hold
 1. While drift and jitter are within the limits, I never lose a sample or hear one twice, and the

@@ -37,6 +37,7 @@ place of its samples, and makes the same decisions.
 - Take any known, fixed delay of a hydrophone's, such as its cable's, off its time stamps.
 - If you know that a packet was lost, write as much silence in its place. If you don't, the stream
   is out of step until the loop has made up the gap.
+- Start the master clock first. Sound from before its time 0 can be more than a stream holds.
 - After an overrun or an underrun, a stream starts again by itself, and has to settle again.
 - A stream has no lock. If one thread writes and another reads, keep it in a locked type.
 
@@ -87,31 +88,49 @@ With only AVX2, `live` and `weeks` take 1.5 to 1.8 times as long, and give the s
 with the default settings takes 12 KB, and all streams share one table of 64 KB.
 
 ## How sure it is
+A *run* is all the samples that a stream has kept since it began, or since its last fault.
+
 Proved, for any calls at all:
 - The samples written always equal those consumed plus those waiting. Those that a fault throws away
   count as consumed.
 - The samples that are waiting are the ones that were written, in order.
 - Apart from a reported fault, a write leaves the read position alone, and a read moves it by
   exactly one step for each frame of sound. A step is within 1,000 ppm of one sample.
+- Each frame of sound is exactly the filter's sum over the run's 32 samples around the read position,
+  with silence before the run's first. So nothing is heard from before a fault, no sample affects a
+  frame that's further off, and neither the ring's end nor resampling frames side by side changes a
+  value. The proof takes the filter's weights, and how they're blended, as given.
 - A write reports an overrun exactly when its packet doesn't fit. Once there's been a packet, a read
-  reports an underrun exactly when it lacks a sample that it needs. Each says how many samples were
-  thrown away.
+  reports an underrun exactly when it lacks a sample that it needs. Each says exactly how many
+  samples were thrown away, and `overruns`, `underruns` and `discarded` go up by just what's
+  reported.
 - Frames that are reported as silent are silent.
-- Writing and reading never allocate or free.
-- No index or sum in the package goes out of range, except that a stream panics after 2^56 samples
-  or frames.
+- A `Stream` has the same reports, counts and timing as a `Timeline` that's given the same calls.
+- A `Timeline`'s float copies of its counts, and its loop's gains, are never stale. Its loop measures
+  each packet that's added to a run, steers once a block, and starts again after a fault. That says
+  nothing about how well it steers.
+- Writing and reading always end, and never allocate or free.
+- No index or sum in the package goes out of range, with any settings, except that a stream panics
+  after 2^56 samples or frames.
+
+Proved for any settings, in proved.stet, but only while a stream is *on course*:
+- Within the limits, each packet fits and each block has its samples, so there's no fault. On course
+  means that sound plays no further from its proper time than twice `stamp_jitter`, plus a frame,
+  plus 80 ppm of the settle time. That's 3.7 ms with the default settings.
 
 Only tested:
-- That there's no fault within the limits, that streams settle on time and stay within the
-  tolerance, and that they recover from stalls and lost packets. The tests simulate nine shapes of
-  settings, with random drift and jitter, and with both swinging between their limits.
-- The values that come out. The interpolator is compared with a plain version and with exact tones,
-  and the stream with one that has no ring, which also shows that nothing is heard from before a
-  fault.
-- That the fast paths change no answer. Frames that are resampled side by side have the same bits as
-  single ones, a `Timeline` agrees with a plain one, and timing runs in lanes end as they would
-  alone.
+- That the loop keeps a stream on course, settles on time and stays within the tolerance. The tests
+  use random drift and jitter, and for staying on course, both swinging between their limits. They
+  draw settings from the whole of each range, but leave out those that take over 60,000 blocks or
+  packets to settle. Nine fixed shapes of settings are also tested for faults and alignment.
+- That a stream recovers from stalls and lost packets, and that a master clock that's a century old
+  costs under a microsecond. Stamps are measured in floats, so that grows with the clock's age.
+- That the filter's weights give the true sound. It's compared with a plain version and with exact
+  tones.
+- That a NaN does show in each of the 32 or so frames around it.
+- The loop's own arithmetic, which agrees to the bit with a plain version's, and that its float copy
+  of the step is exact.
+- That timing runs in lanes, which only `weeks` uses, end as they would alone.
 
 Checked on every call: that settings are in their ranges, and that a read is given exactly one
-block. Breaking either is a panic. Setup also checks the sizes that it works out, which the tests
-show to fit at the extremes of the settings.
+block. Breaking either is a panic.
