@@ -218,6 +218,18 @@ test "it recovers from a stalled writer, a stalled reader or lost packets" {
   expect run.faults() == faults and run.timeline.is_settled() and run.stayed_aligned(Settings {})
 }
 
+test "a reader that catches up after a long stall isn't told that it's settled too soon" {
+  stall = each(10s, 45s)
+  var run = TimingRun.new(Settings {}, Conditions { drift_ppm: each(-200.0, 200.0) })
+  run.run_until(50s)
+  while run.hydrophone.packet_by((50s + stall).float_seconds()) is some(packet) {
+    _ = run.timeline.write(packet.size, packet.stamp)
+  }
+
+  run.run_until(50s + stall + 41s)
+  expect run.timeline.is_settled() and run.stayed_aligned(Settings {})
+}
+
 test "one wild time stamp unsettles it, and it settles again" {
   var run = TimingRun.new(Settings {}, Conditions { drift_ppm: each(-200.0, 200.0) })
   run.run_until(50s)
