@@ -218,16 +218,57 @@ test "it recovers from a stalled writer, a stalled reader or lost packets" {
   expect run.faults() == faults and run.timeline.is_settled() and run.stayed_aligned(Settings {})
 }
 
+type Mishap = stalled_reader | stalled_writer | outage
+
+// Afterward, whichever side stalled catches up. An outage's packets never come.
+fn TimingRun.suffer(edit self, mishap: Mishap, length: Duration) {
+  end = F64(@timeline.frames_read) * @frame_period + length.float_seconds()
+  if mishap is :stalled_reader {
+    while @hydrophone.packet_by(end) is some(packet) {
+      _ = @timeline.write(packet.size, packet.stamp)
+    }
+  } else {
+    while F64(@timeline.frames_read) * @frame_period < end { _ = @timeline.read() }
+  }
+
+  // It lasts until there's an underrun. A shorter one is a jump in timing, which can go unnoticed.
+  if mishap is :outage {
+    while @timeline.is_running { _ = @timeline.read() }
+    while @hydrophone.packet_by(end) is not none {}
+  }
+}
+
 test "a reader that catches up after a long stall isn't told that it's settled too soon" {
   stall = each(10s, 45s)
   var run = TimingRun.new(Settings {}, Conditions { drift_ppm: each(-200.0, 200.0) })
   run.run_until(50s)
-  while run.hydrophone.packet_by((50s + stall).float_seconds()) is some(packet) {
-    _ = run.timeline.write(packet.size, packet.stamp)
-  }
-
+  run.suffer(:stalled_reader, stall)
   run.run_until(50s + stall + 41s)
   expect run.timeline.is_settled() and run.stayed_aligned(Settings {})
+}
+
+test "whatever stalls, and for however long, it's aligned whenever it says that it's settled" (
+  seed: u32,
+  drift_ppm: DriftPpm,
+  calls: CallJitter,
+  mishaps: [Mishap; 2],
+) {
+  var rng = random.new(seed)
+  settings = any_settings(edit rng)
+  settle_time = settings.settle_time()
+  var run = TimingRun.new(settings, Conditions { seed, drift_ppm: F64(drift_ppm), calls })
+  var now = 0s
+  for mishap in mishaps {
+    now += settle_time / 1000 * any_magnitude(edit rng, 1500)
+    run.run_until(now)
+    length = settle_time / 1000 * any_magnitude(edit rng, 1500)
+    run.suffer(mishap, length)
+    now += length
+  }
+
+  // A run that begins overdue has to work that off, before its settle time starts to count.
+  run.run_until(now + settle_time * 4)
+  expect run.timeline.is_settled() and run.stayed_aligned(settings)
 }
 
 test "one wild time stamp unsettles it, and it settles again" {
