@@ -37,4 +37,5 @@
   it fits.
 - Samples aren't inspected, so a NaN spreads to the 32 or so frames around it, and no further.
 - Time is counted in frames read, so a reader that falls behind has to read every block it missed.
+  If the stream overran, those blocks are silent, and don't count toward its settle time.
 - Rates, blocks and packets go up to 2^24, and each jitter up to 10 s.

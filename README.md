@@ -107,8 +107,8 @@ Proved, for any calls at all:
 - Frames that are reported as silent are silent.
 - A `Stream` has the same reports, counts and timing as a `Timeline` that's given the same calls.
 - A `Timeline`'s float copies of its counts, and its loop's gains, are never stale. Its loop measures
-  each packet that's added to a run, steers once a block, and starts again after a fault. That says
-  nothing about how well it steers.
+  each packet that's added to a run, steers once a block while the run is playing or about to, and
+  starts again after a fault. That says nothing about how well it steers.
 - Writing and reading always end, and never allocate or free.
 - No index or sum in the package goes out of range, with any settings, except that a stream panics
   after 2^56 samples or frames.

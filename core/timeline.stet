@@ -233,11 +233,12 @@ pub inline fn Timeline.read(edit self) -> ReadReport {
     @lead_in == max(old @lead_in - @block_size(), 0) and @is_running == old @is_running
   }
 
-  // The loop steers once for each block of a run, and starts again after an underrun.
+  // The loop steers once a block while a run is playing or about to, and starts again after an
+  // underrun.
   claim identical(@design, old @design)
   claim if result is :underrun(_) {
     identical(@dll, Dll.new(@design)) and not @is_running
-  } else if @is_running {
+  } else if @is_running and @lead_in <= @capacity() {
     identical(@dll, (old @dll).after_steering(@design))
   } else {
     identical(@dll, old @dll)
@@ -283,9 +284,13 @@ fn Timeline.read_near_edge(edit self) -> ReadReport {
   @fraction = fraction
   @lead_in -= silence
   @gauge = Gauge.new(@design.delay - @frames_read, @lead_in, fraction)
-  @dll.steer(@design)
+  if not @is_far_from_playing() { @dll.steer(@design) }
   if silence > 0 { :starting(silence) } else { :played }
 }
+
+// A lead-in this long is beyond the limits, as when the reader is catching up after a stall. No
+// packets could come to match it, so the loop waits, or it would settle without having measured.
+fn Timeline.is_far_from_playing(self) -> Bool { @lead_in > @design.capacity }
 
 // Ends the run, and returns how many samples that cost.
 inline fn Timeline.interrupt(edit self) -> Size {
@@ -312,8 +317,8 @@ pub fn Timeline.capacity(self) -> Size { @design.capacity }
 // The frames in each read.
 pub fn Timeline.block_size(self) -> ChunkSize { @design.block_size }
 
-// Whether the run has lasted the settle time since it began, or since its timing last jumped by
-// more than the limits allow. It can't tell that the limits were kept.
+// Whether the settle time has passed since the run was about to play, and since its timing last
+// jumped by far more than the limits allow. It can't tell that the limits were kept.
 pub fn Timeline.is_settled(self) -> Bool { @dll.is_settled(@design) }
 
 // How far the read position moves for each frame of the next block, in units of 2^-32 samples.

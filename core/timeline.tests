@@ -179,6 +179,8 @@ fn PlainTimeline.read(edit self) -> ReadReport {
   @run.waiting -= end / one
   @run.fraction = end % one
   @run.lead_in -= silence
+  if @run.lead_in > @design.capacity { return :starting(block) }
+
   @run.age = if @run.error.abs() > @design.lock_threshold { 0.0 } else { @run.age + F64(block) }
   correction = @run.drift + 6.0 * @agility() * @run.error
   if correction.abs() < in_samples(max_correction) {
@@ -310,10 +312,13 @@ test "lanes refuse a timeline that's unsettled, or that has other settings" {
   expect TimelineLanes.new([usual, usual, odd, usual], 100) is none
 }
 
-test "lanes refuse a settled timeline whose first sample isn't due yet" {
+test "a timeline whose first sample isn't due yet doesn't settle, and lanes refuse it" {
   var early = Timeline.new(slow)
   expect early.write(100, 1h) == :stored
-  while not early.is_settled() { expect early.read() == :starting(100) }
+  while early.lead_in > 100 {
+    expect early.read() == :starting(100) and not early.is_settled()
+  }
+
   expect TimelineLanes.new([early; lane_count], 100) is none
 }
 

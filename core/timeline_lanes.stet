@@ -29,7 +29,7 @@ pub type TimelineLanes {
   largest_correction: Lanes = [0.0; lane_count],
 }
 
-// Returns none unless all the timelines have the same settings, and are settled and playing.
+// Returns none unless all the timelines have the same settings, and are settled, and so playing.
 pub fn TimelineLanes.new(
   timelines: [Timeline; lane_count],
   packet_size: ChunkSize,
@@ -37,9 +37,7 @@ pub fn TimelineLanes.new(
   design = timelines[0].design
   if design.capacity >= exact_samples { return none }
   for timeline in timelines {
-    if timeline.design != design or not timeline.is_settled() or timeline.lead_in > 0 {
-      return none
-    }
+    if timeline.design != design or not timeline.is_settled() { return none }
   }
 
   TimelineLanes {
