@@ -116,7 +116,8 @@ Proved, for any calls at all:
 Proved for any settings, in proved.stet, but only while a stream is *on course*:
 - Within the limits, each packet fits and each block has its samples, so there's no fault. On course
   means that sound plays no further from its proper time than twice `stamp_jitter`, plus a frame,
-  plus 80 ppm of the settle time. That's 3.7 ms with the default settings.
+  plus 80 ppm of the settle time. That's 3.7 ms with the default settings. A first packet that's
+  within `packet_size` always fits.
 
 Only tested:
 - That the loop keeps a stream on course, settles on time and stays within the tolerance. The tests

@@ -75,6 +75,14 @@ pub proof fn a_packet_fits(settings: Settings, timeline: Timeline, truth: Truth)
   sizes_cover_the_leeway(settings)
 }
 
+// A stream isn't on course until it has had a packet, but till then nothing is waiting.
+pub proof fn a_first_packet_fits(settings: Settings, timeline: Timeline) {
+  require has_settings(timeline, settings), not timeline.is_running
+  claim timeline.waiting + settings.packet_size <= timeline.capacity()
+
+  sizes_cover_the_leeway(settings)
+}
+
 // A read underruns only if it lacks input.
 pub proof fn a_block_has_its_samples(settings: Settings, timeline: Timeline, truth: Truth) {
   require has_settings(timeline, settings), truth.read_at <= truth.written_at

@@ -84,6 +84,9 @@ pub type Timeline {
   claim @discarded <= @consumed and @waiting <= @design.capacity
   claim if @is_running { @written > 0 } else { @waiting == 0 and @fraction == 0 and @lead_in == 0 }
 
+  // A count of faults can't overflow before the count of samples or frames does.
+  claim @overruns <= @discarded and @underruns <= @frames_read
+
   // The gains and the gauge are never stale. Outside a run nothing reads the gauge.
   claim @dll.has_gains_for_its_age(@design)
   claim if @is_running {
@@ -190,8 +193,8 @@ fn Timeline.write_outside_run(edit self, size: Size, stamp: Duration) -> WriteRe
 
   var report = WriteReport.stored
   if @waiting + size > @design.capacity {
-    @overruns += 1
     report = :overrun(@interrupt())
+    @overruns += 1
   }
 
   // The new run begins on target. A packet that's already overdue starts at once.

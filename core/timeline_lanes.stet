@@ -98,6 +98,7 @@ pub fn TimelineLanes.outcome(self, lane: Lane, original: Timeline) -> Timeline? 
   waiting = try @unplayed[lane].ceil().to_int(0, original.design.capacity)
   fraction = try ((F64(waiting) - @unplayed[lane]) * F64(one)).to_int(0, one - 1)
   if not original.is_running or written - waiting < original.consumed { return none }
+  if frames_read < original.frames_read { return none }
 
   Timeline {
     ..original,
