@@ -64,6 +64,10 @@ The tolerance needs the stamps' errors to average zero and be independent, since
 a packet that's always late from a sound that came later. It's a statistical bound, worked out for
 about one miss in 10^10 moments. Better stamps tighten it: ±10 µs gives 13 µs.
 
+The loop has to slow down once a block, a packet and twice `call_jitter` come to over 50 ms, so check
+`settle_time()` and `tolerance()` for your own settings. A `call_jitter` of 300 ms gives 505 s and
+864 µs.
+
 ## Programs
 ```sh
 stet build demo/main.stet -o tmp/demo && tmp/demo        # two hydrophones and a click: start here

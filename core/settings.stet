@@ -26,7 +26,8 @@ pub data Settings {
   stamp_jitter: Jitter = 250us,
 
   // How far a call may be, either way, from its time. For a write that's its time stamp, and for a
-  // read it's the time of the block's first frame. This adds delay, but doesn't affect alignment.
+  // read it's the time of the block's first frame. This adds delay. A large one also slows the
+  // loop, as large blocks and packets do, which shows in `settle_time()` and `tolerance()`.
   call_jitter: Jitter = 5ms,
 }
 

@@ -10,10 +10,15 @@ test "better time stamps give a tighter tolerance" {
   expect Settings { stamp_jitter: 10us }.tolerance() == 13us
 }
 
-test "a late call costs delay, and not alignment" {
+test "a slightly late call costs delay, and not alignment" {
   prompt = Settings { call_jitter: 0s }
   expect prompt.delay_frames() < Settings {}.delay_frames()
   expect prompt.tolerance() == Settings {}.tolerance()
+}
+
+test "a very late call slows the loop, and so costs alignment too" {
+  loose = Settings { call_jitter: 300ms }
+  expect loose.settle_time().seconds() == 505 and loose.tolerance() == 864us
 }
 
 test "any settings leave room for a block and a packet" (settings: Settings) {
