@@ -58,7 +58,7 @@ Within those:
 | Delay | 2,213 frames (46 ms) | `delay_frames()` |
 | Time to settle | 40 s | `settle_time()` |
 | Any two settled streams are within | **132 µs**, or 20 cm of water | `tolerance()` |
-| Error of the interpolation | -90 dB, up to 0.4 of the sample rate | |
+| Error of the interpolation | -89.9 dB, up to 0.4 of the sample rate | |
 
 The tolerance needs the stamps' errors to average zero and be independent, since a stream can't tell
 a packet that's always late from a sound that came later. It's a statistical bound, worked out for

@@ -1,7 +1,7 @@
 // Works out the signal between its samples, with a Kaiser-windowed sinc of 32 taps.
 //
 // The taps are tabulated for 256 evenly spaced fractions, and blended in a straight line between
-// those. Up to 0.4 of the sample rate, the error is at least 90 dB below the signal.
+// those. Up to 0.4 of the sample rate, the error is at least 89.9 dB below the signal.
 
 import math { pi }
 

@@ -39,15 +39,22 @@ test "it agrees with the plain version" (seed: u16, start: Fraction, step: Step)
 }
 
 // In 1,100 frames the position goes through every fraction, and on to the next sample.
-test "a tone of up to 0.4 of the sample rate is right to 90 dB" {
-  radians = tau * F64(each(0..=40)) / 100.0
-  step = one + each(-max_correction, max_correction)
+fn expect_true_tone(cycles_per_sample: F64, step: Step, limit: F64) {
+  radians = tau * cycles_per_sample
   input = List.filled_by(1140, index => F32((radians * F64(index - history) + 1.0).sin()))
   var output = List.filled(1100, F32(0))
   expect resample(input, 0, step, edit output) == output.size
   for frame, value in output {
-    expect F64(value).is_near((radians * F64(frame * step) / F64(one) + 1.0).sin(), 3.16e-5)
+    expect F64(value).is_near((radians * F64(frame * step) / F64(one) + 1.0).sin(), limit)
   }
+}
+
+test "a tone at any hundredth of the sample rate, up to 0.4, is right to 90 dB" {
+  expect_true_tone(F64(each(0..=40)) / 100.0, one + each(-max_correction, max_correction), 3.16e-5)
+}
+
+test "the worst tones, which are near 0.383 of the sample rate, are right to 89.9 dB" {
+  expect_true_tone(F64(each(3700..=4000)) / 10_000.0, one + max_correction, 3.198e-5)
 }
 
 // This looks up each frame's phase by itself. `resample` has to give the very same bits.
