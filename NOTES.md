@@ -1,6 +1,15 @@
 # Notes
 
 ## Open questions
+- **Should a small jump in timing unsettle a stream?** One of up to 1.6 ms (with the default
+  settings), such as 75 samples that are lost without the caller knowing, is beyond the limits but
+  goes unnoticed. The stream says that it's settled while it's up to 12 times the tolerance out. A
+  finer test would notice, but stamps that are within their limit and don't average zero would then
+  unsettle it too.
+- **Should sound that's overdue be played late, or thrown away?** We play it, as when a stalled
+  writer sends its backlog. The stream can then overrun seconds after the calls are back within the
+  limits, and take 70 s to settle in place of 40. Throwing it away would avoid both, but `write`
+  would need a new report for that loss.
 - **What does a caller know about a packet?** The spec doesn't say. A bare fill level jumps by a
   packet at a time, so it can't place a stream more finely than half a packet. We ask for the
   master clock's time with each write, and measure the fill level at that time.
@@ -31,7 +40,7 @@
   after it.
 - A run's first sample plays one delay after it was heard, or at once if that time has passed.
 - A fault makes the loop forget the drift. A jump in timing that causes no fault makes it unsettled
-  until a settle time after the jump is worked off, but one of under about 1.2 ms (with the default
+  until a settle time after the jump is worked off, but one of under about 1.6 ms (with the default
   settings) is worked off without that.
 - An empty packet changes nothing. A packet over `packet_size` is beyond the limits, but is kept if
   it fits.

@@ -35,10 +35,14 @@ and `drift_ppm()`. A `Timeline` by itself is the timing-only run: it takes each 
 place of its samples, and makes the same decisions.
 
 - Take any known, fixed delay of a hydrophone's, such as its cable's, off its time stamps.
-- If you know that a packet was lost, write as much silence in its place. If you don't, the stream
-  is out of step until the loop has made up the gap.
+- If you know that a packet was lost, write as much silence in its place, with the stamp that it
+  would have had. Make `call_jitter` cover the time that it takes you to find out. If you write
+  nothing, the stream is out of step until the loop has made up the gap.
+- `is_settled()` can't tell that the limits were kept. With the default settings it misses a gap of
+  up to 1.6 ms, and takes a moment to notice a longer one.
 - Start the master clock first. Sound from before its time 0 can be more than a stream holds.
-- After an overrun or an underrun, a stream starts again by itself, and has to settle again.
+- After an overrun or an underrun, a stream starts again by itself, and has to settle again. If
+  it starts on sound that's overdue, that takes longer, and it may overrun on the way.
 - A stream has no lock. If one thread writes and another reads, keep it in a locked type.
 
 ## The limits
@@ -128,8 +132,10 @@ Only tested:
   use random drift and jitter, and for staying on course, both swinging between their limits. They
   draw settings from the whole of each range, but leave out those that take over 60,000 blocks or
   packets to settle. Nine fixed shapes of settings are also tested for faults and alignment.
-- That a stream recovers from stalls and lost packets, and that a master clock that's a century old
-  costs under a microsecond. Stamps are measured in floats, so that grows with the clock's age.
+- That a stream recovers from stalls and lost packets, and that after a stall or an underrun it's
+  aligned whenever it says that it's settled.
+- That a master clock that's a century old costs under a microsecond. Stamps are measured in floats,
+  so that grows with the clock's age.
 - That the filter's weights give the true sound. It's compared with a plain version and with exact
   tones.
 - That a NaN does show in each of the 32 or so frames around it.

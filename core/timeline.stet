@@ -5,7 +5,8 @@
 //
 // A *run* is a stretch of input that's played without a break. It begins with a packet, and lasts
 // until an overrun or an underrun. That throws away what's waiting, and the next packet to be
-// kept begins a new run at the right time, so a fault doesn't leave the stream out of step.
+// kept begins a new run at the right time. If that has passed, the run begins late, and the loop
+// has to work that off.
 
 part timeline_lanes
 

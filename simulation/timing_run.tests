@@ -284,6 +284,23 @@ test "one wild time stamp unsettles it, and it settles again" {
   expect run.timeline.is_settled() and run.faults() == 0 and run.stayed_aligned(Settings {})
 }
 
+test "a jump in timing of 1.7 ms unsettles it, but one of 1.6 ms goes unnoticed" {
+  jump = each(1600us, 1700us)
+  sign = each(-1, 1)
+  var run = TimingRun.new(Settings {}, Conditions {})
+  run.run_until(50s)
+  for _ in 0..500 {
+    now = run.next_read_time()
+    while run.hydrophone.packet_by(now) is some(packet) {
+      expect run.timeline.write(packet.size, packet.stamp + sign * jump) == :stored
+    }
+
+    expect run.timeline.read() == :played
+  }
+
+  expect run.timeline.is_settled() == (jump == 1600us)
+}
+
 test "an hour of the dozen is within the limits, and aligned" {
   var run = TimingRun.new(Settings {}, dozen[each(0..12)])
   expect run.hydrophone.drift.abs() <= 200.0001e-6
