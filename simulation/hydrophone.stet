@@ -97,6 +97,13 @@ pub inline fn Hydrophone.packet_by(edit self, time: F64) -> Packet? {
   packet
 }
 
+// Makes every packet from the pending one on this much later, as when samples go missing unnoticed.
+pub fn Hydrophone.jump(edit self, distance: Duration) {
+  @pending.start += distance.float_seconds()
+  @pending.stamp += distance
+  @pending.written_at += distance.float_seconds()
+}
+
 // Returns when the block that starts at this frame is read.
 pub inline fn Hydrophone.read_time(edit self, frame: Size) -> F64 {
   F64(frame) / @rate - @write_lateness()

@@ -18,6 +18,11 @@ table Setup   | settings: Settings {
 
 type DriftPpm = Int where -200 <= it <= 200
 
+fn TimingRun.forget_lags(edit self) {
+  @least_lag = F64.infinity()
+  @most_lag = -F64.infinity()
+}
+
 // Two streams are within the tolerance of each other if each is within half of it of the master.
 fn TimingRun.stayed_aligned(self, settings: Settings) -> Bool {
   limit = settings.tolerance().float_seconds() / 2.0
@@ -210,8 +215,7 @@ test "it recovers from a stalled writer, a stalled reader or lost packets" {
   if seconds >= 0.1 { expect run.faults() > 0 }
   expect not run.timeline.is_settled() or (run.faults() == 0 and run.lag().abs() < 66e-6)
 
-  run.least_lag = F64.infinity()
-  run.most_lag = -F64.infinity()
+  run.forget_lags()
   run.run_until(54s)
   faults = run.faults()
   run.run_until(130s)
@@ -299,6 +303,63 @@ test "a jump in timing of 1.7 ms unsettles it, but one of 1.6 ms goes unnoticed"
   }
 
   expect run.timeline.is_settled() == (jump == 1600us)
+}
+
+// A settled stream has a twentieth of the settle time to notice the jump. After that, any stream is
+// aligned whenever it says that it's settled, and it does settle.
+fn expect_jump_is_heeded(settings: Settings, conditions: Conditions, at: Duration, jump: Duration) {
+  settle_time = settings.settle_time()
+  var run = TimingRun.new(settings, conditions)
+  run.run_until(at)
+  was_settled = run.timeline.is_settled()
+  run.hydrophone.jump(jump)
+  run.run_until(at + settle_time / 20)
+  if was_settled { expect not run.timeline.is_settled() }
+
+  run.forget_lags()
+  run.run_until(at + max(jump, 0s) + settle_time * 3)
+  expect run.timeline.is_settled() and run.stayed_aligned(settings)
+}
+
+test "with any settings, a jump of three times the tolerance or more is heeded, whenever it comes" (
+  seed: u32,
+  drift_ppm: DriftPpm,
+  calls: CallJitter,
+  is_ragged: Bool,
+  is_later: Bool,
+) {
+  var rng = random.new(seed)
+
+  // A settle time of years can have a tolerance that's longer still, and too long to simulate.
+  var settings = any_settings(edit rng)
+  while settings.tolerance() > settings.settle_time() / 3 { settings = any_settings(edit rng) }
+
+  // The smallest is the hardest to notice, so that's half of them.
+  least = settings.tolerance() * 3
+  multiple = if rng.chance(0.5) { 1 } else { any_magnitude(edit rng, 1000) }
+  jump = min(least * multiple, settings.settle_time())
+  expect_jump_is_heeded(
+    settings,
+    Conditions { seed, drift_ppm: F64(drift_ppm), stamps: :extreme, calls, is_ragged },
+    settings.settle_time() / 1000 * rng.below(1500),
+    if is_later { jump } else { -jump },
+  )
+}
+
+// The loop takes an early jump for drift, and is left with a fraction of it when it settles.
+test "a jump early in the settle time is heeded, even through the worst of stamps" (
+  seed: u32,
+  drift_ppm: DriftPpm,
+  is_later: Bool,
+) {
+  var rng = random.new(seed)
+  settings = each(Setup.all).settings
+  expect_jump_is_heeded(
+    settings,
+    Conditions { seed, drift_ppm: F64(drift_ppm), stamps: :extreme },
+    settings.settle_time() / 1000 * rng.below(400),
+    settings.tolerance() * (if is_later { 3 } else { -3 }),
+  )
 }
 
 test "an hour of the dozen is within the limits, and aligned" {
