@@ -1,11 +1,6 @@
 # Notes
 
 ## Open questions
-- **Should a small jump in timing unsettle a stream?** One of up to 1.6 ms (with the default
-  settings), such as 75 samples that are lost without the caller knowing, is beyond the limits but
-  goes unnoticed. The stream says that it's settled while it's up to 12 times the tolerance out. A
-  finer test would notice, but stamps that are within their limit and don't average zero would then
-  unsettle it too.
 - **Should sound that's overdue be played late, or thrown away?** We play it, as when a stalled
   writer sends its backlog. The stream can then overrun seconds after the calls are back within the
   limits, and take 70 s to settle in place of 40. Throwing it away would avoid both, but `write`
@@ -30,6 +25,8 @@
 4. If a stream overruns or underruns, I'm told, and I'm told how many samples it cost.
 5. What comes out is the sound that went in, and never what was left in the ring from before.
 6. Nothing is allocated after setup.
+7. From a twentieth of the settle time after its timing jumps by three times the tolerance or more, a
+   stream that says it's settled is aligned within the tolerance.
 
 ## Other rules
 - A stream is silent until its first packet, and that's reported as starting, not as an underrun.
@@ -39,9 +36,9 @@
   later block is another underrun, until a packet comes. To hear the end of a stream, write silence
   after it.
 - A run's first sample plays one delay after it was heard, or at once if that time has passed.
-- A fault makes the loop forget the drift. A jump in timing that causes no fault makes it unsettled
-  until a settle time after the jump is worked off, but one of under about 1.6 ms (with the default
-  settings) is worked off without that.
+- A fault makes the loop forget the drift. A jump in timing that causes no fault makes it unsettled,
+  if it's noticed, until a settle time after the jump is worked off. One that comes early in the
+  settle time may only be noticed late in it.
 - An empty packet changes nothing. A packet over `packet_size` is beyond the limits, but is kept if
   it fits.
 - Samples aren't inspected, so a NaN spreads to the 32 or so frames around it, and no further.

@@ -38,8 +38,10 @@ place of its samples, and makes the same decisions.
 - If you know that a packet was lost, write as much silence in its place, with the stamp that it
   would have had. Make `call_jitter` cover the time that it takes you to find out. If you write
   nothing, the stream is out of step until the loop has made up the gap.
-- `is_settled()` can't tell that the limits were kept. With the default settings it misses a gap of
-  up to 1.6 ms, and takes a moment to notice a longer one.
+- A lasting jump in timing of three times the tolerance or more, such as that gap, unsettles a
+  stream within a twentieth of its settle time. With the default settings that's 396 µs and 2 s. The
+  stream then settles again by itself. A smaller jump may be missed, and the stream is then out by
+  up to that much more while it says that it's settled.
 - Start the master clock first. Sound from before its time 0 can be more than a stream holds.
 - After an overrun or an underrun, a stream starts again by itself, and has to settle again. If
   it starts on sound that's overdue, that takes longer, and it may overrun on the way.
@@ -66,7 +68,8 @@ Within those:
 
 The tolerance needs the stamps' errors to average zero and be independent, since a stream can't tell
 a packet that's always late from a sound that came later. It's a statistical bound, worked out for
-about one miss in 10^10 moments. Better stamps tighten it: ±10 µs gives 13 µs.
+about one miss in 10^10 moments. Better stamps tighten it: ±10 µs gives 13 µs. Errors that are within
+their limit but don't average zero can look like a jump, and unsettle a stream, but cause no fault.
 
 The loop has to slow down once a block, a packet and twice `call_jitter` come to over 50 ms, so check
 `settle_time()` and `tolerance()` for your own settings. A `call_jitter` of 300 ms gives 505 s and
@@ -134,6 +137,9 @@ Only tested:
   packets to settle. Nine fixed shapes of settings are also tested for faults and alignment.
 - That a stream recovers from stalls and lost packets, and that after a stall or an underrun it's
   aligned whenever it says that it's settled.
+- That a jump of three times the tolerance or more is noticed in time, and that the stream is then
+  aligned whenever it says that it's settled. The tests draw the settings as above, and the jump's
+  size and time, but leave out settings whose tolerance is over a third of their settle time.
 - That a master clock that's a century old costs under a microsecond. Stamps are measured in floats,
   so that grows with the clock's age.
 - That the filter's weights give the true sound. It's compared with a plain version and with exact

@@ -4,6 +4,8 @@
 // It's a second-order loop with a damping ratio of 0.87, behind a one-pole filter. All its gains
 // come from one time, its memory. That's the time since it started, between the design's bounds,
 // so it begins much like a straight-line fit to all that it has seen, and ends as a fixed filter.
+//
+// It *loses lock* when it sees more error than the limits can explain, and its age starts again.
 
 import ./position { Step, in_samples, max_correction, one, ratio_for, step_for }
 import ./settings { Design }
@@ -12,11 +14,15 @@ import ./settings { Design }
 const smoothing_gain = 24.0
 const proportional_gain = 6.0
 const integral_gain = 12.0
+const trend_gain = 4.0
+
+// The trend has a third of the smoothed error's noise, so it's held to a third of the threshold.
+const trend_sensitivity = 3.0
 
 pub const top_speed = in_samples(max_correction)
 
-// The gains for one memory. `integral` is for a whole block.
-pub data Gains { smoothing: F64, proportional: F64, integral: F64 }
+// The gains and the threshold for one memory. `integral` and `trend` are for a whole block.
+pub data Gains { smoothing: F64, proportional: F64, integral: F64, trend: F64, lock_threshold: F64 }
 
 fn Gains.new(design: Design, age: F64) -> Gains {
   memory = min(max(age, design.shortest_memory), design.longest_memory)
@@ -25,6 +31,8 @@ fn Gains.new(design: Design, age: F64) -> Gains {
     smoothing: smoothing_gain * agility,
     proportional: proportional_gain * agility,
     integral: integral_gain * agility * agility * F64(design.block_size),
+    trend: trend_gain * agility * F64(design.block_size),
+    lock_threshold: design.lock_threshold(memory),
   }
 }
 
@@ -55,6 +63,10 @@ pub type Dll {
   // The smoothed error, in samples. It's positive if too many are waiting.
   pub readonly error: F64 = 0.0,
 
+  // The error smoothed once more, until the loop is settled. A young loop is noisy, and can take a
+  // jump for drift without its error standing out. That leaves a long, low tail, which shows here.
+  trend: F64 = 0.0,
+
   // The frames since the loop started or lost lock. It stops counting once the loop is settled.
   age: F64 = 0.0,
 
@@ -75,11 +87,7 @@ pub inline fn Dll.observe(edit self, error: F64, packet_size: Size) {
 
 // Moves on by one block, and chooses the next one's step.
 pub inline fn Dll.steer(edit self, design: Design) {
-  has_lost_lock = @error.abs() > design.lock_threshold
-  if has_lost_lock or not @is_settled(design) {
-    @age = if has_lost_lock { 0.0 } else { @age + F64(design.block_size) }
-    @gains = Gains.new(design, @age)
-  }
+  if @error.abs() > @gains.lock_threshold or not @is_settled(design) { @settle(design) }
 
   // The estimate stands still at top speed, or it would wind up and then overshoot.
   correction = @gains.correction(@drift, @error)
@@ -90,6 +98,18 @@ pub inline fn Dll.steer(edit self, design: Design) {
   } else {
     @ratio = in_samples(@step)
   }
+}
+
+// Counts one block toward the settle time, or starts that again if the loop has lost lock.
+inline fn Dll.settle(edit self, design: Design) {
+  @trend = smoothed(@trend, @error, @gains.trend)
+  @age += F64(design.block_size)
+  if max(@error.abs(), trend_sensitivity * @trend.abs()) > @gains.lock_threshold {
+    @trend = 0.0
+    @age = 0.0
+  }
+
+  @gains = Gains.new(design, @age)
 }
 
 // These two are for claims, which can't make a call that edits.

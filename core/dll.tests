@@ -43,6 +43,17 @@ test "a jump in the error unsettles it, and it's worked off with little overshoo
   expect tank.dll.is_settled(design) and tank.error.abs() < 0.3
 }
 
+test "a jump that a young loop's error hides is noticed by its tail" {
+  var tank = Tank { dll: Dll.new(design) }
+  tank.run(100e-6, 6)
+  tank.error += each(-3.0, 3.0) * design.tolerance
+  tank.run(100e-6, 39)
+  expect not tank.dll.is_settled(design)
+
+  tank.run(100e-6, 20)
+  expect tank.dll.is_settled(design) and tank.error.abs() < 0.15
+}
+
 test "it never settles on a drift that it can't follow" {
   sign = each(-1, 1)
   var tank = Tank { dll: Dll.new(design) }

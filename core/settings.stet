@@ -47,8 +47,11 @@ pub data Design {
   longest_memory: F64,
   settle_time: F64,
 
-  // Within the limits, the smoothed error is never this large.
-  lock_threshold: F64,
+  // What a run's start, the jitter and the wander can each add to the smoothed error, within the
+  // limits and at the longest memory. `lock_threshold` scales them for a shorter one.
+  start_allowance: F64,
+  jitter_allowance: F64,
+  wander_allowance: F64,
 
   // How far apart two settled streams can be.
   tolerance: F64,
@@ -106,6 +109,11 @@ pub fn Design.new(settings: Settings) -> Design {
   noise_gain = (4.5 * packet / longest_memory).sqrt()
   stream_error = 7.0 * noise_gain * stamp_jitter + wander_error + 1e-6 * rate
 
+  // The smoothed error swings by less than this while the loop finds the drift. Its noise is a
+  // weighted sum too, and the chance that it's over 8 times its gain is 3e-14.
+  start_swing = 3.0 * start_error + max_drift * shortest_memory
+  smoothed_noise_gain = (14.5 * packet / longest_memory).sqrt()
+
   Design {
     block_size: settings.block_size,
     frames_per_microsecond: rate / 1e6,
@@ -114,9 +122,22 @@ pub fn Design.new(settings: Settings) -> Design {
     shortest_memory,
     longest_memory,
     settle_time,
-    lock_threshold: 3.0 * start_error + max_drift * shortest_memory + wander_error,
+    start_allowance: start_swing * (shortest_memory / longest_memory).powi(2),
+    jitter_allowance: 8.0 * smoothed_noise_gain * stamp_jitter,
+    wander_allowance: 1.5 * wander_error,
     tolerance: 2.0 * stream_error,
   }
+}
+
+// Within the limits, and with stamps whose errors are independent and average zero, the smoothed
+// error isn't this large while the loop has this memory. At the longest memory this is about the
+// tolerance, and a jump of three times that takes the error to twice it in a twentieth of the
+// settle time.
+pub fn Design.lock_threshold(self, memory: F64) -> F64 {
+  growth = memory / @longest_memory
+  @start_allowance / (growth * growth)
+    + @jitter_allowance / growth.sqrt()
+    + @wander_allowance * growth * growth
 }
 
 fn whole_frames(frames: F64) -> Size {

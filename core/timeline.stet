@@ -322,7 +322,8 @@ pub fn Timeline.capacity(self) -> Size { @design.capacity }
 pub fn Timeline.block_size(self) -> ChunkSize { @design.block_size }
 
 // Whether the settle time has passed since the run was about to play, and since its timing last
-// jumped by far more than the limits allow. It can't tell that the limits were kept.
+// jumped. A jump of three times the tolerance or more is noticed within a twentieth of the settle
+// time, and a smaller one may be missed.
 pub fn Timeline.is_settled(self) -> Bool { @dll.is_settled(@design) }
 
 // How far the read position moves for each frame of the next block, in units of 2^-32 samples.

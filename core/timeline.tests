@@ -135,12 +135,15 @@ type PlainRun {
   step: Int = one,
   drift: F64 = 0.0,
   error: F64 = 0.0,
+  trend: F64 = 0.0,
   age: F64 = 0.0,
 }
 
-fn PlainTimeline.agility(self) -> F64 {
-  1.0 / min(max(@run.age, @design.shortest_memory), @design.longest_memory)
+fn PlainTimeline.memory(self) -> F64 {
+  min(max(@run.age, @design.shortest_memory), @design.longest_memory)
 }
+
+fn PlainTimeline.agility(self) -> F64 { 1.0 / @memory() }
 
 fn PlainTimeline.interrupt(edit self) -> Size { replace(edit @run, PlainRun {}).waiting }
 
@@ -181,7 +184,16 @@ fn PlainTimeline.read(edit self) -> ReadReport {
   @run.lead_in -= silence
   if @run.lead_in > @design.capacity { return :starting(block) }
 
-  @run.age = if @run.error.abs() > @design.lock_threshold { 0.0 } else { @run.age + F64(block) }
+  threshold = @design.lock_threshold(@memory())
+  @run.trend += 4.0 * @agility() * F64(block) * (@run.error - @run.trend)
+  is_settling = @run.age < @design.settle_time
+  if @run.error.abs() > threshold or (is_settling and 3.0 * @run.trend.abs() > threshold) {
+    @run.age = 0.0
+    @run.trend = 0.0
+  } else {
+    @run.age += F64(block)
+  }
+
   correction = @run.drift + 6.0 * @agility() * @run.error
   if correction.abs() < in_samples(max_correction) {
     @run.drift += 12.0 * @agility() * @agility() * F64(block) * @run.error
@@ -302,7 +314,7 @@ test "lanes follow a timeline up to an overrun, an underrun or a loss of lock, a
   expect lanes_follow(drained, needed, 0s, 2) and not lanes_follow(drained, needed - 2, 0s, 2)
 
   sign = each(-1, 1)
-  expect lanes_follow(drained, 100, sign * 50ms, 2) and not lanes_follow(drained, 100, sign * 1s, 2)
+  expect lanes_follow(drained, 100, sign * 10ms, 2) and not lanes_follow(drained, 100, sign * 1s, 2)
   for lateness in 0..200 { _ = lanes_follow(drained, 100, sign * lateness * 1ms, 2) }
 }
 

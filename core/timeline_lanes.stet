@@ -89,7 +89,7 @@ pub inline fn TimelineLanes.read(edit self, is_chosen: Mask) {
 pub fn TimelineLanes.outcome(self, lane: Lane, original: Timeline) -> Timeline? {
   was_uneventful = @least_unplayed[lane] > F64(lookahead)
     and @most_unplayed[lane] <= F64(@design.capacity)
-    and @largest_error[lane] <= @design.lock_threshold
+    and @largest_error[lane] <= @gains.lock_threshold
     and @largest_correction[lane] < top_speed
   if not was_uneventful { return none }
 

@@ -235,7 +235,7 @@ fn TimingRun.suffer(edit self, mishap: Mishap, length: Duration) {
     while F64(@timeline.frames_read) * @frame_period < end { _ = @timeline.read() }
   }
 
-  // It lasts until there's an underrun. A shorter one is a jump in timing, which can go unnoticed.
+  // It lasts until there's an underrun. A shorter one is a jump in timing, which is tested below.
   if mishap is :outage {
     while @timeline.is_running { _ = @timeline.read() }
     while @hydrophone.packet_by(end) is not none {}
@@ -288,21 +288,16 @@ test "one wild time stamp unsettles it, and it settles again" {
   expect run.timeline.is_settled() and run.faults() == 0 and run.stayed_aligned(Settings {})
 }
 
-test "a jump in timing of 1.7 ms unsettles it, but one of 1.6 ms goes unnoticed" {
-  jump = each(1600us, 1700us)
+test "with the default settings, a jump in timing of 396 us or more unsettles it within 2 s" {
+  jump = each(396us, 1600us, 1700us)
   sign = each(-1, 1)
   var run = TimingRun.new(Settings {}, Conditions {})
   run.run_until(50s)
-  for _ in 0..500 {
-    now = run.next_read_time()
-    while run.hydrophone.packet_by(now) is some(packet) {
-      expect run.timeline.write(packet.size, packet.stamp + sign * jump) == :stored
-    }
-
-    expect run.timeline.read() == :played
+  run.hydrophone.jump(sign * jump)
+  for end in [52s, 60s] {
+    run.run_until(end)
+    expect not run.timeline.is_settled() and run.faults() == 0
   }
-
-  expect run.timeline.is_settled() == (jump == 1600us)
 }
 
 // A settled stream has a twentieth of the settle time to notice the jump. After that, any stream is
@@ -316,8 +311,10 @@ fn expect_jump_is_heeded(settings: Settings, conditions: Conditions, at: Duratio
   run.run_until(at + settle_time / 20)
   if was_settled { expect not run.timeline.is_settled() }
 
+  // A jump that causes no fault is worked off at the loop's top speed, which is 800 ppm or more.
+  work = min(jump.abs(), settings.capacity() * 1s / settings.sample_rate) * 1250
   run.forget_lags()
-  run.run_until(at + max(jump, 0s) + settle_time * 3)
+  run.run_until(at + max(jump, 0s) + work + settle_time * 2)
   expect run.timeline.is_settled() and run.stayed_aligned(settings)
 }
 
