@@ -131,10 +131,11 @@ Proved for any settings, in proved.stet, but only while a stream is *on course*:
   within `packet_size` always fits.
 
 Only tested:
-- That the loop keeps a stream on course, settles on time and stays within the tolerance. The tests
-  use random drift and jitter, and for staying on course, both swinging between their limits. They
-  draw settings from the whole of each range, but leave out those that take over 60,000 blocks or
-  packets to settle. Nine fixed shapes of settings are also tested for faults and alignment.
+- That the loop keeps a stream on course, settles on time, and stays settled and within the
+  tolerance. The tests use random drift and jitter, and for staying on course, both swinging between
+  their limits. They draw settings from the whole of each range, but leave out those that take over
+  60,000 blocks or packets to settle. Nine fixed shapes of settings are also tested for faults and
+  alignment.
 - That a stream recovers from stalls and lost packets, and that after a stall or an underrun it's
   aligned whenever it says that it's settled.
 - That a jump of three times the tolerance or more is noticed in time, and that the stream is then

@@ -17,6 +17,9 @@ pub data TimingRun {
   // The range of the stream's lag in seconds, over all the blocks at which it said it was settled.
   least_lag: F64 = F64.infinity(),
   most_lag: F64 = -F64.infinity(),
+
+  // Whether it has been unsettled at any block after the first of those.
+  has_relapsed: Bool = false,
 }
 
 pub fn TimingRun.new(settings: Settings, conditions: Conditions) -> TimingRun {
@@ -52,6 +55,8 @@ inline fn TimingRun.play_block(edit self, now: F64) {
     lag = @lag()
     @least_lag = lesser(lag, @least_lag)
     @most_lag = greater(lag, @most_lag)
+  } else if @least_lag <= @most_lag {
+    @has_relapsed = true
   }
 }
 

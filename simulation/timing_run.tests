@@ -21,6 +21,7 @@ type DriftPpm = Int where -200 <= it <= 200
 fn TimingRun.forget_lags(edit self) {
   @least_lag = F64.infinity()
   @most_lag = -F64.infinity()
+  @has_relapsed = false
 }
 
 // Two streams are within the tolerance of each other if each is within half of it of the master.
@@ -56,7 +57,7 @@ test "within the limits it settles on time, and stays aligned" (
     run.run_until(settled_at + settings.settle_time() * quarter / 4)
   }
 
-  expect run.faults() == 0 and run.stayed_aligned(settings)
+  expect run.faults() == 0 and run.stayed_aligned(settings) and not run.has_relapsed
 }
 
 test "the largest drifts are aligned from the moment of settling" {
@@ -64,7 +65,7 @@ test "the largest drifts are aligned from the moment of settling" {
   conditions = Conditions { drift_ppm: each(-200.0, 200.0), stamps: :extreme, seed: each(0..3) }
   var run = TimingRun.new(settings, conditions)
   run.run_until(settings.settle_time() * 3 / 2)
-  expect run.faults() == 0 and run.stayed_aligned(settings)
+  expect run.faults() == 0 and run.stayed_aligned(settings) and not run.has_relapsed
 }
 
 // The loop's natural half period is about 0.8 of the settle time.
@@ -80,6 +81,20 @@ test "drift and jitter that swing in time with the loop cause no fault" {
 
   run.run_until(settings.settle_time() * 5)
   expect run.faults() == 0
+}
+
+test "stamps that are within their limit but biased can unsettle it, and cause no fault" {
+  var run = TimingRun.new(
+    Settings {},
+    Conditions {
+      drift_ppm: each(-200.0, 200.0),
+      stamps: :flipping(each(41.0, 45.0, 100.0)),
+      calls: each(CallJitter.starving, :flooding),
+    },
+  )
+
+  run.run_on_course(Settings {}, 10m)
+  expect run.has_relapsed
 }
 
 // Returns a number from 1 to `most`. Each order of magnitude is as likely, and so are the two ends.
@@ -141,7 +156,7 @@ test "with any settings, it settles on time and stays aligned" (
   run.run_on_course(settings, settle_time / 800 + settle_time + settle_time / 500)
   expect run.timeline.is_settled()
   run.run_on_course(settings, settle_time * 2)
-  expect run.timeline.is_settled() and run.stayed_aligned(settings)
+  expect run.timeline.is_settled() and run.stayed_aligned(settings) and not run.has_relapsed
 }
 
 test "with any settings, drift and jitter that swing between their limits cause no fault" (
@@ -296,7 +311,7 @@ test "with the default settings, a jump in timing of 396 us or more unsettles it
   run.hydrophone.jump(sign * jump)
   for end in [52s, 60s] {
     run.run_until(end)
-    expect not run.timeline.is_settled() and run.faults() == 0
+    expect not run.timeline.is_settled() and run.has_relapsed and run.faults() == 0
   }
 }
 
@@ -363,7 +378,7 @@ test "an hour of the dozen is within the limits, and aligned" {
   var run = TimingRun.new(Settings {}, dozen[each(0..12)])
   expect run.hydrophone.drift.abs() <= 200.0001e-6
   run.run_until(1h)
-  expect run.faults() == 0 and run.stayed_aligned(Settings {})
+  expect run.faults() == 0 and run.stayed_aligned(Settings {}) and not run.has_relapsed
 }
 
 const leg_limit = 200
@@ -377,6 +392,7 @@ fn expect_same_side_by_side(edit runs: [TimingRun], end: Duration) {
     var run = copy runs[lane]
     expect run.timeline == expected.timeline and run.hydrophone.drift == expected.hydrophone.drift
     expect run.least_lag == expected.least_lag and run.most_lag == expected.most_lag
+    expect run.has_relapsed == expected.has_relapsed
     for _ in 0..2 {
       expect run.hydrophone.packet_by(F64.infinity())
         == expected.hydrophone.packet_by(F64.infinity())

@@ -1,5 +1,6 @@
 // Runs the timing of a dozen hydrophones for a number of days, with no audio, and reports how well
-// they stayed aligned. It exits with 1 if they didn't, or if any overran or underran.
+// they stayed aligned. It exits with 1 if they didn't, or if any overran, underran or didn't stay
+// settled.
 //
 // It steps four hydrophones at once. With --singly it makes every call on a Timeline, as a caller
 // of the package would, and prints the same.
@@ -78,6 +79,7 @@ fn main() -> u8 {
     "In {days.with_noun("day", "days")}, no two were more than {micros(most - least)} us apart."
   )
   Console.print("The tolerance is {micros(tolerance)} us.")
-  is_sound = runs.all(run => run.faults() == 0 and run.timeline.is_settled())
+  is_sound =
+    runs.all(run => run.faults() == 0 and run.timeline.is_settled() and not run.has_relapsed)
   if is_sound and most - least <= tolerance { 0 } else { 1 }
 }
