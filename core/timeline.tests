@@ -355,9 +355,11 @@ type ExactRun {
   next_end: Duration,
   last_end: Duration = 0s,
 
-  // These cover the blocks since `forget`. The lag is in microseconds, either way.
+  // These cover the blocks since `forget`. The lags are in microseconds, either way.
+  worst_lag: F64 = 0.0,
   worst_settled_lag: F64 = 0.0,
   was_unsettled: Bool = false,
+  was_silent: Bool = false,
 }
 
 fn ExactRun.new(packet_size: ChunkSize = 480) -> ExactRun {
@@ -386,7 +388,10 @@ fn ExactRun.reads_before(self, time: Duration) -> Bool {
 fn ExactRun.run_until(edit self, end: Duration) {
   loop {
     while @reads_before(min(@next_end, end)) {
-      expect @timeline.read() is not :underrun(_)
+      report = @timeline.read()
+      expect report is not :underrun(_)
+      if report is not :played { @was_silent = true }
+      @worst_lag = max(@worst_lag, @lag())
       if @timeline.is_settled() {
         @worst_settled_lag = max(@worst_settled_lag, @lag())
       } else {
@@ -400,13 +405,17 @@ fn ExactRun.run_until(edit self, end: Duration) {
 }
 
 fn ExactRun.forget(edit self) {
+  @worst_lag = 0.0
   @worst_settled_lag = 0.0
   @was_unsettled = false
+  @was_silent = false
 }
 
 fn ExactRun.half_tolerance(self) -> F64 { F64(@settings.tolerance().micros()) / 2.0 }
 
 fn ExactRun.stayed_aligned(self) -> Bool { @worst_settled_lag <= @half_tolerance() }
+
+fn ExactRun.played_on_time(self) -> Bool { not @was_silent and @worst_lag <= @half_tolerance() }
 
 test "a jump in timing unsettles it within 2 s, and it settles again once it's aligned" {
   (packet_size, jump) = each((480, 1ms), (480, 400us), (480, -400us), (48, 1ms))
@@ -444,4 +453,30 @@ test "one stamp that's 1 ms late leaves it settled, and one that's 100 ms late d
   run.run_until(110s)
   expect run.timeline.is_settled() and run.stayed_aligned()
   if lateness == 1ms { expect not run.was_unsettled }
+}
+
+test "after a link stalls and sends its backlog, every block is played on time" {
+  var run = ExactRun.new(), reads = List<ReadReport>()
+  run.run_until(60s)
+  while run.reads_before(60.17s) { reads.push(run.timeline.read()) }
+  expect reads.filter(report => report != :played)
+    == [:underrun(677)] + List.filled(6, ReadReport.underrun(0))
+
+  for _ in 0..17 { _ = run.write() }
+
+  run.forget()
+  run.run_until(100.3s)
+  expect run.timeline.is_settled()
+  run.run_until(150s)
+  expect run.played_on_time()
+  expect run.timeline.overruns == 0 and run.timeline.underruns == 7
+  expect run.timeline.discarded == 7168
+}
+
+test "a hydrophone that starts before time 0 is played on time from the first block" {
+  var run = ExactRun { ..ExactRun.new(), next_end: -50ms }
+  for _ in 0..2 { _ = run.write() }
+  run.run_until(40.1s)
+  expect run.timeline.is_settled() and run.played_on_time()
+  expect run.timeline.discarded == 667
 }
