@@ -147,10 +147,12 @@ pub inline fn Timeline.write(edit self, size: Size, stamp: Duration) -> WriteRep
       and @overruns == old @overruns + 1
   }
 
-  // A run's first sample plays when it's due, to the nearest frame, or at once if that has passed.
-  claim if @is_running and (not old @is_running or result is :overrun(_)) {
-    wait = @due_in(stamp) - F64(size)
-    if -1e12 <= wait <= 1e12 { (F64(@lead_in) - max(wait, 0.0)).abs() <= 0.51 }
+  // A run never begins late. Its first sample plays when it's due, to the nearest frame, whatever
+  // comes before that in its packet.
+  spec wait = (old self).due_in(stamp) - F64(size)
+  claim if @is_running and (not old @is_running or result is :overrun(_)) and wait <= 1e12 {
+    skipped = size - @waiting
+    (F64(@lead_in - skipped) - wait).abs() <= 0.51
   }
 
   // The loop is told of each packet that's added to a run, and starts again after an overrun.

@@ -124,13 +124,14 @@ fn TimingRun.run_on_course(edit self, settings: Settings, end: Duration) {
   limit = 2.0 * settings.stamp_jitter.float_seconds()
     + @frame_period
     + settings.settle_time().float_seconds() / 12_500.0
+  faults = @faults()
   while @is_before(end) {
     @play_block(@next_read_time())
     lag = @lag() + F64(@timeline.lead_in) * @frame_period
     if @timeline.written > 0 { expect lag.abs() <= limit }
   }
 
-  expect @faults() == 0
+  expect @faults() == faults
 }
 
 test "with any settings, it settles on time and stays aligned" (
@@ -288,6 +289,36 @@ test "whatever stalls, and for however long, it's aligned whenever it says that 
   // A run that begins overdue has to work that off, before its settle time starts to count.
   run.run_until(now + settle_time * 4)
   expect run.timeline.is_settled() and run.stayed_aligned(settings)
+}
+
+test "with any settings, an early start or a backlog leaves it on course, and it settles on time" (
+  seed: u32,
+  drift_ppm: DriftPpm,
+  calls: CallJitter,
+  is_ragged: Bool,
+) {
+  var rng = random.new(seed)
+  settings = any_settings(edit rng)
+  settle_time = settings.settle_time()
+  head_start = settle_time / 10_000 * any_magnitude(edit rng, 10_000)
+  var run = TimingRun.new(settings, Conditions {
+    seed,
+    start: -head_start.float_seconds(),
+    drift_ppm: F64(drift_ppm),
+    stamps: :extreme,
+    calls,
+    is_ragged,
+  })
+
+  // This allows for the first packet's wait, and for each time being rounded up to a block.
+  settling = settle_time + settle_time / 200
+  run.run_on_course(settings, settling)
+  expect run.timeline.is_settled()
+
+  stall = settle_time / 10_000 * any_magnitude(edit rng, 10_000)
+  run.suffer(:stalled_writer, stall)
+  run.run_on_course(settings, settling + stall + settling)
+  expect run.timeline.is_settled() and run.timeline.overruns == 0 and run.stayed_aligned(settings)
 }
 
 test "one wild time stamp unsettles it, and it settles again" {
