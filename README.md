@@ -17,7 +17,11 @@ fn main() {
 
   // As each packet comes, write it with the master clock's time at the end of its last sample.
   packet = List.filled(480, F32(0.5))
-  if stream.write(packet, 10ms) is :overrun(lost) { Log.line("overrun: lost {lost} samples") }
+  match stream.write(packet, 10ms) {
+    :stored => {}
+    :overrun(lost) => Log.line("overrun: lost {lost} samples")
+    :late(lost) => Log.line("late: lost {lost} samples that were overdue")
+  }
 
   // At the master's pace, read one block from every stream. The first block's time is 0.
   match stream.read(edit block) {
@@ -42,9 +46,11 @@ place of its samples, and makes the same decisions.
   stream within a twentieth of its settle time. With the default settings that's 396 µs and 2 s. The
   stream then settles again by itself. A smaller jump may be missed, and the stream is then out by
   up to that much more while it says that it's settled.
-- Start the master clock first. Sound from before its time 0 can be more than a stream holds.
-- After an overrun or an underrun, a stream starts again by itself, and has to settle again. If
-  it starts on sound that's overdue, that takes longer, and it may overrun on the way.
+- After an overrun or an underrun, a stream starts again by itself, and has to settle again.
+- A stream always starts on time, so it throws away sound that's already overdue, such as most of a
+  stalled link's backlog. The write reports that as `:late`, or if it also overruns, in the
+  overrun's number. Those samples count as written, consumed and discarded.
+- A hydrophone may start before time 0. Only sound that's due before frame 0 is lost.
 - A stream has no lock. If one thread writes and another reads, keep it in a locked type.
 
 ## The limits
@@ -61,6 +67,7 @@ Within those:
 | | With the default settings | For other settings |
 |-|-|-|
 | Overruns and underruns | none | |
+| Late writes | none, but for sound that's due before frame 0 | |
 | Delay | 2,213 frames (46 ms) | `delay_frames()` |
 | Time to settle | 40 s | `settle_time()` |
 | Any two settled streams are within | **132 µs**, or 20 cm of water | `tolerance()` |
@@ -68,12 +75,13 @@ Within those:
 
 The tolerance needs the stamps' errors to average zero and be independent, since a stream can't tell
 a packet that's always late from a sound that came later. It's a statistical bound, worked out for
-about one miss in 10^10 moments. Better stamps tighten it: ±10 µs gives 13 µs. Errors that are within
-their limit but don't average zero can look like a jump, and unsettle a stream, but cause no fault.
+about one miss in 10^10 moments. Better stamps tighten it: ±10 µs gives 13 µs. Errors that are
+within their limit but don't average zero can look like a jump, and unsettle a stream, but cause no
+fault.
 
-The loop has to slow down once a block, a packet and twice `call_jitter` come to over 50 ms, so check
-`settle_time()` and `tolerance()` for your own settings. A `call_jitter` of 300 ms gives 505 s and
-864 µs.
+The loop has to slow down once a block, a packet and twice `call_jitter` come to over 50 ms, so
+check `settle_time()` and `tolerance()` for your own settings. A `call_jitter` of 300 ms gives 505 s
+and 864 µs.
 
 ## Programs
 ```sh
@@ -95,31 +103,37 @@ These times are from a shared four-core server with AVX-512, and vary with how b
 | `weeks 14` | 2.0 to 2.6 s | 3 |
 | `weeks 14 --singly` | 8 to 11 s, mostly in simulating the clocks | 4 |
 
-With only AVX2, `live` and `weeks` take 1.5 to 1.8 times as long, and give the same answers. A stream
-with the default settings takes 12 KB, and all streams share one table of 64 KB.
+With only AVX2, `live` and `weeks` take 1.5 to 1.8 times as long, and give the same answers. A
+stream with the default settings takes 12 KB, and all streams share one table of 64 KB.
 
 ## How sure it is
 A *run* is all the samples that a stream has kept since it began, or since its last fault.
 
 Proved, for any calls at all:
-- The samples written always equal those consumed plus those waiting. Those that a fault throws away
+- The samples written always equal those consumed plus those waiting. Those that are thrown away
   count as consumed.
 - The samples that are waiting are the ones that were written, in order.
-- Apart from a reported fault, a write leaves the read position alone, and a read moves it by
+- Apart from a reported loss, a write leaves the read position alone, and a read moves it by
   exactly one step for each frame of sound. A step is within 1,000 ppm of one sample.
-- Each frame of sound is exactly the filter's sum over the run's 32 samples around the read position,
-  with silence before the run's first. So nothing is heard from before a fault, no sample affects a
-  frame that's further off, and neither the ring's end nor resampling frames side by side changes a
-  value. The proof takes the filter's weights, and how they're blended, as given.
+- Each frame of sound is exactly the filter's sum over the run's 32 samples around the read
+  position, with silence before the run's first. So nothing is heard from before a fault or from an
+  overdue sample, no sample affects a frame that's further off, and neither the ring's end nor
+  resampling frames side by side changes a value. The proof takes the filter's weights, and how
+  they're blended, as given.
 - A write reports an overrun exactly when its packet doesn't fit. Once there's been a packet, a read
   reports an underrun exactly when it lacks a sample that it needs. Each says exactly how many
   samples were thrown away, and `overruns`, `underruns` and `discarded` go up by just what's
   reported.
+- A run never begins late. Its first sample plays within 0.51 of a frame of when its packet's stamp
+  makes it due, if that's under 10^12 frames ahead. Of a packet that's within the capacity, only
+  samples that are overdue are thrown away, and none if it's added to a run. Without an overrun
+  that's reported as late, with their exact number, which is never 0. The proof takes the delay, and
+  the frames in a microsecond, as given.
 - Frames that are reported as silent are silent.
 - A `Stream` has the same reports, counts and timing as a `Timeline` that's given the same calls.
-- A `Timeline`'s float copies of its counts, and its loop's gains, are never stale. Its loop measures
-  each packet that's added to a run, steers once a block while the run is playing or about to, and
-  starts again after a fault. That says nothing about how well it steers.
+- A `Timeline`'s float copies of its counts, and its loop's gains, are never stale. Its loop
+  measures each packet that's added to a run, steers once a block while the run is playing or about
+  to, and starts again after a fault. That says nothing about how well it steers.
 - Writing and reading always end, and never allocate or free.
 - No index or sum in the package goes out of range, with any settings, except that a stream panics
   after 2^56 samples or frames.
@@ -137,10 +151,13 @@ Only tested:
   60,000 blocks or packets to settle. Nine fixed shapes of settings are also tested for faults and
   alignment.
 - That a stream recovers from stalls and lost packets, and that after a stall or an underrun it's
-  aligned whenever it says that it's settled.
+  aligned whenever it says that it's settled. After a backlog or a start before time 0, it's on
+  course from its first frame, has no further fault, and settles on time.
+- That no write is late within the limits, if the hydrophone starts at time 0 or after.
 - That a jump of three times the tolerance or more is noticed in time, and that the stream is then
   aligned whenever it says that it's settled. The tests draw the settings as above, and the jump's
   size and time, but leave out settings whose tolerance is over a third of their settle time.
+  Like the tolerance, this is statistical: stamps' errors could hide a jump, but very seldom.
 - That a master clock that's a century old costs under a microsecond. Stamps are measured in floats,
   so that grows with the clock's age.
 - That the filter's weights give the true sound. It's compared with a plain version and with exact

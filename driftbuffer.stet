@@ -79,14 +79,16 @@ pub fn Stream.write(edit self, samples: [F32], stamp: Duration) -> WriteReport {
   claim (result is :overrun(_)) == (before.timeline.waiting + samples.size > @timeline.capacity())
   claim identical((@timeline, result), after_write(before.timeline, samples.size, stamp))
 
-  // An overrun costs all that was waiting, and the packet too if it could never fit.
-  spec refused = if samples.size > before.timeline.capacity() { samples.size } else { 0 }
+  // An overrun costs all that was waiting. Either loss costs what isn't kept of the packet.
   claim match result {
     :stored => @timeline.position() == before.timeline.position()
       and @has_counted(before, overruns: 0, underruns: 0, discarded: 0)
-    :overrun(lost) => lost == before.timeline.waiting + refused
+    :overrun(lost) => lost == before.timeline.waiting + samples.size - @timeline.waiting
       and @timeline.consumed == before.timeline.consumed + lost
       and @has_counted(before, overruns: 1, underruns: 0, discarded: lost)
+    :late(lost) => 0 < lost == samples.size - @timeline.waiting
+      and @timeline.consumed == before.timeline.consumed + lost
+      and @has_counted(before, overruns: 0, underruns: 0, discarded: lost)
   }
 
   // What's waiting is what was written, in order.
@@ -101,11 +103,13 @@ pub fn Stream.write(edit self, samples: [F32], stamp: Duration) -> WriteReport {
     )
   }
 
-  // A packet goes on the end of the run. After an overrun it's all of a new one, from its start.
+  // A packet goes on the end of the run. After a loss, what's kept of it is all of a new one.
   claim match result {
     :stored => identical(@run_samples(), before.run_samples() + samples)
       and @position_in_run() == before.position_in_run()
-    :overrun(_) => identical(@run_samples(), samples[refused..]) and @position_in_run() == 0
+    :overrun(lost) => identical(@run_samples(), samples[lost - before.timeline.waiting..])
+      and @position_in_run() == 0
+    :late(lost) => identical(@run_samples(), samples[lost..]) and @position_in_run() == 0
   }
 
   was_running = @timeline.is_running
@@ -114,8 +118,9 @@ pub fn Stream.write(edit self, samples: [F32], stamp: Duration) -> WriteReport {
   if @timeline.is_running {
     // Without this, a run's first frames would be blended with the end of the run before.
     if not was_running or report is :overrun(_) { @ring.push([F32(0); history]) }
-    @ring.push(samples)
-    @run = proof_only(@run + samples)
+    kept = samples.last_items(@timeline.waiting)
+    @ring.push(kept)
+    @run = proof_only(@run + kept)
   }
 
   report

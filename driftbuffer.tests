@@ -27,32 +27,70 @@ test "a perfect clock's samples come out unchanged, one delay later" {
 
 test "nothing from before a fault is heard after it" {
   var stream = Stream.new(tiny), block = [F32(0); 8]
-  _ = stream.write(List.filled(tiny.capacity(), F32.nan()), 0s)
+  (capacity, delay) = (tiny.capacity(), tiny.delay_frames())
+  expect stream.write(List.filled(capacity, F32.nan()), (capacity - delay) * 1ms) == :stored
   if each(true, false) {
     while stream.read(edit block) is not :underrun(_) {}
     expect block == [F32(0); 8]
   }
 
-  // This overruns if nothing was read.
-  _ = stream.write(List.filled(40, F32(0)), 0s)
+  // This overruns if nothing was read. Any NaNs that it begins with are overdue.
+  packet = List.filled(each(0, 1), F32.nan()) + List.filled(40, F32(0))
+  _ = stream.write(packet, (stream.timeline.frames_read + 40 - delay) * 1ms)
   for _ in 0..3 {
     expect stream.read(edit block) == :played
     expect block == [F32(0); 8]
   }
 }
 
+// Plays a hydrophone that starts at -60 ms, and returns its first ten blocks.
+fn play_early_start(input: [F32]) -> List<F32> {
+  var stream = Stream.new(), block = [F32(9); 1024], output = List<F32>()
+  for index, packet in input.chunks(480).list() {
+    stamp = -50ms + index * 10ms
+    while output.size < min(stamp.ms() * 48, 10 * 1024) {
+      expect stream.read(edit block) == :played
+      output.extend(block)
+    }
+
+    report: WriteReport = if index == 0 {
+      :late(480)
+    } else if index == 1 {
+      :late(187)
+    } else {
+      :stored
+    }
+
+    expect stream.write(packet, stamp) == report
+  }
+
+  output
+}
+
+test "sound that's due before frame 0 is lost, and has no effect on any frame" {
+  var input = List.filled_by(28 * 480, index => F32(index))
+  output = play_early_start(input)
+  expect output.size == 10 * 1024 and output[0] == 667.0
+
+  input[..667].fill(F32.nan())
+  expect bits_of(play_early_start(input)) == bits_of(output)
+}
+
 // A stream with no ring. It keeps the whole of its run, and one position in that.
 type PlainStream { run: List<F32> = [], position: Int = 0 }
 
 fn PlainStream.write(edit self, samples: [F32], report: WriteReport) {
+  var skipped = 0
   if report is :overrun(lost) {
-    waiting = @run.size - @position / one
+    skipped = lost - (@run.size - @position / one)
     self = PlainStream {}
-    if lost == waiting + samples.size { return }
-    expect lost == waiting
+  } else if report is :late(lost) {
+    expect @run.is_empty()
+    skipped = lost
   }
 
-  @run.extend(samples)
+  expect 0 <= skipped <= samples.size
+  @run.extend(samples[skipped..])
 }
 
 fn PlainStream.read(edit self, size: Size, step: Int, report: ReadReport) -> List<F32> {
@@ -166,7 +204,9 @@ test "a long run with mishaps plays what a stream with no ring would" (
   var pair = Pair.new(settings), played = 0
   for block in 0..60 {
     while pair.stream.timeline.waiting <= block_size + lookahead {
-      expect pair.write(rng.between(0, settings.packet_size), rng.between(-2, 2)) == :stored
+      (size, lateness) = (rng.between(0, settings.packet_size), rng.between(-2, 2))
+      overdue = if pair.stream.timeline.is_running { 0 } else { min(-lateness, size) }
+      expect pair.write(size, lateness) == if overdue > 0 { :late(overdue) } else { :stored }
     }
 
     if block % 20 == 9 { pair.flood(rng.below(40)) }

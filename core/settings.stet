@@ -31,16 +31,19 @@ pub data Settings {
   call_jitter: Jitter = 5ms,
 }
 
+// The settings' ranges keep a delay or a capacity within this.
+pub type Span = Int where 0 <= it <= 1 << 39
+
 // Every time here is in frames of the master clock.
 pub data Design {
   block_size: ChunkSize,
   frames_per_microsecond: F64,
 
   // How long after a sound reaches the hydrophone it comes out of the stream.
-  delay: Size,
+  delay: Span,
 
   // The most samples that can be waiting.
-  capacity: Size,
+  capacity: Span,
 
   // The loop's memory starts short, to find the drift quickly, and grows to average out jitter.
   shortest_memory: F64,
@@ -140,7 +143,7 @@ pub fn Design.lock_threshold(self, memory: F64) -> F64 {
     + @wander_allowance * growth * growth
 }
 
-fn whole_frames(frames: F64) -> Size {
+fn whole_frames(frames: F64) -> Span {
   proved require 0.0 <= frames <= 1e11
   claim frames <= F64(result) <= frames + 2.0
 

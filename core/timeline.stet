@@ -5,8 +5,7 @@
 //
 // A *run* is a stretch of input that's played without a break. It begins with a packet, and lasts
 // until an overrun or an underrun. That throws away what's waiting, and the next packet to be
-// kept begins a new run at the right time. If that has passed, the run begins late, and the loop
-// has to work that off.
+// kept begins a new run at the right time. Any samples whose time has passed are thrown away.
 
 part timeline_lanes
 
@@ -19,9 +18,13 @@ import ./settings { ChunkSize, Design, Settings }
 pub type WriteReport =
   | stored
 
-  // The packet didn't fit, so this many samples were thrown away: all that were waiting, and the
-  // packet too if it's larger than the whole capacity.
+  // The packet didn't fit, so this many samples were thrown away: all that were waiting, and any of
+  // its own that were overdue, or all of those if it's larger than the whole capacity.
   | overrun(Size)
+
+  // There was no run, and this many of the packet's first samples, never 0, were overdue and thrown
+  // away. Any that are left begin a run.
+  | late(Size)
 
 pub type ReadReport =
   | played
@@ -75,7 +78,7 @@ pub type Timeline {
   // The frames of silence that are left before the run's first sample.
   pub readonly lead_in: Size = 0,
 
-  // False before the first packet, and from an overrun or an underrun until a packet is kept.
+  // False until a sample is kept, at first and after each overrun or underrun.
   pub readonly is_running: Bool = false,
 
   dll: Dll,
@@ -141,18 +144,34 @@ pub inline fn Timeline.write(edit self, size: Size, stamp: Duration) -> WriteRep
     :stored => @position() == (old self).position()
       and @discarded == old @discarded
       and @overruns == old @overruns
-    :overrun(lost) => lost == old @waiting + (if size > @capacity() { size } else { 0 })
+    :overrun(lost) => lost == old @waiting + size - @waiting
       and @position() == (old @consumed + lost) * one
       and @discarded == old @discarded + lost
       and @overruns == old @overruns + 1
+    :late(lost) => not old @is_running
+      and 0 < lost == size - @waiting
+      and @position() == (old @consumed + lost) * one
+      and @discarded == old @discarded + lost
+      and @overruns == old @overruns
   }
+
+  // A packet that isn't added to a run begins one with whatever is kept of it.
+  spec is_outside_run = not old @is_running or old @waiting + size > (old self).capacity()
+  claim if is_outside_run { @waiting <= size and @is_running == (@waiting > 0) }
 
   // A run never begins late. Its first sample plays when it's due, to the nearest frame, whatever
   // comes before that in its packet.
   spec wait = (old self).due_in(stamp) - F64(size)
-  claim if @is_running and (not old @is_running or result is :overrun(_)) and wait <= 1e12 {
+  claim if is_outside_run and @is_running and wait <= 1e12 {
     skipped = size - @waiting
-    (F64(@lead_in - skipped) - wait).abs() <= 0.51
+    (F64(@lead_in - skipped) - wait).abs() <= 0.51 and (skipped == 0 or @lead_in == 0)
+  }
+
+  // Of a packet that could fit, only what's due before the next frame is thrown away.
+  claim if size > @capacity() {
+    @waiting == 0
+  } else if is_outside_run and wait - F64(@waiting - size) > 0.51 {
+    @waiting == size
   }
 
   // The loop is told of each packet that's added to a run, and starts again after an overrun.
@@ -186,29 +205,39 @@ pub inline fn Timeline.write(edit self, size: Size, stamp: Duration) -> WriteRep
 fn Timeline.write_outside_run(edit self, size: Size, stamp: Duration) -> WriteReport {
   proved require size > 0 and (not @is_running or @waiting + size > @design.capacity)
 
-  if size > @design.capacity {
-    @written = add_to_count(@written, size)
-    @consumed += size
-    @discarded += size
-    @overruns += 1
-    return :overrun(size + @interrupt())
-  }
-
-  var report = WriteReport.stored
-  if @waiting + size > @design.capacity {
-    report = :overrun(@interrupt())
+  is_overrun = @waiting + size > @design.capacity
+  var lost: Size = 0
+  if is_overrun {
+    lost = @interrupt()
     @overruns += 1
   }
 
-  // The new run begins on target. A packet that's already overdue starts at once.
-  @written = add_to_count(@written, size)
-  @waiting = size
+  // The first sample is due in this many frames. If that's negative, as many samples are overdue.
   horizon = @design.delay - @frames_read
   due = frames_until_due(@design, F64(horizon), F64(stamp.micros()))
-  @lead_in = (due - F64(size)).round().to_int_clamped(0, 1 << 56)
-  @is_running = true
-  @gauge = Gauge.new(horizon, @lead_in, @fraction)
-  report
+  wait = nearest_frame(due - F64(size))
+  skipped = if size > @design.capacity { size } else { (-wait).clamp(0, size) }
+  @written = add_to_count(@written, size)
+  @consumed += skipped
+  @discarded += skipped
+  if skipped < size {
+    @waiting = size - skipped
+    @lead_in = max(wait, 0)
+    @is_running = true
+    @gauge = Gauge.new(horizon, @lead_in, @fraction)
+  }
+
+  if is_overrun { :overrun(lost + skipped) } else if skipped > 0 { :late(skipped) } else { :stored }
+}
+
+// Rounds a number of frames. One that's past what a stream can count stops at that.
+fn nearest_frame(frames: F64) -> Int {
+  claim -(1 << 56) <= result <= 1 << 56
+  claim if -1e12 <= frames <= 1e12 { (F64(result) - frames).abs() <= 0.501 }
+  claim if frames < -1e12 { result <= -1_000_000_000_000 }
+  claim if frames > 1e12 { result >= 1_000_000_000_000 }
+
+  frames.round().to_int_clamped(-(1 << 56), 1 << 56)
 }
 
 // Moves on by one block of output.

@@ -64,6 +64,45 @@ test "a packet that could never fit is thrown away too" {
   expect timeline.overruns == 1 and timeline.waiting == 0 and not timeline.is_running
 }
 
+test "a first packet loses just the samples that are overdue, to the nearest frame" {
+  (stamp, report, waiting) = each(
+    (-36_104us, WriteReport.stored, 480),
+    (-36_114us, WriteReport.stored, 480),
+    (-36_115us, WriteReport.late(1), 479),
+    (-36_125us, WriteReport.late(1), 479),
+    (-46_083us, WriteReport.late(479), 1),
+    (-46_104us, WriteReport.late(480), 0),
+    (-50ms, WriteReport.late(480), 0),
+    (-(1 << 60) * 1us, WriteReport.late(480), 0),
+  )
+
+  var timeline = Timeline.new()
+  expect timeline.write(480, stamp) == report
+  expect timeline.written == 480 and timeline.waiting == waiting and timeline.lead_in == 0
+  expect timeline.consumed == 480 - waiting and timeline.discarded == 480 - waiting
+  expect timeline.overruns == 0 and timeline.underruns == 0
+  expect timeline.read() == :underrun(waiting)
+}
+
+test "a packet that's added to a run is never late" {
+  var timeline = about_to_play(10)
+  expect timeline.write(500, -1h) == :stored and timeline.waiting == 510
+}
+
+test "an overrun's number includes its own packet's overdue samples" {
+  (stamp, lost, waiting) = each((-40ms, 3067, 293), (-1s, 3360, 0))
+  var timeline = Timeline.new()
+  for packet in 1..=6 { expect timeline.write(480, packet * 10ms) == :stored }
+  expect timeline.write(480, stamp) == :overrun(lost)
+  expect timeline.written == 3360 and timeline.waiting == waiting and timeline.overruns == 1
+  expect timeline.is_running == (waiting > 0)
+}
+
+test "a packet that could never fit is an overrun, however much of it is overdue" {
+  var timeline = Timeline.new()
+  expect timeline.write(3000, each(-1s, 0s)) == :overrun(3000)
+}
+
 test "a wild time stamp doesn't silence it for good" {
   var timeline = Timeline.new(small), reports = List<WriteReport>()
   expect timeline.write(500, (1 << 60) * 1us) == :stored
@@ -80,7 +119,7 @@ type Call = write(PacketSize, Duration) | write_on_time(PacketSize) | read
 type PacketSize = Int where 0 <= it <= 9000
 
 test "whatever the calls, the reports account for every sample" (calls: List<Call>) {
-  var timeline = Timeline.new(small), written = 0, lost = 0, faults = 0
+  var timeline = Timeline.new(small), written = 0, lost = 0, losses = 0, late_writes = 0
 
   // Where the position is, going only by the reports and the steps.
   var position = 0
@@ -102,19 +141,23 @@ test "whatever the calls, the reports account for every sample" (calls: List<Cal
         :starting(silence) => position += (1000 - silence) * step
         :underrun(count) => cost = count
       }
-    } else if timeline.write(size, stamp) is :overrun(count) {
-      cost = count
+    } else {
+      report = timeline.write(size, stamp)
+      if report is :overrun(count) | :late(count) { cost = count }
+      if report is :late(_) { late_writes += 1 }
+      expect report != :late(0)
     }
 
     if cost is some(count) {
       lost += count
-      faults += 1
+      losses += 1
       position = (position / one + count) * one
     }
 
     expect timeline.consumed * one + timeline.fraction == position
     expect timeline.written == written and written == timeline.consumed + timeline.waiting
-    expect timeline.discarded == lost and timeline.overruns + timeline.underruns == faults
+    expect timeline.discarded == lost
+    expect timeline.overruns + timeline.underruns == losses - late_writes
   }
 }
 
@@ -161,8 +204,14 @@ fn PlainTimeline.write(edit self, size: Size, stamp: Duration) -> WriteReport {
     error = F64(@run.waiting) - in_samples(@run.fraction) - target
     @run.error += min(24.0 * @agility() * F64(size), 1.0) * (error - @run.error)
   } else {
-    @run.lead_in = (due - F64(size)).round().to_int_clamped(0, 1 << 56)
-    @run.has_begun = true
+    first_frame = (due - F64(size)).round()
+    var overdue: Size = 0
+    while overdue < size and first_frame + F64(overdue) < 0.0 { overdue += 1 }
+    @run.waiting -= overdue
+    @run.lead_in = first_frame.to_int_clamped(0, 1 << 56)
+    @run.has_begun = overdue < size
+    if report is :overrun(lost) { return :overrun(lost + overdue) }
+    if overdue > 0 { return :late(overdue) }
   }
 
   report
@@ -462,7 +511,8 @@ test "after a link stalls and sends its backlog, every block is played on time" 
   expect reads.filter(report => report != :played)
     == [:underrun(677)] + List.filled(6, ReadReport.underrun(0))
 
-  for _ in 0..17 { _ = run.write() }
+  for _ in 0..13 { expect run.write() == :late(480) }
+  expect run.write() == :late(251)
 
   run.forget()
   run.run_until(100.3s)
@@ -475,7 +525,7 @@ test "after a link stalls and sends its backlog, every block is played on time" 
 
 test "a hydrophone that starts before time 0 is played on time from the first block" {
   var run = ExactRun { ..ExactRun.new(), next_end: -50ms }
-  for _ in 0..2 { _ = run.write() }
+  expect run.write() == :late(480) and run.write() == :late(187)
   run.run_until(40.1s)
   expect run.timeline.is_settled() and run.played_on_time()
   expect run.timeline.discarded == 667

@@ -35,7 +35,11 @@ fn main() {
       while hydrophone.next_stamp() <= now {
         stamp = hydrophone.next_stamp()
         hydrophone.receive(edit packet)
-        if stream.write(packet, stamp) is :overrun(lost) { Log.line("overrun: lost {lost}") }
+        match stream.write(packet, stamp) {
+          :stored => {}
+          :overrun(lost) => Log.line("overrun: lost {lost}")
+          :late(lost) => Log.line("late: lost {lost}")
+        }
       }
 
       if stream.read(edit block) is :underrun(lost) { Log.line("underrun: lost {lost}") }

@@ -155,7 +155,7 @@ test "with any settings, it settles on time and stays aligned" (
   // The hydrophone starts within a block, which is at most an eight-hundredth of the settle time.
   settle_time = settings.settle_time()
   run.run_on_course(settings, settle_time / 800 + settle_time + settle_time / 500)
-  expect run.timeline.is_settled()
+  expect run.timeline.is_settled() and run.timeline.discarded == 0
   run.run_on_course(settings, settle_time * 2)
   expect run.timeline.is_settled() and run.stayed_aligned(settings) and not run.has_relapsed
 }
@@ -182,17 +182,16 @@ test "with any settings, drift and jitter that swing between their limits cause 
   run.run_on_course(settings, settings.settle_time() * 3)
 }
 
-test "a hydrophone that starts long before the first read overruns, and then settles" {
-  var run = TimingRun.new(
-    Settings {},
-    Conditions { start: -0.1 - F64(each(0..20)) * 0.003, drift_ppm: each(-200.0, 200.0) },
-  )
+test "a hydrophone that starts long before the first read has no fault, and settles on time" {
+  start = -0.1 - F64(each(0..20)) * 0.003
+  var run = TimingRun.new(Settings {}, Conditions { start, drift_ppm: each(-200.0, 200.0) })
+  run.run_on_course(Settings {}, 40.1s)
+  expect run.timeline.is_settled()
 
-  run.run_until(5s)
-  faults = run.faults()
-  expect run.timeline.overruns > 0 and run.timeline.discarded > 0
-  run.run_until(70s)
-  expect run.faults() == faults and run.timeline.is_settled() and run.stayed_aligned(Settings {})
+  // It loses what's due before frame 0, give or take one stamp's error.
+  run.run_on_course(Settings {}, 70s)
+  expect F64(run.timeline.discarded).is_near(-start * 48_000.0 - 2213.0, 14.0)
+  expect run.timeline.is_settled() and run.stayed_aligned(Settings {})
 }
 
 test "once settled, the step stays close to the hydrophone's true rate" (seed: u32) {
@@ -286,7 +285,8 @@ test "whatever stalls, and for however long, it's aligned whenever it says that 
     now += length
   }
 
-  // A run that begins overdue has to work that off, before its settle time starts to count.
+  run.run_until(now + settle_time + settle_time / 100)
+  expect run.timeline.is_settled()
   run.run_until(now + settle_time * 4)
   expect run.timeline.is_settled() and run.stayed_aligned(settings)
 }
