@@ -4,8 +4,8 @@
 None.
 
 ## Rules that must always hold
-1. While drift and jitter are within the limits, I never lose a sample or hear one twice, and the
-   read position never jumps.
+1. While drift and jitter are within the limits, I never lose a sample that comes in time, or hear
+   one twice, and the read position never jumps.
 2. Once settled, a sound that reaches two hydrophones together comes out of their streams together,
    within the stated tolerance, however long they've run.
 3. Every sample that I wrote has been consumed or is still waiting.
@@ -13,8 +13,13 @@ None.
 5. What comes out is the sound that went in, and never what was left in the ring from before.
 6. Nothing is allocated after setup.
 7. From a twentieth of the settle time after its timing jumps by three times the tolerance or more,
-   a stream that says it's settled is aligned within the tolerance.
+   a stream that says it's settled is aligned within the tolerance. Missing sound doesn't count
+   toward that twentieth.
 8. A run never begins late: its first sample plays at the frame that its packet's stamp gives it.
+9. Whatever the link loses, repeats or reorders, a numbered stream that says it's settled is aligned
+   within the tolerance.
+10. Each sample that a numbered stream keeps is heard once, in its own place. A missing place is
+    silence, and I'm told of every block that it touches.
 
 ## Other rules
 - A stream is silent until its first packet, and that's reported as starting, not as an underrun.
@@ -37,3 +42,18 @@ None.
 - Time is counted in frames read, so a reader that falls behind has to read every block it missed.
   If the stream overran, those blocks are silent, and don't count toward its settle time.
 - Rates, blocks and packets go up to 2^24, and each jitter up to 10 s.
+
+## Other rules of numbered streams
+- With no run, a packet is treated as a plain stream treats it, whatever its number.
+- In a run, a packet fits if its last sample is less than the capacity past the sample at the read
+  position, however large it is. One that doesn't is an overrun.
+- Of a packet that fits, a sample is stale if its place is before the run's first, is already
+  filled, or has been used by a frame. A wholly stale packet has no effect on any frame or on the
+  timing.
+- A place that's empty when a frame uses it is missing, and is counted once. The silence before a
+  run's first sample isn't missing, and nor is a block that underruns.
+- In a run, a read underruns only if it would use a place more than the holdover past the highest
+  that's been kept.
+- Losses within the limits cause no fault, and the stream settles within one and a half settle
+  times and stays settled. After heavier loss it settles again once the link is well.
+- Given every packet once, in order and within the limits, it's just the same as a plain stream.
