@@ -162,6 +162,12 @@ pub fn Settings.settle_time(self) -> Duration { @duration_of(Design.new(self).se
 // How far apart two settled streams can be, while both are within the limits.
 pub fn Settings.tolerance(self) -> Duration { @duration_of(Design.new(self).tolerance) }
 
+// The longest gap that a numbered stream plays through, in samples. It's a fortieth of the settle
+// time, rounded down.
+pub fn Settings.holdover(self) -> Size {
+  Size(i128(@settle_time().micros()) * @sample_rate / 40_000_000)
+}
+
 // Rounds up to a microsecond.
 fn Settings.duration_of(self, frames: F64) -> Duration {
   claim if 39.0 * F64(@sample_rate) <= frames <= 2e13 {

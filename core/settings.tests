@@ -4,6 +4,7 @@ test "the default settings have the limits that the README states" {
   expect settings.capacity() == 2908
   expect settings.settle_time() == 40s
   expect settings.tolerance() == 132us
+  expect settings.holdover() == 48_000
 }
 
 test "better time stamps give a tighter tolerance" {
@@ -19,6 +20,12 @@ test "a slightly late call costs delay, and not alignment" {
 test "a very late call slows the loop, and so costs alignment too" {
   loose = Settings { call_jitter: 300ms }
   expect loose.settle_time().seconds() == 505 and loose.tolerance() == 864us
+}
+
+test "the holdover is a fortieth of the settle time, rounded down" {
+  expect Settings { call_jitter: 300ms }.holdover() == 606_080
+  expect Settings { stamp_jitter: 5ms }.holdover() == 601_370
+  expect Settings { sample_rate: 44_100, stamp_jitter: 1ms }.holdover() == 111_610
 }
 
 test "any settings leave room for a block and a packet" (settings: Settings) {
@@ -37,4 +44,5 @@ test "the extreme settings can be designed for" {
   }
 
   expect settings.capacity() > settings.delay_frames()
+  expect settings.holdover() >= 20 * (settings.block_size + settings.packet_size)
 }
