@@ -38,7 +38,7 @@ pub type ReadReport =
 
 // What a write measures its packet against. These change once a block, so they're converted to
 // floats then, and not for each packet.
-type Gauge {
+pub type Gauge {
   // The frames until a sound from time 0 is due, which soon turns negative.
   horizon: F64 = 0.0,
 
@@ -46,7 +46,7 @@ type Gauge {
   fraction: F64 = 0.0,
 }
 
-inline fn Gauge.new(horizon: Int, lead_in: Size, fraction: Fraction) -> Gauge {
+pub inline fn Gauge.new(horizon: Int, lead_in: Size, fraction: Fraction) -> Gauge {
   Gauge { horizon: F64(horizon), lead_in: F64(lead_in), fraction: in_samples(fraction) }
 }
 
@@ -54,6 +54,30 @@ inline fn Gauge.new(horizon: Int, lead_in: Size, fraction: Fraction) -> Gauge {
 inline fn frames_until_due(design: Design, horizon: F64, stamp_micros: F64) -> F64 {
   stamp_micros * design.frames_per_microsecond + horizon
 }
+
+// How many samples further ahead of the read position a packet ends than its stamp says it should.
+pub inline fn Gauge.surplus(self, design: Design, ahead: Size, stamp: Duration, ratio: F64) -> F64 {
+  due = frames_until_due(design, @horizon, F64(stamp.micros()))
+  F64(ahead) - @fraction - (due - @lead_in) * ratio
+}
+
+// For a packet that would begin a run, returns how many of its first samples are thrown away, and
+// the frames of silence that come before the rest.
+pub inline fn run_start(
+  design: Design,
+  frames_read: Size,
+  size: Size,
+  stamp: Duration,
+) -> (Size, Size) {
+  // The first sample is due in this many frames. If that's negative, as many samples are overdue.
+  due = frames_until_due(design, F64(design.delay - frames_read), F64(stamp.micros()))
+  wait = nearest_frame(due - F64(size))
+  (if size > design.capacity { size } else { (-wait).clamp(0, size) }, max(wait, 0))
+}
+
+// A lead-in this long is beyond the limits, as when the reader is catching up after a stall. No
+// packets could come to match it, so the loop waits, or it would settle without having measured.
+pub fn is_far_from_playing(design: Design, lead_in: Size) -> Bool { lead_in > design.capacity }
 
 pub type Timeline {
   design: Design,
@@ -193,8 +217,7 @@ pub inline fn Timeline.write(edit self, size: Size, stamp: Duration) -> WriteRep
   if @is_running and waiting <= @design.capacity {
     @written = add_to_count(@written, size)
     @waiting = waiting
-    due = frames_until_due(@design, @gauge.horizon, F64(stamp.micros()))
-    @dll.observe(F64(waiting) - @gauge.fraction - (due - @gauge.lead_in) * @dll.ratio, size)
+    @dll.observe(@gauge.surplus(@design, waiting, stamp, @dll.ratio), size)
     return :stored
   }
 
@@ -212,19 +235,15 @@ fn Timeline.write_outside_run(edit self, size: Size, stamp: Duration) -> WriteRe
     @overruns += 1
   }
 
-  // The first sample is due in this many frames. If that's negative, as many samples are overdue.
-  horizon = @design.delay - @frames_read
-  due = frames_until_due(@design, F64(horizon), F64(stamp.micros()))
-  wait = nearest_frame(due - F64(size))
-  skipped = if size > @design.capacity { size } else { (-wait).clamp(0, size) }
+  (skipped, lead_in) = run_start(@design, @frames_read, size, stamp)
   @written = add_to_count(@written, size)
   @consumed += skipped
   @discarded += skipped
   if skipped < size {
     @waiting = size - skipped
-    @lead_in = max(wait, 0)
+    @lead_in = lead_in
     @is_running = true
-    @gauge = Gauge.new(horizon, @lead_in, @fraction)
+    @gauge = Gauge.new(@design.delay - @frames_read, lead_in, @fraction)
   }
 
   if is_overrun { :overrun(lost + skipped) } else if skipped > 0 { :late(skipped) } else { :stored }
@@ -319,13 +338,9 @@ fn Timeline.read_near_edge(edit self) -> ReadReport {
   @fraction = fraction
   @lead_in -= silence
   @gauge = Gauge.new(@design.delay - @frames_read, @lead_in, fraction)
-  if not @is_far_from_playing() { @dll.steer(@design) }
+  if not is_far_from_playing(@design, @lead_in) { @dll.steer(@design) }
   if silence > 0 { :starting(silence) } else { :played }
 }
-
-// A lead-in this long is beyond the limits, as when the reader is catching up after a stall. No
-// packets could come to match it, so the loop waits, or it would settle without having measured.
-fn Timeline.is_far_from_playing(self) -> Bool { @lead_in > @design.capacity }
 
 // Ends the run, and returns how many samples that cost.
 inline fn Timeline.interrupt(edit self) -> Size {
@@ -342,7 +357,7 @@ inline fn Timeline.interrupt(edit self) -> Size {
   lost
 }
 
-fn add_to_count(count: Size, more: Size) -> Size {
+pub fn add_to_count(count: Size, more: Size) -> Size {
   Size.of(count + more) else panic("a stream has at most 2^56 samples, or 47,000 years at 48 kHz")
 }
 
