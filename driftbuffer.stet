@@ -9,6 +9,7 @@ pub module
 must only panic explicitly
 
 import ./core/interpolator { history, is_resampled, piece_sounds_the_same, resample, taps }
+import ./core/numbered_timeline
 import ./core/position { advance, max_frames, one }
 import ./core/ring { Ring }
 import ./core/settings
@@ -22,6 +23,10 @@ pub type Jitter = settings.Jitter
 pub type Timeline = timeline.Timeline
 pub type WriteReport = timeline.WriteReport
 pub type ReadReport = timeline.ReadReport
+pub type NumberedTimeline = numbered_timeline.NumberedTimeline
+pub type NumberedWriteReport = numbered_timeline.NumberedWriteReport
+pub type NumberedReadReport = numbered_timeline.NumberedReadReport
+pub type Patch = numbered_timeline.Patch
 pub type Fraction = position.Fraction
 pub type Step = position.Step
 
