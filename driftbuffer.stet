@@ -3,13 +3,17 @@
 // Give each hydrophone a Stream, all with the same Settings. Write each packet as it comes, with
 // its time on the master clock, and read one block from every stream at the master's pace. Frame n
 // of each then has the sound that reached its hydrophone at frame n - `settings.delay_frames()`.
+//
+// If a link can lose, repeat or reorder packets, give its hydrophone a NumberedStream instead.
 
 pub module
+
+part numbered_stream
 
 must only panic explicitly
 
 import ./core/interpolator { history, is_resampled, piece_sounds_the_same, resample, taps }
-import ./core/numbered_timeline
+import ./core/numbered_timeline { first_open, fits_in_run, reach_of }
 import ./core/position { advance, max_frames, one }
 import ./core/ring { Ring }
 import ./core/settings

@@ -5,7 +5,7 @@
 // empty places, and only underruns once it's more than the holdover past the highest that's filled.
 
 import ./dll { Dll }
-import ./gaps { Gaps }
+import ./gaps { Gap, Gaps, Place }
 import ./interpolator { history, lookahead }
 import ./position { Fraction, FrameCount, Step, advance, one }
 import ./settings { ChunkSize, Design, Settings }
@@ -92,7 +92,7 @@ pub fn NumberedTimeline.write(
   number: Size,
 ) -> NumberedWriteReport {
   if size == 0 { return :stored }
-  if not @fits_in_run(size, number) { return @write_outside_run(size, stamp, number) }
+  if not fits_in_run(self, size, number) { return @write_outside_run(size, stamp, number) }
 
   // Whatever is before `from` is stale, and so is what's filled from there on.
   (from, to) = (max(number - @first_number, @used_end), number - @first_number + size)
@@ -110,11 +110,6 @@ pub fn NumberedTimeline.write(
   }
 
   if kept == size { :stored } else { :stale(size - kept) }
-}
-
-// Whether there's a run, and this packet would fit in it.
-pub fn NumberedTimeline.fits_in_run(self, size: Size, number: Size) -> Bool {
-  @is_running and number - @first_number + size - @place <= @design.capacity
 }
 
 // Takes in a packet that overruns, or that comes when there's no run.
@@ -239,3 +234,23 @@ pub fn NumberedTimeline.step(self) -> Step { @dll.step }
 
 // How much faster than the master's the hydrophone's clock seems to be, in parts per million.
 pub fn NumberedTimeline.drift_ppm(self) -> F64 { @dll.drift * 1e6 }
+
+// These three are for a NumberedStream. They aren't methods, since the package's users would see
+// those.
+
+// Whether there's a run, and this packet would fit in it.
+pub fn fits_in_run(timeline: NumberedTimeline, size: Size, number: Size) -> Bool {
+  end = number - timeline.first_number + size
+  timeline.is_running and end - timeline.place <= timeline.design.capacity
+}
+
+// Returns the first stretch of places in `from..to` where a sample wouldn't be stale.
+pub fn first_open(timeline: NumberedTimeline, from: Int, to: Int) -> Gap? {
+  start = max(from, timeline.used_end)
+  if start < to { timeline.gaps.first_in(start, to) } else { none }
+}
+
+// The place after the highest that has been filled or used.
+pub fn reach_of(timeline: NumberedTimeline) -> Place {
+  max(timeline.gaps.filled_end(), timeline.used_end)
+}

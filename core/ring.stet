@@ -60,6 +60,28 @@ pub fn Ring.push(edit self, samples: [F32]) {
   @head = if end < @size { end } else { end - @size }
 }
 
+// Adds this many samples of silence, and forgets as many of the oldest.
+pub fn Ring.push_silence(edit self, count: Size) {
+  require count <= @size
+
+  end = @head + count
+  @slots[@head..min(end, @size)].fill(0.0)
+  if end > @size { @slots[..end - @size].fill(0.0) }
+  @slots.copy_items(0, @size, @overlap)
+  @head = if end < @size { end } else { end - @size }
+}
+
+// Writes over the first of the last `count` samples that were pushed.
+pub fn Ring.overwrite(edit self, count: Size, samples: [F32]) {
+  require samples.size <= count <= @size
+
+  start = if count <= @head { @head - count } else { @head + @size - count }
+  before_end = min(samples.size, @size - start)
+  @slots[start..start + before_end].copy_from(samples[..before_end])
+  @slots[..samples.size - before_end].copy_from(samples[before_end..])
+  @slots.copy_items(0, @size, @overlap)
+}
+
 // Returns the last `count` samples that were pushed, oldest first. If they go around the end of the
 // ring it may return just the first of them, but always more than `overlap`.
 pub fn Ring.newest(self, count: Size) -> [F32] {
