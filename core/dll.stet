@@ -7,8 +7,10 @@
 //
 // It *loses lock* when it sees more error than the limits can explain, and its age starts again.
 
+part flywheel
+
 import ./position { Step, in_samples, max_correction, one, ratio_for, step_for }
-import ./settings { Design }
+import ./settings { Design, max_drift }
 
 // The gains, for a memory of one frame.
 const smoothing_gain = 24.0
@@ -25,7 +27,7 @@ pub const top_speed = in_samples(max_correction)
 pub data Gains { smoothing: F64, proportional: F64, integral: F64, trend: F64, lock_threshold: F64 }
 
 fn Gains.new(design: Design, age: F64) -> Gains {
-  memory = min(max(age, design.shortest_memory), design.longest_memory)
+  memory = design.memory_at(age)
   agility = 1.0 / memory
   Gains {
     smoothing: smoothing_gain * agility,
@@ -87,24 +89,32 @@ pub inline fn Dll.observe(edit self, error: F64, packet_size: Size) {
 
 // Moves on by one block, and chooses the next one's step.
 pub inline fn Dll.steer(edit self, design: Design) {
-  if @error.abs() > @gains.lock_threshold or not @is_settled(design) { @settle(design) }
+  if @error.abs() > @gains.lock_threshold or not @is_settled(design) {
+    @settle(design, 1.0, @gains.lock_threshold)
+  }
 
+  @correct(@error)
+}
+
+// Chooses the next block's step to work off this error.
+inline fn Dll.correct(edit self, error: F64) {
   // The estimate stands still at top speed, or it would wind up and then overshoot.
-  correction = @gains.correction(@drift, @error)
+  correction = @gains.correction(@drift, error)
   @step = step_for(correction)
   if correction.abs() < top_speed {
-    @drift = @gains.next_drift(@drift, @error)
+    @drift = @gains.next_drift(@drift, error)
     @ratio = ratio_for(correction)
   } else {
     @ratio = in_samples(@step)
   }
 }
 
-// Counts one block toward the settle time, or starts that again if the loop has lost lock.
-inline fn Dll.settle(edit self, design: Design) {
-  @trend = smoothed(@trend, @error, @gains.trend)
-  @age += F64(design.block_size)
-  if max(@error.abs(), trend_sensitivity * @trend.abs()) > @gains.lock_threshold {
+// Counts this share of a block toward the settle time, or starts that again if the loop has lost
+// lock.
+inline fn Dll.settle(edit self, design: Design, heard: F64, threshold: F64) {
+  @trend = smoothed(@trend, @error, heard * @gains.trend)
+  @age += heard * F64(design.block_size)
+  if max(@error.abs(), trend_sensitivity * @trend.abs()) > threshold {
     @trend = 0.0
     @age = 0.0
   }

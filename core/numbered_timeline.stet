@@ -4,7 +4,7 @@
 // A sample's *place* is how far its number is past that of the run's first. A run plays on through
 // empty places, and only underruns once it's more than the holdover past the highest that's filled.
 
-import ./dll { Dll }
+import ./dll { Dll, Flywheel }
 import ./gaps { Gap, Gaps, Place }
 import ./interpolator { history, lookahead }
 import ./position { Fraction, FrameCount, Step, advance, one }
@@ -70,6 +70,7 @@ pub type NumberedTimeline {
 
   gaps: Gaps,
   dll: Dll,
+  flywheel: Flywheel = Flywheel {},
 }
 
 // This is the only call that allocates.
@@ -151,6 +152,7 @@ pub fn NumberedTimeline.read(edit self) -> NumberedReadReport {
   }
 
   silence = min(@lead_in, block)
+  missing_before = @missing
   var patch: Patch? = none
   if silence < block {
     used_end =
@@ -175,7 +177,10 @@ pub fn NumberedTimeline.read(edit self) -> NumberedReadReport {
 
   @frames_read = frames_read
   @lead_in -= silence
-  if not is_far_from_playing(@design, @lead_in) { @dll.steer(@design) }
+  if not is_far_from_playing(@design, @lead_in) {
+    @flywheel.steer(edit @dll, @design, @missing - missing_before)
+  }
+
   if patch is some(found) {
     :patched(found)
   } else if silence > 0 {
@@ -216,6 +221,7 @@ fn NumberedTimeline.interrupt(edit self) -> Size {
   @used_end = 0
   @gaps.empty_all()
   @dll = Dll.new(@design)
+  @flywheel = Flywheel {}
   lost
 }
 
@@ -225,8 +231,8 @@ pub fn NumberedTimeline.capacity(self) -> Size { @design.capacity }
 // The frames in each read.
 pub fn NumberedTimeline.block_size(self) -> ChunkSize { @design.block_size }
 
-// Whether the settle time has passed since the run was about to play, and since its timing last
-// jumped.
+// Whether a settle time of sound has been heard since the run was about to play, since its timing
+// last jumped, and since its losses were last beyond the limits.
 pub fn NumberedTimeline.is_settled(self) -> Bool { @dll.is_settled(@design) }
 
 // How far the read position moves for each frame of the next block, in units of 2^-32 samples.

@@ -132,6 +132,11 @@ pub fn Design.new(settings: Settings) -> Design {
   }
 }
 
+// The loop's memory, this long after it started.
+pub inline fn Design.memory_at(self, age: F64) -> F64 {
+  min(max(age, @shortest_memory), @longest_memory)
+}
+
 // Within the limits, and with stamps whose errors are independent and average zero, the smoothed
 // error isn't this large while the loop has this memory. At the longest memory this is about the
 // tolerance, and a jump of three times that takes the error to twice it in a twentieth of the

@@ -15,6 +15,9 @@ pub type Drift =
   // It heads for one random value after another, always as fast as the limit allows.
   | wandering
 
+  // It rises as fast as the limit allows, and never stops.
+  | rising
+
   // It changes sign at once, each time that this many seconds have passed.
   | flipping(F64)
 
@@ -130,6 +133,7 @@ inline fn Hydrophone.record_packet(edit self) {
 inline fn Hydrophone.move_drift(edit self, now: F64, elapsed: F64) {
   match @conditions.drift {
     :steady => {}
+    :rising => @drift += max_wander * elapsed
     :flipping(seconds) => @drift = @conditions.drift_ppm * 1e-6 * square_wave(now, seconds)
     :wandering => {
       // Each packet waits for the last one's drift, so a predictable branch beats a copysign here.

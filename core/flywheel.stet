@@ -1,0 +1,79 @@
+// Carries the loop through missing sound, when it has nothing new to measure.
+//
+// The loop only ages by the sound that's heard. In a gap its smoothed error stands still, noise and
+// all, and steering by that would pull it off course. So it coasts on its estimate of the drift,
+// and on as much of its error as the drift's wander explains. With nothing missing, it steers
+// exactly as it would by itself.
+
+part of dll
+
+// The share of a settle time's sound that a settled loop may miss. The limit is a tenth, and the
+// rest allows for counting in blocks, and for the drift.
+const max_loss = 0.105
+
+pub data Flywheel {
+  // The error smoothed once more, twice as quickly as the trend. A slower one would fall behind a
+  // wander that turns, and a quicker one would be noisier.
+  lasting_error: F64 = 0.0,
+
+  // The frames of sound that have been missed lately. It drains by `max_loss` of each frame, so it
+  // only builds up in a burst of loss.
+  shortfall: F64 = 0.0,
+
+  // What gaps have added to the swing of the loop's start, while it's settling. The later a gap
+  // comes, the better the drift is known, and the less it adds.
+  start_swing: F64 = 0.0,
+
+  // The frames of sound that the loop has to hear before it starts again, after too much loss.
+  probation: F64 = 0.0,
+}
+
+// Moves the loop on by one block, which was the first to use this many missing places.
+pub fn Flywheel.steer(edit self, edit dll: Dll, design: Design, missing: Size) {
+  block = F64(design.block_size)
+  missed = min(F64(missing), block)
+  @shortfall = max(@shortfall + missed - max_loss * block, 0.0)
+  if @shortfall > max_loss * (1.0 - max_loss) * design.settle_time {
+    self = Flywheel { probation: design.shortest_memory }
+  }
+
+  if @probation > 0.0 {
+    @probation -= block - missed
+    dll.scrape_by(design)
+    return
+  }
+
+  heard = 1.0 - missed / block
+  if not dll.is_settled(design) {
+    @start_swing += max_drift * missed * design.shortest_memory / design.memory_at(dll.age)
+    dll.settle(design, heard, dll.gains.lock_threshold + @gap_allowance(design, dll.age))
+    if dll.age == 0.0 or dll.is_settled(design) { @start_swing = 0.0 }
+  } else if dll.error.abs() > dll.gains.lock_threshold {
+    dll.settle(design, heard, dll.gains.lock_threshold)
+  }
+
+  @lasting_error = smoothed(@lasting_error, dll.error, heard * 2.0 * dll.gains.trend)
+  wander = wander_allowance(design, dll.age + @shortfall)
+  dll.correct(heard * dll.error + (1.0 - heard) * min(max(@lasting_error, -wander), wander))
+}
+
+// What gaps can add to the error of a loop that's settling. It coasts through them on a drift that
+// it's still finding, and that drift goes on wandering while its age stands still.
+fn Flywheel.gap_allowance(self, design: Design, age: F64) -> F64 {
+  @start_swing * (design.shortest_memory / design.memory_at(age)).powi(2)
+    + (wander_allowance(design, age + @shortfall) - wander_allowance(design, age))
+}
+
+// The part of the lock threshold that allows for the wander, at this age.
+fn wander_allowance(design: Design, age: F64) -> F64 {
+  growth = design.memory_at(age) / design.longest_memory
+  design.wander_allowance * growth * growth
+}
+
+// Loses lock, and steers by the error without learning any drift from it. That's stable however
+// seldom packets come, and the whole loop isn't.
+fn Dll.scrape_by(edit self, design: Design) {
+  gains = Gains.new(design, 0.0)
+  step = step_for(gains.correction(@drift, @error))
+  self = Dll { step, ratio: in_samples(step), drift: @drift, error: @error, gains }
+}
