@@ -1,6 +1,7 @@
 import random
 
 import ./core/position { one }
+import ./simulation/hydrophone { Conditions, Hydrophone }
 
 // A stream with no ring and no list of gaps. It keeps each sample of its run by its number.
 type MapStream {
@@ -83,6 +84,25 @@ test "whatever the calls, it plays what a map of its samples would" (seed: u32) 
       expect report == alone.read() and stream.timeline == alone
       expect same_bits(block, plain.read(block_size, step, report))
     }
+  }
+}
+
+test "with a perfect link, a drifting clock's frames are a plain stream's to the bit" {
+  settings = Settings { sample_rate: 2000, block_size: 64, packet_size: 30 }
+  conditions = Conditions { drift_ppm: each(-200.0, 200.0), is_ragged: true, start: -0.1 }
+  var hydrophone = Hydrophone.new(settings, conditions), rng = random.new(1)
+  var numbered = NumberedStream.new(settings), plain = Stream.new(settings)
+  var block = [F32(9); 64], expected = [F32(9); 64]
+  while not plain.timeline.is_settled() {
+    now = hydrophone.read_time(plain.timeline.frames_read)
+    while hydrophone.packet_by(now) is some(packet) {
+      samples = List.filled_by(packet.size, _ => F32(rng.float()))
+      _ = numbered.write(samples, packet.stamp, (1 << 55) + plain.timeline.written)
+      _ = plain.write(samples, packet.stamp)
+    }
+
+    expect numbered.read(edit block) == :played and plain.read(edit expected) == :played
+    expect same_bits(block, expected)
   }
 }
 

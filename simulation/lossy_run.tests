@@ -1,6 +1,10 @@
 import random
 
+import ../core/numbered_timeline { NumberedReadReport }
+import ../core/timeline { Timeline }
 import ./array { dozen }
+import ./drawing { DriftPpm, Setup, any_magnitude, any_settings }
+import ./hydrophone { CallJitter }
 
 // A link mustn't draw the same numbers as its hydrophone, or it would lose packets by their stamps'
 // errors, and those that are left wouldn't average zero.
@@ -53,4 +57,192 @@ test "four seconds of gaps at any time leave it to settle within 60 s, and stay 
   expect run.timeline.missing >= 2 * 4 * 47_000
   expect run.faults() == 0 and run.stayed_aligned() and not run.has_relapsed
   expect run.settled_at is some(time) and time <= 60s
+}
+
+data Circumstances { seed: u32, drift_ppm: DriftPpm, calls: CallJitter, is_ragged: Bool }
+
+fn Circumstances.conditions(self) -> Conditions {
+  Conditions {
+    seed: @seed,
+    drift_ppm: F64(@drift_ppm),
+    stamps: :extreme,
+    calls: @calls,
+    is_ragged: @is_ragged,
+  }
+}
+
+// A link that's within the limits. From some time on it loses all that they allow, either in the
+// longest gaps, with one packet between each and the next, or at random.
+type WorstLink { budget: LossBudget, rng: random.Rng, from: F64, chance: F64 }
+
+fn WorstLink.new(settings: Settings, edit rng: random.Rng) -> WorstLink {
+  from = settings.settle_time().float_seconds() * (1.1 * rng.float()).powi(2)
+  chance = if rng.chance(0.7) { 1.0 } else { rng.float() }
+  WorstLink { budget: LossBudget.new(settings), rng: link_rng(rng.below(1 << 32)), from, chance }
+}
+
+fn WorstLink.fate(edit self, packet: Packet) -> Fate {
+  fate = @budget.fate(packet, packet.start > @from and @rng.chance(@chance))
+  if fate is :delivered and @rng.chance(0.1) { :repeated } else { fate }
+}
+
+fn expect_ridden_out(settings: Settings, circumstances: Circumstances, edit rng: random.Rng) {
+  var run = LossyRun.new(settings, circumstances.conditions())
+  var link = WorstLink.new(settings, edit rng)
+  run.run_until(settings.settle_time() * 5 / 2, packet => link.fate(packet))
+  expect run.faults() == 0 and run.stayed_aligned() and not run.has_relapsed
+  expect run.settled_at is some(time) and time <= settings.settle_time() * 3 / 2
+}
+
+test "with any settings, losses within the limits leave it settled and aligned" (
+  circumstances: Circumstances,
+) {
+  var rng = link_rng(circumstances.seed)
+  expect_ridden_out(any_settings(edit rng), circumstances, edit rng)
+}
+
+test "with each shape of settings, losses within the limits leave it settled and aligned" (
+  setup: Setup,
+  circumstances: Circumstances,
+) {
+  var rng = link_rng(circumstances.seed)
+  expect_ridden_out(setup.settings, circumstances, edit rng)
+}
+
+// With exact stamps and a slow loop, the wander is nearly all of the tolerance.
+test "gaps don't make a slow loop take a wandering clock for a jump, or fall behind it" {
+  settings = Settings { sample_rate: 100, block_size: 400, packet_size: 400, stamp_jitter: 0s }
+  from = settings.settle_time().float_seconds() * F64(each(0..24)) / 20.0
+  var run = LossyRun.new(settings, Conditions { drift_ppm: -200.0, drift: :rising })
+  var budget = LossBudget.new(settings)
+  run.run_until(settings.settle_time() * 3, packet => budget.fate(packet, packet.start > from))
+  expect run.faults() == 0 and run.stayed_aligned() and not run.has_relapsed
+  expect run.settled_at is some(time) and time <= settings.settle_time() * 3 / 2
+}
+
+type Trouble = well | random_loss | bursts | trickle | chaos
+
+test "whatever the link does, it's aligned whenever it's settled, and it settles once all is well" (
+  circumstances: Circumstances,
+  troubles: [Trouble; 3],
+) {
+  var rng = link_rng(circumstances.seed)
+  settings = any_settings(edit rng)
+  settle_time = settings.settle_time()
+  var run = LossyRun.new(settings, circumstances.conditions())
+  run.run_until(settle_time / 100 * rng.below(150), _ => :delivered)
+  for trouble in troubles {
+    (share, period) = (rng.float().powi(2), settle_time.float_seconds() * rng.float())
+    var count = 0
+    spacing = any_magnitude(edit rng, 200)
+    run.run_until(run.now() + settle_time / 100 * rng.below(100), packet => {
+      count += 1
+      is_lost = match trouble {
+        :well => false
+        :random_loss => rng.chance(share)
+        :bursts => packet.start.floor_mod(period) < share * period and count % spacing != 0
+        :trickle => count % spacing != 0
+        :chaos => return Fate.all[rng.below(Fate.all.size)]
+      }
+
+      if is_lost { :lost } else { :delivered }
+    })
+  }
+
+  run.run_until(run.now() + settle_time * 5 / 4, _ => :delivered)
+  expect run.timeline.is_settled() and run.stayed_aligned()
+}
+
+test "a trickle of packets keeps it on course for an hour, with no fault" {
+  spacing = each(3, 10, 30, 100)
+  var run = LossyRun.new(Settings {}, Conditions { drift_ppm: each(-200.0, 200.0) }), count = -1
+  run.run_until(1h, _ => {
+    count += 1
+    if count % spacing == 0 { :delivered } else { :lost }
+  })
+
+  expect run.faults() == 0 and run.lag().abs() < 0.002 and run.settled_at is none
+}
+
+test "with any settings, a jump is heeded within a twentieth of a settle time of sound" (
+  circumstances: Circumstances,
+  is_later: Bool,
+) {
+  var rng = link_rng(circumstances.seed)
+
+  // A settle time of years can have a tolerance that's longer still, and too long to simulate.
+  var settings = any_settings(edit rng)
+  while settings.tolerance() > settings.settle_time() / 3 { settings = any_settings(edit rng) }
+  settle_time = settings.settle_time()
+  var run = LossyRun.new(settings, circumstances.conditions())
+  var link = WorstLink.new(settings, edit rng)
+  run.run_until(settle_time / 1000 * rng.below(1500), packet => link.fate(packet))
+
+  // The smallest is the hardest to notice, so that's half of them.
+  multiple = if rng.chance(0.5) { 1 } else { any_magnitude(edit rng, 1000) }
+  jump = min(settings.tolerance() * 3 * multiple, settle_time)
+  was_settled = run.timeline.is_settled()
+  run.hydrophone.jump(if is_later { jump } else { -jump })
+  goal = run.timeline.frames_read - run.timeline.missing + 2 * settings.holdover()
+  while run.timeline.frames_read - run.timeline.missing < goal {
+    run.run_until(run.now() + settle_time / 1000, packet => link.fate(packet))
+  }
+
+  if was_settled { expect not run.timeline.is_settled() }
+
+  // A jump that causes no fault is worked off at the loop's top speed, which is 800 ppm or more.
+  work = min(jump, settings.capacity() * 1s / settings.sample_rate) * 1250
+  run.worst_lag = 0.0
+  run.run_until(run.now() + jump + work + settle_time * 5 / 2, packet => link.fate(packet))
+  expect run.timeline.is_settled() and run.stayed_aligned()
+}
+
+// After a jump of about a delay, a packet is stale or only just in time, by where the blocks fall.
+test "a jump that makes most packets stale is worked off, or ends the run, and it settles again" {
+  var run = LossyRun.new(Settings {}, Conditions { calls: :starving })
+  run.run_until(50s, _ => :delivered)
+  run.hydrophone.jump(each(0..24) * 1500us + 4ms)
+  run.run_until(55s, _ => :delivered)
+  expect not run.timeline.is_settled()
+
+  run.worst_lag = 0.0
+  run.run_until(160s, _ => :delivered)
+  expect run.timeline.is_settled() and run.stayed_aligned()
+}
+
+test "with any settings, a perfect link gives just what a plain timeline does" (
+  circumstances: Circumstances,
+) {
+  var rng = link_rng(circumstances.seed)
+  settings = any_settings(edit rng)
+  start = (rng.float() - 0.5) * settings.settle_time().float_seconds() / 100.0
+  var hydrophone = Hydrophone.new(settings, Conditions { ..circumstances.conditions(), start })
+  var numbered = NumberedTimeline.new(settings), plain = Timeline.new(settings)
+  first_number = rng.below(1 << 55)
+  while plain.frames_read < 48 * settings.holdover() {
+    now = hydrophone.read_time(plain.frames_read)
+    while hydrophone.packet_by(now) is some(packet) {
+      report = numbered.write(packet.size, packet.stamp, first_number + plain.written)
+      expect report == match plain.write(packet.size, packet.stamp) {
+        :stored => :stored
+        :late(lost) => :late(lost)
+        :overrun(lost) => :overrun(lost)
+      }
+    }
+
+    report: NumberedReadReport = match plain.read() {
+      :played => :played
+      :starting(silence) => :starting(silence)
+      :underrun(lost) => :underrun(lost)
+    }
+
+    expect numbered.read() == report
+    expect numbered.step() == plain.step() and numbered.fraction == plain.fraction
+    expect numbered.waiting == plain.waiting and numbered.consumed == plain.consumed
+    expect numbered.drift_ppm() == plain.drift_ppm() and numbered.is_settled() == plain.is_settled()
+  }
+
+  expect numbered.written == plain.written and numbered.discarded == plain.discarded
+  expect numbered.overruns == 0 and numbered.underruns == plain.underruns
+  expect numbered.missing == 0 and numbered.is_settled()
 }

@@ -1,0 +1,41 @@
+// The settings and sizes that the tests of timing are drawn from.
+
+import random
+
+import ../core/settings { Settings }
+
+// Settings of every shape, at sizes that settle in few enough blocks for a test.
+pub table Setup | settings: Settings {
+  usual         | Settings {}
+  large         | Settings { block_size: 9600, packet_size: 9600 }
+  long_block    | Settings { block_size: 16_384, packet_size: 1000, stamp_jitter: 20us }
+  long_packet   | Settings { sample_rate: 2000, block_size: 100, packet_size: 2000 }
+  exact         | Settings { block_size: 1200, packet_size: 1200, stamp_jitter: 0s, call_jitter: 0s }
+  jittery       | Settings { block_size: 4096, packet_size: 2048, stamp_jitter: 5ms }
+  loose_calls   | Settings { block_size: 8192, packet_size: 4096, call_jitter: 300ms }
+  ultrasonic    | Settings { sample_rate: 500_000, block_size: 8192, packet_size: 5000 }
+  one_by_one    | Settings { sample_rate: 10, block_size: 1, packet_size: 1 }
+}
+
+pub type DriftPpm = Int where -200 <= it <= 200
+
+// Returns a number from 1 to `most`. Each order of magnitude is as likely, and so are the two ends.
+pub fn any_magnitude(edit rng: random.Rng, most: Int) -> Int {
+  F64(most).pow(1.2 * rng.float() - 0.1).round().to_int_clamped(1, most)
+}
+
+// Draws from the whole of each setting's range, but only settings that settle in 60,000 calls.
+pub fn any_settings(edit rng: random.Rng) -> Settings {
+  loop {
+    settings = Settings {
+      sample_rate: any_magnitude(edit rng, 1 << 24),
+      block_size: any_magnitude(edit rng, 1 << 24),
+      packet_size: any_magnitude(edit rng, 1 << 24),
+      stamp_jitter: (any_magnitude(edit rng, 10_000_001) - 1) * 1us,
+      call_jitter: (any_magnitude(edit rng, 10_000_001) - 1) * 1us,
+    }
+
+    frames = settings.settle_time().float_seconds() * F64(settings.sample_rate)
+    if frames <= 60_000.0 * F64(min(settings.block_size, settings.packet_size)) { return settings }
+  }
+}
