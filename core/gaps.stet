@@ -207,3 +207,22 @@ pub proof fn Gaps.counts_as(self, other: Gaps, from: Int, to: Int) {
   require every place in from..to { @is_empty_at(place) == other.is_empty_at(place) }
   claim @filled_in(from, to) == other.filled_in(from, to)
 }
+
+// Filling `from..to` adds those of its places that were empty to the count from `first` on.
+pub proof fn Gaps.counts_after_fill(self, before: Gaps, first: Int, from: Int, to: Int) {
+  require first <= from <= to <= endless
+  require every place: Int {
+    @is_empty_at(place) == (before.is_empty_at(place) and not (from <= place < to))
+  }
+
+  claim @filled_in(first, endless)
+    == before.filled_in(first, endless) + to - from - before.filled_in(from, to)
+
+  @counts_as(before, first, from)
+  @counts_all(from, to)
+  @counts_as(before, to, endless)
+  @counts_add_up(first, from, to)
+  @counts_add_up(first, to, endless)
+  before.counts_add_up(first, from, to)
+  before.counts_add_up(first, to, endless)
+}

@@ -5,9 +5,9 @@
 // empty places, and only underruns once it's more than the holdover past the highest that's filled.
 
 import ./dll { Dll, Flywheel }
-import ./gaps { Gap, Gaps, Place }
+import ./gaps { Gap, Gaps, Place, endless }
 import ./interpolator { history, lookahead }
-import ./position { Fraction, FrameCount, Step, advance, one }
+import ./position { Fraction, Step, advance, max_frames, one }
 import ./settings { ChunkSize, Design, Settings }
 import ./timeline { Gauge, add_to_count, is_far_from_playing, run_start }
 
@@ -72,16 +72,93 @@ pub type NumberedTimeline {
   dll: Dll,
   flywheel: Flywheel = Flywheel {},
 }
+  claim @written == @consumed + @waiting and @discarded <= @consumed
+
+  // What's waiting is the filled places that the read position hasn't passed.
+  claim @waiting == @gaps.filled_in(@place, endless)
+  claim @gaps.filled_end() <= @place + @design.capacity
+  claim @gaps.window == history + @design.capacity and @gaps.oldest == max(@place - history, 0)
+  claim @place <= @used_end <= @place + lookahead + 1
+  claim 0 <= @first_number <= 1 << 57
+  claim if @is_running {
+    @written > 0
+  } else {
+    @gaps.filled_end() == 0 and @used_end == 0 and @fraction == 0 and @lead_in == 0
+  }
+
+  // The places that a block uses are all within the capacity, even at the top speed.
+  claim 1000 * @design.capacity >= 1001 * @design.block_size + 17_000
+
+  // A count of faults can't overflow before the count of samples or frames does.
+  claim @overruns <= @written and @underruns <= @frames_read
+
+// The read position, in units of 2^-32 samples from the first of the run.
+pub spec fn NumberedTimeline.position(self) -> Int { @place * one + @fraction }
+
+// This only means something from `history` places before the read position on.
+pub spec fn NumberedTimeline.is_empty_at(self, place: Int) -> Bool { @gaps.is_empty_at(place) }
+
+// Whether a sample for this place would be kept. If not, it's stale.
+pub spec fn NumberedTimeline.is_open_at(self, place: Int) -> Bool {
+  place >= @used_end and @is_empty_at(place)
+}
+
+// How many of the next block's frames come after its starting silence.
+pub spec fn NumberedTimeline.frames_due(self) -> Int {
+  if @written == 0 { 0 } else { max(@block_size() - @lead_in, 0) }
+}
+
+// The place that the read position is on after this many frames of sound.
+spec fn NumberedTimeline.place_after(self, frames: Int) -> Int {
+  @place + (@fraction + frames * @step()) / one
+}
+
+// Whether the frame after this many frames of sound uses an empty place.
+spec fn NumberedTimeline.uses_empty_place(self, frames: Int) -> Bool {
+  any place in max(@place_after(frames) - 15, 0)..@place_after(frames) + 17 { @is_empty_at(place) }
+}
+
+// Whether none of these frames of sound does.
+spec fn NumberedTimeline.is_whole(self, from: Int, to: Int) -> Bool {
+  every frames in from..to { not @uses_empty_place(frames) }
+}
+
+// Whether these are the first and the last frames of the next block that use an empty place.
+spec fn NumberedTimeline.is_described_by(self, patch: Patch) -> Bool {
+  (first, last) = (patch.first - patch.silence, patch.last - patch.silence)
+  0 <= first <= last < @frames_due()
+    and @uses_empty_place(first)
+    and @uses_empty_place(last)
+    and @is_whole(0, first)
+    and @is_whole(last + 1, @frames_due())
+}
+
+// Whether the counts of faults, and of the samples thrown away, have gone up by just this much.
+spec fn NumberedTimeline.has_counted(
+  self,
+  before: NumberedTimeline,
+  overruns: Int,
+  underruns: Int,
+  discarded: Int,
+) -> Bool {
+  @overruns == before.overruns + overruns
+    and @underruns == before.underruns + underruns
+    and @discarded == before.discarded + discarded
+}
+
+spec fn NumberedTimeline.has_settings_of(self, other: NumberedTimeline) -> Bool {
+  identical(@design, other.design) and @holdover == other.holdover
+}
 
 // This is the only call that allocates.
 pub fn NumberedTimeline.new(settings: Settings = Settings {}) -> NumberedTimeline {
+  claim result.written == 0 and not result.is_running and result.holdover == settings.holdover()
+  claim result.block_size() == settings.block_size and result.capacity() == settings.capacity()
+
   design = Design.new(settings)
-  NumberedTimeline {
-    design,
-    holdover: settings.holdover(),
-    gaps: Gaps.new(history + design.capacity),
-    dll: Dll.new(design),
-  }
+  gaps = Gaps.new(history + design.capacity)
+  proof gaps.counts_none(0, endless)
+  NumberedTimeline { design, holdover: settings.holdover(), gaps, dll: Dll.new(design) }
 }
 
 // Takes in a packet of `size` samples, of which the first has this number. `stamp` is when its last
@@ -92,6 +169,59 @@ pub fn NumberedTimeline.write(
   stamp: Duration,
   number: Size,
 ) -> NumberedWriteReport {
+  spec before = old self
+  spec start = number - before.first_number
+  spec fits = before.is_running and start + size - 1 - before.place < before.capacity()
+
+  claim never allocates
+  claim never frees
+  claim terminates
+  claim @has_settings_of(before) and @frames_read == before.frames_read
+  claim @written == before.written + size and @missing == before.missing
+  claim (result is :overrun(_))
+    == (size > 0 and not fits and (before.is_running or size > @capacity()))
+
+  // Each sample that's thrown away is reported, and counted, once. Nothing else is consumed.
+  claim @consumed - before.consumed == @discarded - before.discarded
+  claim match result {
+    :stored => @has_counted(before, overruns: 0, underruns: 0, discarded: 0)
+    :stale(lost) =>
+      fits and lost > 0 and @has_counted(before, overruns: 0, underruns: 0, discarded: lost)
+    :overrun(lost) => @has_counted(before, overruns: 1, underruns: 0, discarded: lost)
+    :late(lost) => not before.is_running
+      and lost > 0
+      and @has_counted(before, overruns: 0, underruns: 0, discarded: lost)
+  }
+
+  // A packet that fits fills its open places, and leaves the read position alone.
+  claim if fits {
+    @is_running
+      and @first_number == before.first_number
+      and @position() == before.position()
+      and @lead_in == before.lead_in
+      and @used_end == before.used_end
+      and every place: Int {
+        @is_empty_at(place)
+          == (before.is_empty_at(place)
+            and not (start <= place < start + size and before.is_open_at(place)))
+      }
+  }
+
+  claim if fits and size > 0 { reach_of(self) == max(reach_of(before), start + size) }
+
+  // If none is open, nothing changes but the counts.
+  claim if size == 0 or (fits and @waiting == before.waiting) {
+    identical(self, NumberedTimeline {
+      ..before,
+      written: @written,
+      consumed: @consumed,
+      discarded: @discarded,
+    })
+  }
+
+  // Any other packet begins a run, just as it would in a Timeline.
+  claim if size > 0 and not fits { @has_begun_run(size, stamp, number) }
+
   if size == 0 { return :stored }
   if not fits_in_run(self, size, number) { return @write_outside_run(size, stamp, number) }
 
@@ -105,12 +235,35 @@ pub fn NumberedTimeline.write(
 
   // A packet counts for as much of it as is new, so that a repeat doesn't count its stamp twice.
   if kept > 0 {
-    @gaps.fill(from, to)
+    fill(edit @gaps, @place, from, to)
     gauge = Gauge.new(@design.delay - @frames_read, @lead_in, @fraction)
     @dll.observe(gauge.surplus(@design, to - @place, stamp, @dll.ratio), kept)
   }
 
   if kept == size { :stored } else { :stale(size - kept) }
+}
+
+// Fills the places in `from..to`, which are no earlier than the read position's.
+inline fn fill(edit gaps: Gaps, place: Size, from: Place, to: Place) {
+  require gaps.oldest <= place <= from < to <= gaps.oldest + gaps.window
+  claim gaps.filled_in(place, endless)
+    == (old gaps).filled_in(place, endless) + to - from - (old gaps).filled_in(from, to)
+
+  gaps.fill(from, to)
+  proof gaps.counts_after_fill(old gaps, place, from, to)
+}
+
+// Whether the run is made of just what a Timeline would keep of this packet, and starts as it
+// would.
+spec fn NumberedTimeline.has_begun_run(self, size: Size, stamp: Duration, number: Size) -> Bool {
+  (skipped, lead_in) = run_start(@design, @frames_read, size, stamp)
+  @waiting == size - skipped
+    and @is_running == (@waiting > 0)
+    and @position() == 0
+    and @used_end == 0
+    and @gaps.filled_end() == @waiting
+    and if @is_running { @lead_in == lead_in and @first_number == number + skipped }
+    and every place in 0..endless { @is_empty_at(place) == (place >= @waiting) }
 }
 
 // Takes in a packet that overruns, or that comes when there's no run.
@@ -120,6 +273,8 @@ fn NumberedTimeline.write_outside_run(
   stamp: Duration,
   number: Size,
 ) -> NumberedWriteReport {
+  proved require size > 0
+
   is_overrun = @is_running or size > @design.capacity
   var lost: Size = 0
   if is_overrun {
@@ -136,7 +291,7 @@ fn NumberedTimeline.write_outside_run(
     @lead_in = lead_in
     @is_running = true
     @first_number = number + skipped
-    @gaps.fill(0, @waiting)
+    fill(edit @gaps, 0, 0, @waiting)
   }
 
   if is_overrun { :overrun(lost + skipped) } else if skipped > 0 { :late(skipped) } else { :stored }
@@ -144,6 +299,45 @@ fn NumberedTimeline.write_outside_run(
 
 // Moves on by one block of output.
 pub fn NumberedTimeline.read(edit self) -> NumberedReadReport {
+  spec before = old self
+  spec wanted = before.frames_due()
+  spec used_end = if wanted > 0 { before.place_after(wanted - 1) + 17 } else { before.used_end }
+
+  claim never allocates
+  claim never frees
+  claim terminates
+  claim @has_settings_of(before) and @frames_read == before.frames_read + @block_size()
+  claim @written == before.written
+  claim (result is :underrun(_))
+    == (wanted > 0 and (not before.is_running or used_end > before.gaps.filled_end() + @holdover))
+
+  // An underrun uses no place. Any other read counts each empty place that it's the first to use.
+  claim if result is :underrun(lost) {
+    lost == before.waiting
+      and not @is_running
+      and @missing == before.missing
+      and @has_counted(before, overruns: 0, underruns: 1, discarded: lost)
+  } else {
+    @position() == before.position() + wanted * before.step()
+      and @lead_in == max(before.lead_in - @block_size(), 0)
+      and @is_running == before.is_running
+      and @first_number == before.first_number
+      and @used_end == used_end
+      and @gaps.filled_end() == before.gaps.filled_end()
+      and @missing - before.missing
+        == used_end - before.used_end - before.gaps.filled_in(before.used_end, used_end)
+      and @has_counted(before, overruns: 0, underruns: 0, discarded: 0)
+      and every place in @gaps.oldest..endless { @is_empty_at(place) == before.is_empty_at(place) }
+  }
+
+  // A block is patched if any frame uses an empty place, and the report has the first and the last.
+  claim match result {
+    :played => wanted == @block_size() and before.is_whole(0, wanted)
+    :starting(silence) => 0 < silence == @block_size() - wanted and before.is_whole(0, wanted)
+    :patched(patch) => patch.silence == @block_size() - wanted and before.is_described_by(patch)
+    :underrun(_) => true
+  }
+
   block = @design.block_size
   frames_read = add_to_count(@frames_read, block)
   if @written == 0 {
@@ -152,60 +346,76 @@ pub fn NumberedTimeline.read(edit self) -> NumberedReadReport {
   }
 
   silence = min(@lead_in, block)
-  missing_before = @missing
-  var patch: Patch? = none
+  var patch: Patch? = none, missing: Size = 0
   if silence < block {
-    used_end =
-      add_to_count(@place, advance(@fraction, @step(), block - silence - 1).0 + lookahead + 1)
-    if not @is_running or used_end > @gaps.filled_end() + @holdover {
+    if not @is_running or @used_after(block - silence) > @gaps.filled_end() + @holdover {
       lost = @interrupt()
       @frames_read = frames_read
       @underruns += 1
       return :underrun(lost)
     }
 
-    if @gaps.extent_in(max(@place - history, 0), used_end) is some(empty) {
-      patch = Patch {
-        first: silence + @frames_before(empty.start - lookahead),
-        last: min(silence + @frames_before(empty.end + history), block) - 1,
-        silence,
-      }
-    }
-
-    @play(block - silence, used_end)
+    patch = @next_patch(silence)
+    missing = @play(block - silence)
   }
 
   @frames_read = frames_read
   @lead_in -= silence
-  if not is_far_from_playing(@design, @lead_in) {
-    @flywheel.steer(edit @dll, @design, @missing - missing_before)
+  if not is_far_from_playing(@design, @lead_in) { @flywheel.steer(edit @dll, @design, missing) }
+  if patch is some(found) { return :patched(found) }
+  if silence > 0 { :starting(silence) } else { :played }
+}
+
+// The place after the last that the next frames of sound would use.
+fn NumberedTimeline.used_after(self, frames: ChunkSize) -> Size {
+  claim result == @place_after(frames - 1) + 17
+
+  add_to_count(@place, advance(@fraction, @step(), frames - 1).0 + lookahead + 1)
+}
+
+// Returns which frames of the next block would use an empty place, if it begins with this silence.
+fn NumberedTimeline.next_patch(self, silence: Size) -> Patch? {
+  proved require silence < @block_size() and silence == @block_size() - @frames_due()
+  claim if result is some(patch) {
+    patch.silence == silence and @is_described_by(patch)
+  } else {
+    @is_whole(0, @frames_due())
   }
 
-  if patch is some(found) {
-    :patched(found)
-  } else if silence > 0 {
-    :starting(silence)
-  } else {
-    :played
-  }
+  frames = @design.block_size - silence
+  empty = try @gaps.extent_in(max(@place - history, 0), @used_after(frames))
+  first = @frames_before(empty.start - lookahead)
+  last = min(@frames_before(empty.end + history), frames) - 1
+  Patch { first: silence + first, last: silence + last, silence }
 }
 
 // How many frames of sound there will be before the read position reaches this place.
 fn NumberedTimeline.frames_before(self, place: Int) -> Size {
+  proved require place <= @place + 2 * max_frames
+  claim result == 0 or @place_after(result - 1) < place
+  claim place <= @place_after(result)
+
   if place <= @place { 0 } else { ((place - @place) * one - @fraction).ceil_div(@step()) }
 }
 
-// Moves the read position on by some frames of sound, which use the places before `used_end`.
-fn NumberedTimeline.play(edit self, frames: FrameCount, used_end: Size) {
+// Moves the read position on by some frames of sound. Returns how many places they found missing.
+fn NumberedTimeline.play(edit self, frames: ChunkSize) -> Size {
+  proved require @is_running
+
+  used_end = @used_after(frames)
   (passed, fraction) = advance(@fraction, @step(), frames)
+  missing = @gaps.empty_in(@used_end, used_end)
   heard = passed - @gaps.empty_in(@place, @place + passed)
-  @missing = add_to_count(@missing, @gaps.empty_in(@used_end, used_end))
+  proof @gaps.counts_add_up(@place, @place + passed, endless)
+  @missing = add_to_count(@missing, missing)
   @consumed += heard
   @waiting -= heard
   @place += passed
   @fraction = fraction
   @used_end = used_end
   @gaps.forget_before(max(@place - history, 0))
+  proof @gaps.counts_as(old @gaps, @place, endless)
+  missing
 }
 
 // Ends the run, and returns how many samples that cost.
@@ -220,6 +430,7 @@ fn NumberedTimeline.interrupt(edit self) -> Size {
   @fraction = 0
   @used_end = 0
   @gaps.empty_all()
+  proof @gaps.counts_none(0, endless)
   @dll = Dll.new(@design)
   @flywheel = Flywheel {}
   lost
@@ -252,6 +463,14 @@ pub fn fits_in_run(timeline: NumberedTimeline, size: Size, number: Size) -> Bool
 
 // Returns the first stretch of places in `from..to` where a sample wouldn't be stale.
 pub fn first_open(timeline: NumberedTimeline, from: Int, to: Int) -> Gap? {
+  proved require to <= endless
+  claim if result is some(gap) {
+    from <= gap.start < gap.end <= to
+      and every place in from..gap.end { timeline.is_open_at(place) == (place >= gap.start) }
+  } else {
+    every place in from..to { not timeline.is_open_at(place) }
+  }
+
   start = max(from, timeline.used_end)
   if start < to { timeline.gaps.first_in(start, to) } else { none }
 }
