@@ -222,6 +222,15 @@ pub fn NumberedTimeline.write(
   // Any other packet begins a run, just as it would in a Timeline.
   claim if size > 0 and not fits { @has_begun_run(size, stamp, number) }
 
+  // That run never begins late. Its first sample plays when it's due, to the nearest frame.
+  spec wait = F64(stamp.micros()) * before.design.frames_per_microsecond
+    + F64(before.design.delay - before.frames_read)
+    - F64(size)
+  claim if size > 0 and not fits and @is_running and wait <= 1e12 {
+    skipped = size - @waiting
+    (F64(@lead_in - skipped) - wait).abs() <= 0.51 and (skipped == 0 or @lead_in == 0)
+  }
+
   if size == 0 { return :stored }
   if not fits_in_run(self, size, number) { return @write_outside_run(size, stamp, number) }
 

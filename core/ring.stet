@@ -63,6 +63,10 @@ pub fn Ring.push(edit self, samples: [F32]) {
 // Adds this many samples of silence, and forgets as many of the oldest.
 pub fn Ring.push_silence(edit self, count: Size) {
   require count <= @size
+  claim @size == old @size and @overlap == old @overlap
+  claim every age in 0..@size {
+    identical(@recent(age), if age < count { some(F32(0)) } else { (old self).recent(age - count) })
+  }
 
   end = @head + count
   @slots[@head..min(end, @size)].fill(0.0)
@@ -74,6 +78,14 @@ pub fn Ring.push_silence(edit self, count: Size) {
 // Writes over the first of the last `count` samples that were pushed.
 pub fn Ring.overwrite(edit self, count: Size, samples: [F32]) {
   require samples.size <= count <= @size
+  claim @size == old @size and @overlap == old @overlap
+  claim every age in 0..@size {
+    index = count - 1 - age
+    identical(
+      @recent(age),
+      if 0 <= index < samples.size { some(samples[index]) } else { (old self).recent(age) },
+    )
+  }
 
   start = if count <= @head { @head - count } else { @head + @size - count }
   before_end = min(samples.size, @size - start)

@@ -170,7 +170,15 @@ pub fn Settings.tolerance(self) -> Duration { @duration_of(Design.new(self).tole
 // The longest gap that a numbered stream plays through, in samples. It's a fortieth of the settle
 // time, rounded down.
 pub fn Settings.holdover(self) -> Size {
-  Size(i128(@settle_time().micros()) * @sample_rate / 40_000_000)
+  micros = @settle_time().micros()
+  prove micros >= 0 and F64(micros) * F64(@sample_rate) <= 2.1e19
+  proof product_is_small(micros, @sample_rate)
+  Size(i128(micros) * @sample_rate / 40_000_000)
+}
+
+proof fn product_is_small(micros: Int, rate: SampleRate) {
+  require 0 <= micros <= Int.max_value(), F64(micros) * F64(rate) <= 2.1e19
+  claim (micros / 40_000_000 + 1) * rate <= 1 << 52
 }
 
 // Rounds up to a microsecond.
