@@ -97,7 +97,6 @@ fn put_in_place(edit ring: Ring, timeline: NumberedTimeline, samples: [F32], sta
   ring.push_silence(reach - reach_of(timeline))
   var at = start
   while first_open(timeline, at, end) is some(gap) {
-    invariant ring.size == old ring.size and ring.overlap == old ring.overlap
     invariant start <= at <= end and has_packet_until(ring, old ring, timeline, samples, start, at)
     decreases end - at
 

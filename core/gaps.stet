@@ -113,15 +113,11 @@ pub fn Gaps.empty_in(self, from: Place, to: Place) -> Size {
     decreases to - at
 
     proof @counts_all(at, gap.start)
-    proof @counts_none(gap.start, gap.end)
-    proof @counts_add_up(from, at, gap.start)
-    proof @counts_add_up(from, gap.start, gap.end)
     total += gap.end - gap.start
     at = gap.end
   }
 
   proof @counts_all(at, to)
-  proof @counts_add_up(from, at, to)
   total
 }
 
@@ -223,6 +219,4 @@ pub proof fn Gaps.counts_after_fill(self, before: Gaps, first: Int, from: Int, t
   @counts_as(before, to, endless)
   @counts_add_up(first, from, to)
   @counts_add_up(first, to, endless)
-  before.counts_add_up(first, from, to)
-  before.counts_add_up(first, to, endless)
 }

@@ -415,7 +415,6 @@ fn NumberedTimeline.play(edit self, frames: ChunkSize) -> Size {
   (passed, fraction) = advance(@fraction, @step(), frames)
   missing = @gaps.empty_in(@used_end, used_end)
   heard = passed - @gaps.empty_in(@place, @place + passed)
-  proof @gaps.counts_add_up(@place, @place + passed, endless)
   @missing = add_to_count(@missing, missing)
   @consumed += heard
   @waiting -= heard
@@ -423,7 +422,6 @@ fn NumberedTimeline.play(edit self, frames: ChunkSize) -> Size {
   @fraction = fraction
   @used_end = used_end
   @gaps.forget_before(max(@place - history, 0))
-  proof @gaps.counts_as(old @gaps, @place, endless)
   missing
 }
 
