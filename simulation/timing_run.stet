@@ -31,8 +31,9 @@ pub fn TimingRun.new(settings: Settings, conditions: Conditions) -> TimingRun {
   }
 }
 
-// Writes and reads until the master clock has reached this time.
-pub fn TimingRun.run_until(edit self, end: Duration) {
+// Writes and reads until the master clock has reached this time. It's `simd` for the sake of the
+// newer instructions on single floats, which the compiler only uses unasked in a smaller function.
+pub simd fn TimingRun.run_until(edit self, end: Duration) {
   while @is_before(end) { @play_block(@next_read_time()) }
 }
 
