@@ -1,7 +1,13 @@
 # Notes
 
 ## Open questions
-None.
+- Can a link lose packets by their stamps' errors, such as only those that are stamped late? The
+  stamps that are left wouldn't average zero, and no stream can tell that from a later sound. I took
+  the limit on stamps to be about those that get through, so rule 9 doesn't cover such a link.
+- Is the tolerance's margin enough at the end of the worst burst of loss? It's statistical, and the
+  ticket keeps it at a plain stream's. With the worst stamps and wander too, README.md estimates one
+  miss in 10^5 to 10^7 such bursts, where a plain stream has one in 10^10 moments. A wider tolerance
+  or a shorter holdover would win that back.
 
 ## Rules that must always hold
 1. While drift and jitter are within the limits, I never lose a sample that comes in time, or hear
@@ -44,7 +50,9 @@ None.
 - Rates, blocks and packets go up to 2^24, and each jitter up to 10 s.
 
 ## Other rules of numbered streams
-- With no run, a packet is treated as a plain stream treats it, whatever its number.
+- With no run, a packet is treated as a plain stream treats it, whatever its number. An overrun's
+  packet begins a new run by its own number. So after one number that's wildly too high, every
+  packet is stale until the run underruns.
 - In a run, a packet fits if its last sample is less than the capacity past the sample at the read
   position, however large it is. One that doesn't is an overrun.
 - Of a packet that fits, a sample is stale if its place is before the run's first, is already
@@ -54,6 +62,8 @@ None.
   run's first sample isn't missing, and nor is a block that underruns.
 - In a run, a read underruns only if it would use a place more than the holdover past the highest
   that's been kept.
-- Losses within the limits cause no fault, and the stream settles within one and a half settle
-  times and stays settled. After heavier loss it settles again once the link is well.
-- Given every packet once, in order and within the limits, it's just the same as a plain stream.
+- Only sound that's heard counts toward the settle time. A stream unsettles once over 10.5% of a
+  settle time goes missing in one burst, or once it goes on losing more than that share. It then has
+  to hear 1.05 settle times of sound without that happening again. It keeps its estimate of the
+  drift.
+- A packet's stamp counts toward the timing by the number of its samples that are kept.

@@ -2,7 +2,8 @@
 
 A Stet package that keeps drifting hydrophones in step with one master clock. Each hydrophone gets
 a `Stream`: a ring that's written at the hydrophone's pace, and read at the master's through a
-32-tap sinc resampler. A delay-locked loop steers the resampler by the ring's fill level.
+32-tap sinc resampler. A delay-locked loop steers the resampler by the ring's fill level. On a
+link that loses, repeats or reorders packets, use a [`NumberedStream`](#a-lossy-link).
 
 ## Using it
 Add it with `stet add PATH/TO/driftbuffer sea/driftbuffer`, and then:
@@ -39,9 +40,9 @@ and `drift_ppm()`. A `Timeline` by itself is the timing-only run: it takes each 
 place of its samples, and makes the same decisions.
 
 - Take any known, fixed delay of a hydrophone's, such as its cable's, off its time stamps.
-- If you know that a packet was lost, write as much silence in its place, with the stamp that it
-  would have had. Make `call_jitter` cover the time that it takes you to find out. If you write
-  nothing, the stream is out of step until the loop has made up the gap.
+- If your packets have no numbers, and you know that one was lost, write as much silence in its
+  place, with the stamp that it would have had. Make `call_jitter` cover the time that it takes you
+  to find out. If you write nothing, the stream is out of step until the loop has made up the gap.
 - A lasting jump in timing of three times the tolerance or more, such as that gap, unsettles a
   stream within a twentieth of its settle time. With the default settings that's 396 µs and 2 s. The
   stream then settles again by itself. A smaller jump may be missed, and the stream is then out by
@@ -83,6 +84,68 @@ The loop has to slow down once a block, a packet and twice `call_jitter` come to
 check `settle_time()` and `tolerance()` for your own settings. A `call_jitter` of 300 ms gives 505 s
 and 864 µs.
 
+## A lossy link
+If a hydrophone numbers its samples, a `NumberedStream` puts each in its place, in whatever order
+the packets come, and plays silence for those that don't. It has the same settings, delay, capacity
+and tolerance as a `Stream`, so the two kinds can be compared with each other.
+
+```stet
+import sea/driftbuffer { NumberedStream, Settings }
+
+fn main() {
+  settings = Settings {}
+  var stream = NumberedStream.new(settings)
+  var block = List.filled(settings.block_size, F32(0))
+
+  // Write each packet as it comes, with its own stamp and the number of its first sample.
+  packet = List.filled(480, F32(0.5))
+  match stream.write(packet, 10ms, number: 1_000_000) {
+    :stored => {}
+    :stale(lost) => Log.line("stale: {lost} samples were repeats, or came too late")
+    :overrun(lost) => Log.line("overrun: lost {lost} samples")
+    :late(lost) => Log.line("late: lost {lost} samples that were overdue")
+  }
+
+  for _ in 0..3 {
+    match stream.read(edit block) {
+      :played => Console.print("a block of sound")
+      :patched(patch) => Console.print("don't trust frames {patch.first} to {patch.last}")
+      :starting(silence) => Console.print("{silence} frames of silence, before the first sample")
+      :underrun(lost) => Log.line("underrun: a silent block, and lost {lost} samples")
+    }
+  }
+}
+```
+
+`stream.timeline` has a `Timeline`'s counts, which cover only the samples that you gave, and also
+`missing`. A `NumberedTimeline` by itself is the timing-only run.
+
+- Numbers start anywhere from 0 to 2^55, and mustn't wrap.
+- A frame uses the 32 places around its position. A place that's empty then is *missing*, and a
+  sample that comes for it afterward is *stale*. So is a repeat, and one from before the first.
+- A gap's edge sounds like a click. `patch.first` and `patch.last` are the block's first and last
+  frames that used a missing place, and `patch.silence` is any starting silence.
+- A stream plays on for `settings.holdover()` samples past its newest, and then underruns. The next
+  packet starts it again, whatever its number. That's also how it gets over a count that starts
+  again. A packet that's numbered too far ahead is an overrun.
+
+| Losses are within the limits if | With the default settings | For other settings |
+|-|-|-|
+| No gap is longer than | 48,000 samples (1 s) | `holdover()`, a fortieth of the settle time |
+| The sound that's missing in any settle time is at most | 4 s in 40 | a tenth |
+
+Repeats and held-up packets count only by what they leave missing, and the other limits stand.
+Within them there's no overrun or underrun, and a stream settles within one and a half settle times
+(60 s) and stays settled, also during a gap. With heavier loss it unsettles before it's
+misaligned, and settles again a little over a settle time after the loss stops. Missing sound
+doesn't count toward the twentieth of the settle time in which a jump is noticed. With a perfect
+link it's just the same as a `Stream`.
+
+It's the stamps that get through whose errors have to average zero, so a link mustn't lose packets
+by whether their stamps are early or late. The tolerance also has less to spare after four of the
+longest gaps in a row. If every stamp is as far out as it may be, and the drift is changing as fast
+as it may, an estimate is one miss in 10^7 such bursts, or in 10^5 with the worst settings.
+
 ## Programs
 ```sh
 stet build demo/main.stet -o tmp/demo && tmp/demo        # two hydrophones and a click: start here
@@ -104,12 +167,15 @@ These times are from a shared four-core server with AVX-512, and vary with how b
 | `weeks 14 --singly` | 8 to 11 s, mostly in simulating the clocks | 4 |
 
 With only AVX2, `live` and `weeks` take 1.5 to 1.8 times as long, and give the same answers. A
-stream with the default settings takes 12 KB, and all streams share one table of 64 KB.
+stream with the default settings takes 12 KB, and all streams share one table of 64 KB. A
+numbered stream or timeline sets aside 8 bytes more for each sample of its capacity, or 23 KB, to
+list its gaps. Losing one packet in 20, one plays an hour of sound in 0.3 s, or times 14 days in 9
+s.
 
 ## How sure it is
 A *run* is all the samples that a stream has kept since it began, or since its last fault.
 
-Proved, for any calls at all:
+Proved of a plain stream, for any calls at all:
 - The samples written always equal those consumed plus those waiting. Those that are thrown away
   count as consumed.
 - The samples that are waiting are the ones that were written, in order.
@@ -138,7 +204,24 @@ Proved, for any calls at all:
 - No index or sum in the package goes out of range, with any settings, except that a stream panics
   after 2^56 samples or frames.
 
-Proved for any settings, in proved.stet, but only while a stream is *on course*:
+Proved of a numbered stream, for any calls at all:
+- The samples written always equal those consumed plus those waiting, and those waiting are the
+  filled places that the read position hasn't passed.
+- A packet that fits keeps just the samples whose places are in the run, empty and not yet used.
+  Each goes in its own place, and no other place changes. A wholly stale packet changes only the
+  counts.
+- A write reports an overrun exactly when its packet doesn't fit. It says exactly how many samples
+  it threw away, and the counts go up by just that. A run never begins late, as above.
+- The read position moves as above, and each frame of sound is exactly the filter's sum over the 32
+  places around it. An empty place is silence, and so are the frames that are reported as silent.
+- Unless it underruns, a block is reported as patched exactly when a frame uses an empty place, with
+  the first and the last such frames. `missing` counts each of those places once.
+- In a run, a read underruns exactly when it would use a place more than the holdover past the
+  highest that's been kept.
+- A `NumberedStream` has the same reports, counts and timing as a `NumberedTimeline`.
+- Writing and reading always end, and never allocate or free, however many gaps there are.
+
+Proved of a plain stream for any settings, in proved.stet, but only while it's *on course*:
 - Within the limits, each packet fits and each block has its samples, so there's no fault. On course
   means that sound plays no further from its proper time than twice `stamp_jitter`, plus a frame,
   plus 80 ppm of the settle time. That's 3.7 ms with the default settings. A first packet that's
@@ -158,6 +241,10 @@ Only tested:
   aligned whenever it says that it's settled. The tests draw the settings as above, and the jump's
   size and time, but leave out settings whose tolerance is over a third of their settle time.
   Like the tolerance, this is statistical: stamps' errors could hide a jump, but very seldom.
+- That losses within the limits cause no fault, and leave a numbered stream to settle on time and
+  stay settled. That with heavier loss, or after a jump, it's aligned whenever it says that it's
+  settled, and settles again. The tests draw the settings as above, and the pattern of the losses.
+- That with a perfect link a numbered stream has a plain one's frames, reports and counts.
 - That a master clock that's a century old costs under a microsecond. Stamps are measured in floats,
   so that grows with the clock's age.
 - That the filter's weights give the true sound. It's compared with a plain version and with exact
