@@ -170,6 +170,8 @@ pub fn Settings.tolerance(self) -> Duration { @duration_of(Design.new(self).tole
 // The longest gap that a numbered stream plays through, in samples. It's a fortieth of the settle
 // time, rounded down.
 pub fn Settings.holdover(self) -> Size {
+  claim 0 <= @settle_time().micros() * @sample_rate - result * 40_000_000 < 40_000_000
+
   micros = @settle_time().micros()
   prove micros >= 0 and F64(micros) * F64(@sample_rate) <= 2.1e19
   proof product_is_small(micros, @sample_rate)
