@@ -169,8 +169,8 @@ These times are from a shared four-core server with AVX-512, and vary with how b
 With only AVX2, `live` and `weeks` take 1.5 to 1.8 times as long, and give the same answers. A
 stream with the default settings takes 12 KB, and all streams share one table of 64 KB. A
 numbered stream or timeline sets aside 8 bytes more for each sample of its capacity, or 23 KB, to
-list its gaps. Losing one packet in 20, one plays an hour of sound in 0.3 s, or times 14 days in 9
-s.
+list its gaps. Losing one packet in 20, a stream plays an hour of sound in 0.3 s, and a timeline
+covers 14 days in 9 s.
 
 ## How sure it is
 A *run* is all the samples that a stream has kept since it began, or since its last fault.
