@@ -1,13 +1,14 @@
 # Notes
 
 ## Open questions
-- Can a link lose packets by their stamps' errors, such as only those that are stamped late? The
-  stamps that are left wouldn't average zero, and no stream can tell that from a later sound. I took
-  the limit on stamps to be about those that get through, so rule 9 doesn't cover such a link.
-- Is the tolerance's margin enough at the end of the worst burst of loss? It's statistical, and the
-  ticket keeps it at a plain stream's. With the worst stamps and wander too, README.md estimates one
-  miss in 10^5 to 10^7 such bursts, where a plain stream has one in 10^10 moments. A wider tolerance
-  or a shorter holdover would win that back.
+- Should a stream stay settled through a gap of any length up to its holdover? The ticket says so,
+  but rule 9 can't then hold: in 120 s the wander alone moves a stream by 144 µs, and the tolerance
+  is 132. I kept rule 9. A stream stays settled for as long as it has the margin that the ticket
+  accepts, which is 5.8 s with the default settings. A longer gap is still patched, but unsettles it.
+- Should a stream that isn't settled ride out a gap of over a tenth of its settle time? It may not
+  know its drift yet, and 120 s at 200 ppm is 24 ms, which is more than its delay and capacity allow
+  for. The ticket fixes those, so it plays on through the gap, but may have a fault or stale samples
+  when the sound is back.
 
 ## Rules that must always hold
 1. While drift and jitter are within the limits, I never lose a sample that comes in time, or hear
@@ -23,9 +24,12 @@
    toward that twentieth.
 8. A run never begins late: its first sample plays at the frame that its packet's stamp gives it.
 9. Whatever the link loses, repeats or reorders, a numbered stream that says it's settled is aligned
-   within the tolerance.
+   within the tolerance. That goes for any holdover. The limit on stamps is about those that get
+   through.
 10. Each sample that a numbered stream keeps is heard once, in its own place. A missing place is
     silence, and I'm told of every block that it touches.
+11. Given every packet once, in order and within the limits, my choice of holdover makes no
+    difference to any frame, report or count.
 
 ## Other rules
 - A stream is silent until its first packet, and that's reported as starting, not as an underrun.
@@ -48,6 +52,9 @@
 - Time is counted in frames read, so a reader that falls behind has to read every block it missed.
   If the stream overran, those blocks are silent, and don't count toward its settle time.
 - Rates, blocks and packets go up to 2^24, and each jitter up to 10 s.
+- The holdover is a time from 0 to 120 s, or if none is chosen, a fortieth of the settle time. It's
+  rounded down to whole samples. No other size, time or limit of the settings depends on it, and a
+  plain stream ignores it.
 
 ## Other rules of numbered streams
 - With no run, a packet is treated as a plain stream treats it, whatever its number. An overrun's
@@ -61,9 +68,11 @@
 - A place that's empty when a frame uses it is missing, and is counted once. The silence before a
   run's first sample isn't missing, and nor is a block that underruns.
 - In a run, a read underruns only if it would use a place more than the holdover past the highest
-  that's been kept.
+  that's been kept. So even with a holdover of 0, a gap that has later samples waiting is patched.
 - Only sound that's heard counts toward the settle time. A stream unsettles once over 10.5% of a
   settle time goes missing in one burst, or once it goes on losing more than that share. It then has
   to hear 1.05 settle times of sound without that happening again. It keeps its estimate of the
-  drift.
+  drift. None of that depends on the holdover, but for the next rule.
+- A settled stream gets through a longer burst if that includes a gap of over a fortieth of the
+  settle time. It then unsettles only once it can't be sure enough that it's aligned.
 - A packet's stamp counts toward the timing by the number of its samples that are kept.
