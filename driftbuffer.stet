@@ -23,6 +23,7 @@ pub type Settings = settings.Settings
 pub type SampleRate = settings.SampleRate
 pub type ChunkSize = settings.ChunkSize
 pub type Jitter = settings.Jitter
+pub type HoldoverTime = settings.HoldoverTime
 
 pub type Timeline = timeline.Timeline
 pub type WriteReport = timeline.WriteReport

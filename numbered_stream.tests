@@ -58,7 +58,15 @@ fn same_bits(a: [F32], b: [F32]) -> Bool { a.map(x => x.bits()) == b.map(x => x.
 test "whatever the calls, it plays what a map of its samples would" (seed: u32) {
   var rng = random.new(seed)
   block_size = rng.between(1, 70)
-  settings = Settings { sample_rate: 10, block_size, packet_size: 7, call_jitter: 0s }
+  holdover_time: HoldoverTime? = each(none, 0s, rng.below(100) * 100ms)
+  settings = Settings {
+    sample_rate: 10,
+    block_size,
+    packet_size: 7,
+    call_jitter: 0s,
+    holdover_time,
+  }
+
   capacity = settings.capacity()
   var stream = NumberedStream.new(settings), alone = NumberedTimeline.new(settings)
   var plain = MapStream {}, block = List.filled(block_size, F32(9))
@@ -89,9 +97,11 @@ test "whatever the calls, it plays what a map of its samples would" (seed: u32) 
 
 test "with a perfect link, a drifting clock's frames are a plain stream's to the bit" {
   settings = Settings { sample_rate: 2000, block_size: 64, packet_size: 30 }
+  holdover_time: HoldoverTime? = each(none, 0s, 120s)
   conditions = Conditions { drift_ppm: each(-200.0, 200.0), is_ragged: true, start: -0.1 }
   var hydrophone = Hydrophone.new(settings, conditions), rng = random.new(1)
-  var numbered = NumberedStream.new(settings), plain = Stream.new(settings)
+  var numbered = NumberedStream.new(Settings { ..settings, holdover_time })
+  var plain = Stream.new(settings)
   var block = [F32(9); 64], expected = [F32(9); 64]
   while not plain.timeline.is_settled() {
     now = hydrophone.read_time(plain.timeline.frames_read)

@@ -1,5 +1,6 @@
 import random
 
+import ./settings { HoldoverTime }
 import ./timeline { Timeline }
 
 fn with_first_packet() -> NumberedTimeline {
@@ -54,7 +55,7 @@ test "an empty packet changes nothing, and nor does a stale one but for the coun
   expect timeline == NumberedTimeline { ..before, written: 960, consumed: 480, discarded: 480 }
 }
 
-// The holdover is 1,250 samples, so fifty reads of the larger blocks go past it.
+// The default holdover is 1,250 samples, so fifty reads of the larger blocks go past it.
 const tiny = Settings {
   sample_rate: 10,
   block_size: 13,
@@ -188,7 +189,9 @@ fn expect_same_counts(timeline: NumberedTimeline, model: Model) {
 // Stamps that are off target move the step, so that a frame may pass no place, or two.
 test "whatever the calls, it follows the rules for each sample and frame" (seed: u32) {
   var rng = random.new(seed)
-  settings = Settings { ..tiny, block_size: rng.between(1, 45) }
+  block_size = rng.between(1, 45)
+  holdover_time: HoldoverTime? = each(none, 0s, rng.below(50) * 100ms, rng.below(1201) * 100ms)
+  settings = Settings { ..tiny, block_size, holdover_time }
   capacity = settings.capacity()
   var timeline = NumberedTimeline.new(settings), model = Model { settings }
   start = if rng.chance(0.5) { 2000 } else { 1 << 55 }

@@ -10,8 +10,9 @@ pub const max_wander = 0.02e-6
 pub type SampleRate = Int where 1 <= it <= max_frames
 pub type ChunkSize = Int where 1 <= it <= max_frames
 pub type Jitter = Duration where 0s <= it <= 10s
+pub type HoldoverTime = Duration where 0s <= it <= 120s
 
-// Streams that have the same settings are aligned with each other.
+// Streams that have the same settings, but for the holdover, are aligned with each other.
 pub data Settings {
   // The master clock's frames a second, which is also each hydrophone's nominal rate.
   sample_rate: SampleRate = 48_000,
@@ -29,6 +30,10 @@ pub data Settings {
   // read it's the time of the block's first frame. This adds delay. A large one also slows the
   // loop, as large blocks and packets do, which shows in `settle_time()` and `tolerance()`.
   call_jitter: Jitter = 5ms,
+
+  // The longest gap that a numbered stream plays through. With none, it's a fortieth of the settle
+  // time. A plain stream ignores it.
+  holdover_time: HoldoverTime? = none,
 }
 
 // The settings' ranges keep a delay or a capacity within this.
@@ -167,15 +172,29 @@ pub fn Settings.settle_time(self) -> Duration { @duration_of(Design.new(self).se
 // How far apart two settled streams can be, while both are within the limits.
 pub fn Settings.tolerance(self) -> Duration { @duration_of(Design.new(self).tolerance) }
 
-// The longest gap that a numbered stream plays through, in samples. It's a fortieth of the settle
-// time, rounded down.
+// The longest gap that a numbered stream plays through, in samples, rounded down.
 pub fn Settings.holdover(self) -> Size {
-  claim 0 <= @settle_time().micros() * @sample_rate - result * 40_000_000 < 40_000_000
+  claim if @holdover_time is some(time) {
+    0 <= time.micros() * @sample_rate - result * 1_000_000 < 1_000_000
+  } else {
+    0 <= @settle_time().micros() * @sample_rate - result * 40_000_000 < 40_000_000
+  }
 
-  micros = @settle_time().micros()
-  prove micros >= 0 and F64(micros) * F64(@sample_rate) <= 2.1e19
-  proof product_is_small(micros, @sample_rate)
-  Size(i128(micros) * @sample_rate / 40_000_000)
+  time = @holdover_time else return default_holdover(self)
+  time.micros() * @sample_rate / 1_000_000
+}
+
+// A fortieth of the settle time, in samples, rounded down. This isn't a method, since the package's
+// users would see that.
+pub fn default_holdover(settings: Settings) -> Size {
+  spec settle_time = settings.settle_time().micros() * settings.sample_rate
+
+  claim 0 <= settle_time - result * 40_000_000 < 40_000_000
+
+  micros = settings.settle_time().micros()
+  prove micros >= 0 and F64(micros) * F64(settings.sample_rate) <= 2.1e19
+  proof product_is_small(micros, settings.sample_rate)
+  Size(i128(micros) * settings.sample_rate / 40_000_000)
 }
 
 proof fn product_is_small(micros: Int, rate: SampleRate) {

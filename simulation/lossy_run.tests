@@ -1,6 +1,7 @@
 import random
 
 import ../core/numbered_timeline { NumberedReadReport }
+import ../core/settings { HoldoverTime }
 import ../core/timeline { Timeline }
 import ./array { dozen }
 import ./drawing { DriftPpm, Setup, any_magnitude, any_settings }
@@ -212,12 +213,15 @@ test "a jump that makes most packets stale is worked off, or ends the run, and i
 
 test "with any settings, a perfect link gives just what a plain timeline does" (
   circumstances: Circumstances,
+  chosen: HoldoverTime,
 ) {
   var rng = link_rng(circumstances.seed)
   settings = any_settings(edit rng)
   start = (rng.float() - 0.5) * settings.settle_time().float_seconds() / 100.0
   var hydrophone = Hydrophone.new(settings, Conditions { ..circumstances.conditions(), start })
-  var numbered = NumberedTimeline.new(settings), plain = Timeline.new(settings)
+  holdover_time: HoldoverTime? = each(none, 0s, chosen)
+  var numbered = NumberedTimeline.new(Settings { ..settings, holdover_time })
+  var plain = Timeline.new(settings)
   first_number = rng.below(1 << 55)
   while plain.frames_read < 48 * settings.holdover() {
     now = hydrophone.read_time(plain.frames_read)
