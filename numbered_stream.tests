@@ -116,7 +116,7 @@ test "with a perfect link, a drifting clock's frames are a plain stream's to the
   }
 }
 
-// The rest are the ticket's cases, with the default settings and no drift.
+// The rest are the tickets' cases, with no drift, and the default settings but for the holdover.
 
 // Packet k of the hydrophone has 480 samples, the number 480k, and the stamp 10(k + 1) ms.
 type Delivery { at: Duration, stamp: Duration, number: Size, content: Content }
@@ -128,6 +128,13 @@ fn on_time(packet: Size) -> Delivery {
 }
 
 fn perfect_link(length: Duration) -> List<Delivery> { List.filled_by(length.ms() / 10, on_time) }
+
+// A link on which so many packets never come, from packet 6000 on.
+fn link_without(lost: Size, length: Duration) -> List<Delivery> {
+  var link = perfect_link(length)
+  link.remove_range(6000, 6000 + lost)
+  link
+}
 
 fn Content.samples(self) -> List<F32> {
   match self {
@@ -159,9 +166,10 @@ type Outcome {
 }
 
 // Deliveries at the same time are made in the order of the list.
-fn play_numbered(deliveries: [Delivery]) -> Outcome {
-  var stream = NumberedStream.new(), block = [F32(9); 1024], newest = deliveries[0]
-  var outcome = Outcome { timeline: NumberedTimeline.new() }
+fn play_numbered(deliveries: [Delivery], holdover_time: HoldoverTime? = none) -> Outcome {
+  settings = Settings { holdover_time }
+  var stream = NumberedStream.new(settings), block = [F32(9); 1024], newest = deliveries[0]
+  var outcome = Outcome { timeline: NumberedTimeline.new(settings) }
   for delivery in deliveries.sorted_by(each => each.at) {
     while not delivery.is_before(stream.timeline.frames_read) {
       frame = stream.timeline.frames_read
@@ -233,11 +241,10 @@ fn Outcome.expect_ridden_out(self, missing: Size, discarded: Size) {
 
 test "packets that never come are played as silence, and reported" {
   (lost, last_block, last_frame) = each((1, 2815, 147), (100, 2861, 563))
-  var link = perfect_link(64s), silenced = perfect_link(62s)
-  link.remove_range(6000, 6000 + lost)
+  var silenced = perfect_link(62s)
   for edit delivery in silenced[6000..6000 + lost] { delivery.content = :silence }
 
-  outcome = play_numbered(link)
+  outcome = play_numbered(link_without(lost, 64s))
   expect outcome.writes.is_empty() and outcome.reads == patched_until(last_block, last_frame)
   expect same_bits(outcome.output, play_plain(silenced))
   outcome.expect_ridden_out(missing: 480 * lost, discarded: 0)
@@ -286,4 +293,65 @@ test "when the hydrophone's count starts again, a new run begins after the holdo
   expect outcome.timeline.missing == 47_467 and outcome.timeline.discarded == 49_440
   expect outcome.timeline.underruns == 1 and outcome.timeline.overruns == 0
   expect outcome.timeline.is_settled() and outcome.stayed_aligned
+}
+
+test "a gap that's within a longer holdover is patched, and the stream stays settled" {
+  (holdover_time, lost, last_block, last_frame) = each((5s, 300, 2955, 307), (2s, 200, 2908, 435))
+  outcome = play_numbered(link_without(lost, 70s), holdover_time)
+  expect outcome.writes.is_empty() and outcome.reads == patched_until(last_block, last_frame)
+  outcome.expect_ridden_out(missing: 480 * lost, discarded: 0)
+}
+
+test "a gap that's past a longer holdover is an underrun, and the stream settles again" {
+  outcome = play_numbered(link_without(203, 103s), holdover_time: 2s)
+  expect outcome.writes.is_empty()
+  expect outcome.reads == patched_until(2907, 1023) + [(2908, :underrun(0)), (2909, :starting(837))]
+  expect outcome.timeline.missing == 95_595 and outcome.timeline.underruns == 1
+  expect not outcome.stayed_settled and outcome.timeline.is_settled() and outcome.stayed_aligned
+}
+
+test "with no holdover, a gap that has later samples waiting behind it is still patched" {
+  outcome = play_numbered(link_without(1, 64s), holdover_time: 0s)
+  expect outcome.writes.is_empty() and outcome.reads == patched_until(2815, 147)
+  outcome.expect_ridden_out(missing: 480, discarded: 0)
+}
+
+test "with no holdover, any other gap is an underrun" {
+  outcome = play_numbered(link_without(10, 64s), holdover_time: 0s)
+  expect outcome.reads == [
+    (2814, :underrun(677)),
+    (2815, :underrun(0)),
+    (2816, :underrun(0)),
+    (2817, :underrun(0)),
+    (2818, :starting(1024)),
+    (2819, :starting(357)),
+  ]
+
+  expect outcome.timeline.missing == 0 and outcome.timeline.discarded == 677
+}
+
+test "a shorter holdover gets over a count that starts again sooner" {
+  var link = perfect_link(101s)
+  for edit delivery in link[6000..] { delivery.number -= 480 * 6000 }
+
+  outcome = play_numbered(link, holdover_time: 250ms)
+  expect outcome.writes == stale_packets(0, 28)
+  expect outcome.reads == patched_until(2825, 1023) + [(2826, :underrun(0)), (2827, :starting(805))]
+  expect outcome.timeline.missing == 11_627 and outcome.timeline.discarded == 13_440
+  expect outcome.timeline.is_settled() and outcome.stayed_aligned
+}
+
+test "a plain stream ignores the holdover" {
+  var chosen = Stream.new(Settings { holdover_time: 5s }), usual = Stream.new()
+  var block = [F32(9); 1024], expected = [F32(9); 1024]
+  for delivery in link_without(10, 64s) {
+    while not delivery.is_before(usual.timeline.frames_read) {
+      expect chosen.read(edit block) == usual.read(edit expected) and same_bits(block, expected)
+    }
+
+    samples = delivery.content.samples()
+    expect chosen.write(samples, delivery.stamp) == usual.write(samples, delivery.stamp)
+  }
+
+  expect chosen.timeline == usual.timeline and usual.timeline.underruns > 0
 }

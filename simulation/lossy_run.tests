@@ -30,6 +30,15 @@ test "an hour of the dozen on lossy links has no fault, and stays settled and al
   expect run.settled_at is some(time) and time.float_seconds() <= conditions.start + 60.0
 }
 
+test "with a longer holdover, an hour of the dozen rides out two seconds' loss in each minute" {
+  conditions = dozen[each(0..12)]
+  var run = LossyRun.new(Settings { holdover_time: 3s }, conditions)
+  run.run_until(1h, packet => if packet.start.floor_mod(60.0) >= 58.0 { :lost } else { :delivered })
+  expect run.timeline.missing > 119 * 48_000 and run.timeline.discarded == 0
+  expect run.faults() == 0 and run.stayed_aligned() and not run.has_relapsed
+  expect run.settled_at is some(time) and time.float_seconds() <= conditions.start + 41.0
+}
+
 test "with only every 90th packet it unsettles before it's misaligned, and later settles again" (
   seed: u32,
 ) {
