@@ -4,6 +4,8 @@
 // all, and steering by that would pull it off course. So it coasts on its estimate of the drift,
 // and on as much of its error as the drift's wander explains. With nothing missing, it steers
 // exactly as it would by itself.
+//
+// A gap is *long* from when it's past the default holdover until a later sample comes.
 
 part of dll
 
@@ -29,7 +31,7 @@ pub data Flywheel {
 }
 
 // Moves the loop on by one block, which was the first to use this many missing places.
-pub fn Flywheel.steer(edit self, edit dll: Dll, design: Design, missing: Size) {
+pub fn Flywheel.steer(edit self, edit dll: Dll, design: Design, missing: Size, is_long_gap: Bool) {
   block = F64(design.block_size)
   missed = min(F64(missing), block)
   @shortfall = max(@shortfall + missed - max_loss * block, 0.0)
@@ -39,7 +41,7 @@ pub fn Flywheel.steer(edit self, edit dll: Dll, design: Design, missing: Size) {
 
   if @probation > 0.0 {
     @probation -= block - missed
-    dll.scrape_by(design)
+    dll.scrape_by(design, is_long_gap)
     return
   }
 
@@ -71,9 +73,10 @@ fn wander_allowance(design: Design, age: F64) -> F64 {
 }
 
 // Loses lock, and steers by the error without learning any drift from it. That's stable however
-// seldom packets come, and the whole loop isn't.
-fn Dll.scrape_by(edit self, design: Design) {
+// seldom packets come, and the whole loop isn't. But in a long gap the error has been worked off
+// already, and going on would take the stream off course.
+fn Dll.scrape_by(edit self, design: Design, is_long_gap: Bool) {
   gains = Gains.new(design, 0.0)
-  step = step_for(gains.correction(@drift, @error))
+  step = step_for(if is_long_gap { @drift } else { gains.correction(@drift, @error) })
   self = Dll { step, ratio: in_samples(step), drift: @drift, error: @error, gains }
 }

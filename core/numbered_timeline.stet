@@ -8,7 +8,7 @@ import ./dll { Dll, Flywheel }
 import ./gaps { Gap, Gaps, Place, endless }
 import ./interpolator { history, lookahead }
 import ./position { Fraction, Step, advance, max_frames, one }
-import ./settings { ChunkSize, Design, Settings }
+import ./settings { ChunkSize, Design, Settings, default_holdover }
 import ./timeline { Gauge, add_to_count, is_far_from_playing, run_start }
 
 pub type NumberedWriteReport =
@@ -44,6 +44,9 @@ pub data Patch {
 pub type NumberedTimeline {
   design: Design,
   holdover: Size,
+
+  // The default holdover. The loop goes by this, so the chosen one only decides when to underrun.
+  long_gap: Size,
 
   // These are as in a Timeline, and count only samples that were given.
   pub readonly written: Size = 0,
@@ -147,7 +150,7 @@ spec fn NumberedTimeline.has_counted(
 }
 
 spec fn NumberedTimeline.has_settings_of(self, other: NumberedTimeline) -> Bool {
-  identical(@design, other.design) and @holdover == other.holdover
+  identical(@design, other.design) and @holdover == other.holdover and @long_gap == other.long_gap
 }
 
 // This is the only call that allocates.
@@ -158,7 +161,13 @@ pub fn NumberedTimeline.new(settings: Settings = Settings {}) -> NumberedTimelin
   design = Design.new(settings)
   gaps = Gaps.new(history + design.capacity)
   proof gaps.counts_none(0, endless)
-  NumberedTimeline { design, holdover: settings.holdover(), gaps, dll: Dll.new(design) }
+  NumberedTimeline {
+    design,
+    holdover: settings.holdover(),
+    long_gap: default_holdover(settings),
+    gaps,
+    dll: Dll.new(design),
+  }
 }
 
 // Takes in a packet of `size` samples, of which the first has this number. `stamp` is when its last
@@ -355,9 +364,10 @@ pub fn NumberedTimeline.read(edit self) -> NumberedReadReport {
   }
 
   silence = min(@lead_in, block)
-  var patch: Patch? = none, missing: Size = 0
+  var patch: Patch? = none, missing: Size = 0, past_newest = 0
   if silence < block {
-    if not @is_running or @used_after(block - silence) > @gaps.filled_end() + @holdover {
+    past_newest = @used_after(block - silence) - @gaps.filled_end()
+    if not @is_running or past_newest > @holdover {
       lost = @interrupt()
       @frames_read = frames_read
       @underruns += 1
@@ -370,7 +380,10 @@ pub fn NumberedTimeline.read(edit self) -> NumberedReadReport {
 
   @frames_read = frames_read
   @lead_in -= silence
-  if not is_far_from_playing(@design, @lead_in) { @flywheel.steer(edit @dll, @design, missing) }
+  if not is_far_from_playing(@design, @lead_in) {
+    @flywheel.steer(edit @dll, @design, missing, past_newest > @long_gap)
+  }
+
   if patch is some(found) { return :patched(found) }
   if silence > 0 { :starting(silence) } else { :played }
 }

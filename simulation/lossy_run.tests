@@ -130,6 +130,50 @@ test "gaps don't make a slow loop take a wandering clock for a jump, or fall beh
   expect run.settled_at is some(time) and time <= settings.settle_time() * 3 / 2
 }
 
+// Loses this many samples in a row, or as near to that as whole packets come, and then goes on
+// until this time.
+fn LossyRun.drop_out(edit self, samples: Size, end: Duration) {
+  var sent = 0
+  @run_until(end, packet => {
+    sent += packet.size
+    if sent <= samples { :lost } else { :delivered }
+  })
+}
+
+fn expect_long_gap_ridden_out(settings: Settings, conditions: Conditions) {
+  settle_time = settings.settle_time()
+  var run = LossyRun.new(settings, conditions)
+  run.run_until(settle_time * 11 / 10, _ => :delivered)
+  expect run.timeline.is_settled()
+
+  gap = settings.holdover() * 1s / settings.sample_rate
+  run.drop_out(settings.holdover(), run.now() + gap + settle_time * 11 / 10)
+  expect run.faults() == 0 and run.timeline.discarded == 0
+  expect run.timeline.missing > settings.holdover() - settings.packet_size
+  expect run.timeline.is_settled() and run.stayed_aligned()
+}
+
+test "after the longest gap of all, a stream that was settled is still on course" {
+  conditions = Conditions {
+    seed: each(0..6),
+    drift_ppm: -200.0,
+    drift: :rising,
+    stamps: :extreme,
+    calls: each(:starving, :flooding),
+  }
+
+  expect_long_gap_ridden_out(Settings { holdover_time: 120s }, conditions)
+}
+
+test "with any settings, a gap of the whole holdover costs a settled stream no fault or sample" (
+  circumstances: Circumstances,
+  holdover_time: HoldoverTime,
+) {
+  var rng = link_rng(circumstances.seed)
+  settings = Settings { ..any_settings(edit rng), holdover_time: each(holdover_time, 120s) }
+  expect_long_gap_ridden_out(settings, circumstances.conditions())
+}
+
 type Trouble = well | random_loss | bursts | trickle | chaos
 
 test "whatever the link does, it's aligned whenever it's settled, and it settles once all is well" (
