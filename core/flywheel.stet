@@ -22,6 +22,9 @@ pub data Flywheel {
   // only builds up in a burst of loss.
   shortfall: F64 = 0.0,
 
+  // Whether that burst includes a long gap.
+  has_long_gap: Bool = false,
+
   // What gaps have added to the swing of the loop's start, while it's settling. The later a gap
   // comes, the better the drift is known, and the less it adds.
   start_swing: F64 = 0.0,
@@ -35,9 +38,8 @@ pub fn Flywheel.steer(edit self, edit dll: Dll, design: Design, missing: Size, i
   block = F64(design.block_size)
   missed = min(F64(missing), block)
   @shortfall = max(@shortfall + missed - max_loss * block, 0.0)
-  if @shortfall > max_loss * (1.0 - max_loss) * design.settle_time {
-    self = Flywheel { probation: design.shortest_memory }
-  }
+  @has_long_gap = is_long_gap or (@has_long_gap and @shortfall > 0.0)
+  if @has_missed_too_much(dll, design) { self = Flywheel { probation: design.shortest_memory } }
 
   if @probation > 0.0 {
     @probation -= block - missed
@@ -57,6 +59,15 @@ pub fn Flywheel.steer(edit self, edit dll: Dll, design: Design, missing: Size, i
   @lasting_error = smoothed(@lasting_error, dll.error, heard * 2.0 * dll.gains.trend)
   wander = wander_allowance(design, dll.age + @shortfall)
   dll.correct(heard * dll.error + (1.0 - heard) * min(max(@lasting_error, -wander), wander))
+}
+
+// Any loop gets through the worst burst that's within the limits. Whoever allows long gaps wants a
+// settled one to go further, which it does for as long as it's sure to be aligned.
+fn Flywheel.has_missed_too_much(self, dll: Dll, design: Design) -> Bool {
+  @shortfall > max_loss * (1.0 - max_loss) * design.settle_time
+    and not (@has_long_gap
+      and dll.is_settled(design)
+      and design.coasting_error(@shortfall / (1.0 - max_loss)) <= design.tolerance / 2.0)
 }
 
 // What gaps can add to the error of a loop that's settling. It coasts through them on a drift that

@@ -63,6 +63,10 @@ pub data Design {
 
   // How far apart two settled streams can be.
   tolerance: F64,
+
+  // The deviation of a settled stream's position, and how far it lags behind a steady wander.
+  position_noise: F64,
+  wander_lag: F64,
 }
 
 pub spec fn frames_in(settings: Settings, time: Duration) -> F64 {
@@ -134,6 +138,8 @@ pub fn Design.new(settings: Settings) -> Design {
     jitter_allowance: 8.0 * smoothed_noise_gain * stamp_jitter,
     wander_allowance: 1.5 * wander_error,
     tolerance: 2.0 * stream_error,
+    position_noise: noise_gain * stamp_jitter,
+    wander_lag: wander_error / 1.2,
   }
 }
 
@@ -151,6 +157,19 @@ pub fn Design.lock_threshold(self, memory: F64) -> F64 {
   @start_allowance / (growth * growth)
     + @jitter_allowance / growth.sqrt()
     + @wander_allowance * growth * growth
+}
+
+// How far from the master a settled stream can be, in or after a gap of this many frames. This is
+// fitted to a linear model of the loop with the worst stamps and wander, so that where it reaches
+// half the tolerance, a miss is no likelier than after the worst burst of short gaps.
+pub fn Design.coasting_error(self, frames: F64) -> F64 {
+  length = frames / @longest_memory
+
+  // The error that the loop coasts on is noisy too, though it's clipped to the wander's allowance.
+  coasting_noise = min(2.0 * @position_noise, @wander_lag + @wander_allowance)
+  @position_noise * (5.0 + 8.0 * length)
+    + @wander_lag * (1.0 + 15.0 * length * length)
+    + coasting_noise * 6.0 * length * (1.0 + length)
 }
 
 fn whole_frames(frames: F64) -> Span {

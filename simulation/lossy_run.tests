@@ -174,6 +174,36 @@ test "with any settings, a gap of the whole holdover costs a settled stream no f
   expect_long_gap_ridden_out(settings, circumstances.conditions())
 }
 
+test "a settled stream stays settled and aligned through a gap of 5.7 s in each minute" (
+  seed: u32,
+) {
+  settings = Settings { stamp_jitter: each(0s, 10us, 250us), holdover_time: 5.7s }
+  conditions = Conditions { seed, drift_ppm: -200.0, drift: :rising, stamps: :extreme }
+  var run = LossyRun.new(settings, conditions)
+  run.run_until(41s, _ => :delivered)
+  for _ in 0..5 { run.drop_out(settings.holdover(), run.now() + 1m) }
+  expect run.timeline.missing > 5 * 273_000 and run.faults() == 0
+  expect run.settled_at is not none and not run.has_relapsed and run.stayed_aligned()
+}
+
+test "with the default settings, it's a gap of over 5.8 s that unsettles a stream" {
+  (gap, is_too_long) = each((5.8s, false), (5.9s, true))
+  var run = LossyRun.new(Settings { holdover_time: each(6s, 120s) }, Conditions {})
+  run.run_until(60s, _ => :delivered)
+  run.drop_out(gap.ms() * 48, 110s)
+  expect run.has_relapsed == is_too_long and run.timeline.is_settled() and run.faults() == 0
+}
+
+test "short gaps unsettle a stream just as soon with a longer holdover, even after a long one" {
+  var run = LossyRun.new(Settings { holdover_time: 120s }, Conditions {})
+  run.run_until(60s, _ => :delivered)
+  run.drop_out(each(0, 5 * 48_000), 120s)
+  for _ in 0..4 { run.drop_out(48_000, run.now() + 1020ms) }
+  expect not run.has_relapsed
+  run.drop_out(48_000, run.now() + 1020ms)
+  expect run.has_relapsed
+}
+
 type Trouble = well | random_loss | bursts | trickle | chaos
 
 test "whatever the link does, it's aligned whenever it's settled, and it settles once all is well" (
