@@ -2,7 +2,7 @@
 
 import random
 
-import ../core/settings { Settings }
+import ../core/settings { HoldoverTime, Settings }
 
 // Settings of every shape, at sizes that settle in few enough blocks for a test.
 pub table Setup | settings: Settings {
@@ -38,4 +38,9 @@ pub fn any_settings(edit rng: random.Rng) -> Settings {
     frames = settings.settle_time().float_seconds() * F64(settings.sample_rate)
     if frames <= 60_000.0 * F64(min(settings.block_size, settings.packet_size)) { return settings }
   }
+}
+
+// Draws a holdover from the whole of its range. Half are over a second.
+pub fn any_holdover(edit rng: random.Rng) -> HoldoverTime {
+  if rng.chance(0.5) { any_magnitude(edit rng, 120) * 1s } else { rng.below(1_000_001) * 1us }
 }

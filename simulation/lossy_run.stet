@@ -3,7 +3,7 @@
 
 import ../core/numbered_timeline { NumberedTimeline }
 import ../core/position { in_samples }
-import ../core/settings { Settings }
+import ../core/settings { Settings, default_holdover }
 import ./hydrophone { Conditions, Hydrophone, Packet }
 
 // What the link does with a packet. One that's swapped comes just after the next one's turn.
@@ -104,6 +104,9 @@ pub fn LossyRun.stayed_aligned(self) -> Bool {
 pub type LossBudget {
   holdover: Size,
 
+  // A fortieth of the settle time, in samples.
+  fortieth: Size,
+
   // The samples that have been sent, and those of them that have been lost since one wasn't.
   sent: Size = 0,
   gap: Size = 0,
@@ -114,17 +117,17 @@ pub type LossBudget {
 }
 
 pub fn LossBudget.new(settings: Settings) -> LossBudget {
-  LossBudget { holdover: settings.holdover() }
+  LossBudget { holdover: settings.holdover(), fortieth: default_holdover(settings) }
 }
 
 pub fn LossBudget.fate(edit self, packet: Packet, is_unlucky: Bool) -> Fate {
-  while @recent.first() is some((end, size)) and end <= @sent - 40 * @holdover {
+  while @recent.first() is some((end, size)) and end <= @sent - 40 * @fortieth {
     @total -= size
     _ = @recent.pop_front()
   }
 
   @sent += packet.size
-  if not is_unlucky or @gap + packet.size > @holdover or @total + packet.size > 4 * @holdover {
+  if not is_unlucky or @gap + packet.size > @holdover or @total + packet.size > 4 * @fortieth {
     @gap = 0
     return :delivered
   }

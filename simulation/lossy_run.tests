@@ -4,7 +4,7 @@ import ../core/numbered_timeline { NumberedReadReport }
 import ../core/settings { HoldoverTime }
 import ../core/timeline { Timeline }
 import ./array { dozen }
-import ./drawing { DriftPpm, Setup, any_magnitude, any_settings }
+import ./drawing { DriftPpm, Setup, any_holdover, any_magnitude, any_settings }
 import ./hydrophone { CallJitter }
 
 // A link mustn't draw the same numbers as its hydrophone, or it would lose packets by their stamps'
@@ -59,7 +59,7 @@ test "with only every 90th packet it unsettles before it's misaligned, and later
 
 // With exact stamps the tolerance is 8 us, and the drift alone would be that far off in 40 ms.
 test "four seconds of gaps at any time leave it to settle within 60 s, and stay aligned" {
-  settings = Settings { stamp_jitter: each(0s, 250us) }
+  settings = Settings { stamp_jitter: each(0s, 250us), holdover_time: each(none, some(4s)) }
   from = each(0.0, 0.5, 1.0, 1.6, 2.0, 3.0, 6.0, 14.0, 38.0, 41.0)
   conditions = Conditions { drift_ppm: each(-200.0, 198.0), drift: :rising, stamps: :extreme }
   var run = LossyRun.new(settings, conditions), budget = LossBudget.new(settings)
@@ -96,6 +96,15 @@ fn WorstLink.fate(edit self, packet: Packet) -> Fate {
   if fate is :delivered and @rng.chance(0.1) { :repeated } else { fate }
 }
 
+// Makes a test run with no holdover chosen, and then with one that's drawn.
+fn with_each_holdover(settings: Settings, edit rng: random.Rng) -> Settings {
+  if each(false, true) {
+    Settings { ..settings, holdover_time: any_holdover(edit rng) }
+  } else {
+    settings
+  }
+}
+
 fn expect_ridden_out(settings: Settings, circumstances: Circumstances, edit rng: random.Rng) {
   var run = LossyRun.new(settings, circumstances.conditions())
   var link = WorstLink.new(settings, edit rng)
@@ -108,7 +117,7 @@ test "with any settings, losses within the limits leave it settled and aligned" 
   circumstances: Circumstances,
 ) {
   var rng = link_rng(circumstances.seed)
-  expect_ridden_out(any_settings(edit rng), circumstances, edit rng)
+  expect_ridden_out(with_each_holdover(any_settings(edit rng), edit rng), circumstances, edit rng)
 }
 
 test "with each shape of settings, losses within the limits leave it settled and aligned" (
@@ -116,7 +125,7 @@ test "with each shape of settings, losses within the limits leave it settled and
   circumstances: Circumstances,
 ) {
   var rng = link_rng(circumstances.seed)
-  expect_ridden_out(setup.settings, circumstances, edit rng)
+  expect_ridden_out(with_each_holdover(setup.settings, edit rng), circumstances, edit rng)
 }
 
 // With exact stamps and a slow loop, the wander is nearly all of the tolerance.
@@ -211,7 +220,7 @@ test "whatever the link does, it's aligned whenever it's settled, and it settles
   troubles: [Trouble; 3],
 ) {
   var rng = link_rng(circumstances.seed)
-  settings = any_settings(edit rng)
+  settings = with_each_holdover(any_settings(edit rng), edit rng)
   settle_time = settings.settle_time()
   var run = LossyRun.new(settings, circumstances.conditions())
   run.run_until(settle_time / 100 * rng.below(150), _ => :delivered)
@@ -257,6 +266,7 @@ test "with any settings, a jump is heeded within a twentieth of a settle time of
   // A settle time of years can have a tolerance that's longer still, and too long to simulate.
   var settings = any_settings(edit rng)
   while settings.tolerance() > settings.settle_time() / 3 { settings = any_settings(edit rng) }
+  settings = with_each_holdover(settings, edit rng)
   settle_time = settings.settle_time()
   var run = LossyRun.new(settings, circumstances.conditions())
   var link = WorstLink.new(settings, edit rng)
@@ -267,7 +277,7 @@ test "with any settings, a jump is heeded within a twentieth of a settle time of
   jump = min(settings.tolerance() * 3 * multiple, settle_time)
   was_settled = run.timeline.is_settled()
   run.hydrophone.jump(if is_later { jump } else { -jump })
-  goal = run.timeline.frames_read - run.timeline.missing + 2 * settings.holdover()
+  goal = run.timeline.frames_read - run.timeline.missing + 2 * default_holdover(settings)
   while run.timeline.frames_read - run.timeline.missing < goal {
     run.run_until(run.now() + settle_time / 1000, packet => link.fate(packet))
   }
