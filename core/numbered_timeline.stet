@@ -4,12 +4,14 @@
 // A sample's *place* is how far its number is past that of the run's first. A run plays on through
 // empty places, and only underruns once it's more than the holdover past the highest that's filled.
 
+part holdover_laws
+
 import ./dll { Dll, Flywheel }
 import ./gaps { Gap, Gaps, Place, endless }
 import ./interpolator { history, lookahead }
 import ./position { Fraction, Step, advance, max_frames, one }
-import ./settings { ChunkSize, Design, Settings, default_holdover }
-import ./timeline { Gauge, add_to_count, is_far_from_playing, run_start }
+import ./settings { ChunkSize, Design, HoldoverTime, Settings, default_holdover }
+import ./timeline { Gauge, Timeline, add_to_count, is_far_from_playing, run_start }
 
 pub type NumberedWriteReport =
   | stored
@@ -156,6 +158,7 @@ spec fn NumberedTimeline.has_settings_of(self, other: NumberedTimeline) -> Bool 
 // This is the only call that allocates.
 pub fn NumberedTimeline.new(settings: Settings = Settings {}) -> NumberedTimeline {
   claim result.written == 0 and not result.is_running and result.holdover == settings.holdover()
+  claim result.long_gap == Settings { ..settings, holdover_time: none }.holdover()
   claim result.block_size() == settings.block_size and result.capacity() == settings.capacity()
 
   design = Design.new(settings)
