@@ -8,7 +8,7 @@
 - Should a stream that isn't settled ride out a gap of over a tenth of its settle time? It may not
   know its drift yet, and 120 s at 200 ppm is 24 ms, which is more than its delay and capacity allow
   for. The ticket fixes those, so it plays on through the gap, but may have a fault or stale samples
-  when the sound is back.
+  when the sound is back. With the default settings I only saw that in a run's first few seconds.
 
 ## Rules that must always hold
 1. While drift and jitter are within the limits, I never lose a sample that comes in time, or hear

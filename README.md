@@ -131,7 +131,7 @@ fn main() {
 
 | Losses are within the limits if | With the default settings | For other settings |
 |-|-|-|
-| No gap is longer than | 48,000 samples (1 s) | `holdover()`, a fortieth of the settle time |
+| No gap is longer than | 48,000 samples (1 s) | `holdover()`, which [you can choose](#choosing-the-holdover) |
 | The sound that's missing in any settle time is at most | 4 s in 40 | a tenth |
 
 Repeats and held-up packets count only by what they leave missing, and the other limits stand.
@@ -142,9 +142,38 @@ doesn't count toward the twentieth of the settle time in which a jump is noticed
 link it's just the same as a `Stream`.
 
 It's the stamps that get through whose errors have to average zero, so a link mustn't lose packets
-by whether their stamps are early or late. The tolerance also has less to spare after four of the
-longest gaps in a row. If every stamp is as far out as it may be, and the drift is changing as fast
-as it may, an estimate is one miss in 10^7 such bursts, or in 10^5 with the worst settings.
+by whether their stamps are early or late. The tolerance also has less to spare after a tenth of a
+settle time is lost in one burst. If every stamp is as far out as it may be, and the drift is
+changing as fast as it may, an estimate is one miss in 10^7 such bursts, or in 10^5 with the worst
+settings.
+
+## Choosing the holdover
+The holdover is a fortieth of the settle time, unless you choose one from 0 to 120 s. A longer one
+rides out longer gaps, and a shorter one gets over a restarted count sooner.
+
+```stet
+import sea/driftbuffer { NumberedStream, Settings }
+
+fn main() {
+  settings = Settings { holdover_time: 3s }  // This link drops out for two seconds at a time.
+  buoy = NumberedStream.new(settings)
+  Console.print("{settings.holdover()} samples, settled: {buoy.timeline.is_settled()}")
+}
+```
+
+The delay, capacity, settle time and tolerance don't depend on it, so each link can have its own,
+and their streams can still be compared. A plain stream ignores it. Even with a holdover of 0, a gap
+that has later samples waiting behind it is patched.
+
+A gap can be within the holdover and still be beyond the limit of a tenth of the settle time:
+- A settled stream patches it with no fault, however long it is. But it only stays settled for as
+  long as it's sure to be aligned, with no less margin than the worst above. That's **5.8 s** with
+  the default settings, and at least a tenth of the settle time with any. After a longer gap it has
+  to settle again, which takes 42 s with the default settings.
+- Gaps that come close together add up, so a link that goes on losing over a tenth of its sound
+  unsettles a stream, whatever its holdover.
+- A stream that isn't settled may not know its drift yet. If such a gap comes in its first few
+  seconds, it can be far enough out to have stale samples or a fault when the sound is back.
 
 ## Programs
 ```sh
@@ -217,7 +246,11 @@ Proved of a numbered stream, for any calls at all:
 - Unless it underruns, a block is reported as patched exactly when a frame uses an empty place, with
   the first and the last such frames. `missing` counts each of those places once.
 - In a run, a read underruns exactly when it would use a place more than the holdover past the
-  highest that's been kept.
+  highest that's been kept. The holdover is the time that was chosen, or else a fortieth of the
+  settle time, rounded down to samples.
+- Two timelines that differ only in their holdover have the same reports, counts and timing, until
+  the one with the shorter holdover underruns and the other doesn't. The holdover has no effect on
+  the delay, capacity, settle time or tolerance, or on a plain `Timeline`.
 - A `NumberedStream` has the same reports, counts and timing as a `NumberedTimeline`.
 - Writing and reading always end, and never allocate or free, however many gaps there are.
 
@@ -243,8 +276,12 @@ Only tested:
   Like the tolerance, this is statistical: stamps' errors could hide a jump, but very seldom.
 - That losses within the limits cause no fault, and leave a numbered stream to settle on time and
   stay settled. That with heavier loss, or after a jump, it's aligned whenever it says that it's
-  settled, and settles again. The tests draw the settings as above, and the pattern of the losses.
-- That with a perfect link a numbered stream has a plain one's frames, reports and counts.
+  settled, and settles again. The tests draw the settings as above, the holdover, and the pattern of
+  the losses.
+- That a gap of the whole holdover costs a settled stream no fault and no sample. How long it stays
+  settled comes from a linear model of the loop, and is tested with three sizes of stamp jitter.
+- That with a perfect link a numbered stream has a plain one's frames, reports and counts, whatever
+  its holdover.
 - That a master clock that's a century old costs under a microsecond. Stamps are measured in floats,
   so that grows with the clock's age.
 - That the filter's weights give the true sound. It's compared with a plain version and with exact

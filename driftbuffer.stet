@@ -5,6 +5,7 @@
 // of each then has the sound that reached its hydrophone at frame n - `settings.delay_frames()`.
 //
 // If a link can lose, repeat or reorder packets, give its hydrophone a NumberedStream instead.
+// Each of those may have its own `holdover_time`.
 
 pub module
 
