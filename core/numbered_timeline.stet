@@ -162,6 +162,9 @@ pub fn NumberedTimeline.new(settings: Settings = Settings {}) -> NumberedTimelin
   claim result.block_size() == settings.block_size and result.capacity() == settings.capacity()
 
   design = Design.new(settings)
+
+  // Without this, the proof that a block fits in the capacity needs a long search.
+  prove F64(design.capacity) >= 1.0015 * F64(design.block_size) + 17.5
   gaps = Gaps.new(history + design.capacity)
   proof gaps.counts_none(0, endless)
   NumberedTimeline {
