@@ -202,7 +202,12 @@ list its gaps. Losing one packet in 20, a stream plays an hour of sound in 0.3 s
 covers 14 days in 9 s.
 
 ## How sure it is
-A *run* is all the samples that a stream has kept since it began, or since its last fault.
+A *fault* is an overrun or an underrun. A *run* is all the samples that a stream has kept since it
+began, or since its last fault.
+
+The proofs cover what a stream does with its samples, and what it reports. They don't cover how well
+the loop steers. So it's only tested that streams stay aligned, that `is_settled()` can be trusted,
+and that a packet that comes on time is in time to be played.
 
 Proved of a plain stream, for any calls at all:
 - The samples written always equal those consumed plus those waiting. Those that are thrown away
@@ -215,20 +220,20 @@ Proved of a plain stream, for any calls at all:
   overdue sample, no sample affects a frame that's further off, and neither the ring's end nor
   resampling frames side by side changes a value. The proof takes the filter's weights, and how
   they're blended, as given.
-- A write reports an overrun exactly when its packet doesn't fit. Once there's been a packet, a read
-  reports an underrun exactly when it lacks a sample that it needs. Each says exactly how many
-  samples were thrown away, and `overruns`, `underruns` and `discarded` go up by just what's
-  reported.
+- A write reports an overrun exactly when its packet and the samples that are waiting come to more
+  than the capacity. Once there's been a packet, a read reports an underrun exactly when it lacks a
+  sample that it needs. Each says exactly how many samples were thrown away, and `overruns`,
+  `underruns` and `discarded` go up by just what's reported.
 - A run never begins late. Its first sample plays within 0.51 of a frame of when its packet's stamp
-  makes it due, if that's under 10^12 frames ahead. Of a packet that's within the capacity, only
-  samples that are overdue are thrown away, and none if it's added to a run. Without an overrun
-  that's reported as late, with their exact number, which is never 0. The proof takes the delay, and
-  the frames in a microsecond, as given.
+  makes it due, if that's under 10^12 frames ahead. The proof takes the delay, and the frames in a
+  microsecond, as given.
+- A packet that's added to a run loses no samples. One that would begin a run loses only those that
+  are overdue, unless it's larger than the whole capacity. The write gives their exact number as
+  `:late`, or counts them in its overrun.
 - Frames that are reported as silent are silent.
 - A `Stream` has the same reports, counts and timing as a `Timeline` that's given the same calls.
-- A `Timeline`'s float copies of its counts, and its loop's gains, are never stale. Its loop
-  measures each packet that's added to a run, steers once a block while the run is playing or about
-  to, and starts again after a fault. That says nothing about how well it steers.
+- The loop measures each packet that's added to a run, steers once a block while the run is playing
+  or about to, and starts again after a fault. The counts and gains that it uses are up to date.
 - Writing and reading always end, and never allocate or free.
 - No index or sum in the package goes out of range, with any settings, except that a stream panics
   after 2^56 samples or frames.
@@ -236,11 +241,13 @@ Proved of a plain stream, for any calls at all:
 Proved of a numbered stream, for any calls at all:
 - The samples written always equal those consumed plus those waiting, and those waiting are the
   filled places that the read position hasn't passed.
-- A packet that fits keeps just the samples whose places are in the run, empty and not yet used.
-  Each goes in its own place, and no other place changes. A wholly stale packet changes only the
-  counts.
-- A write reports an overrun exactly when its packet doesn't fit. It says exactly how many samples
-  it threw away, and the counts go up by just that. A run never begins late, as above.
+- In a run, a packet *fits* if its last sample is less than the capacity past the read position. Of
+  such a packet, the stream keeps just the samples whose places are in the run, empty and not yet
+  used. Each goes in its own place, and no other place changes. A wholly stale packet changes only
+  the counts. So no sample is kept twice in one run, but a repeat that comes after a fault can be.
+- A write reports an overrun exactly when its packet doesn't fit, or with no run, when it's larger
+  than the capacity. A write says exactly how many samples it threw away, and the counts go up by
+  just that. A run never begins late, as above.
 - The read position moves as above, and each frame of sound is exactly the filter's sum over the 32
   places around it. An empty place is silence, and so are the frames that are reported as silent.
 - Unless it underruns, a block is reported as patched exactly when a frame uses an empty place, with
@@ -278,8 +285,9 @@ Only tested:
   stay settled. That with heavier loss, or after a jump, it's aligned whenever it says that it's
   settled, and settles again. The tests draw the settings as above, the holdover, and the pattern of
   the losses.
-- That a gap of the whole holdover costs a settled stream no fault and no sample. How long it stays
-  settled comes from a linear model of the loop, and is tested with three sizes of stamp jitter.
+- That one gap of the whole holdover costs a settled stream no fault and no sample. Many long gaps
+  with only a few seconds between them can cost both (see REVIEWS.md). How long it stays settled
+  comes from a linear model of the loop, and is tested with three sizes of stamp jitter.
 - That with a perfect link a numbered stream has a plain one's frames, reports and counts, whatever
   its holdover.
 - That a master clock that's a century old costs under a microsecond. Stamps are measured in floats,
