@@ -73,3 +73,70 @@ These are gaps that README.md or NOTES.md already names. I tried each over 600 s
   from 60 s on, the stream was settled for 414 s, and not 560.
 - **A long gap at the start can underrun.** With a holdover of 120 s and a clock that's 200 ppm slow,
   losing packets 10 to 12,009 was an underrun. This is the second open question.
+
+## 2027-01-07, a second look at the same code
+Three more bugs. The first has the symptoms of bug 1 above, on inputs that were thought safe from
+it. The other two are minor. I found none in a plain stream.
+
+### What I tried
+- The settings that the tests leave out, which take over 60,000 blocks or packets to settle, in a
+  simulator of my own: about 3,000 runs with a perfect link or losses within the limits, and 600
+  with a jump or heavier loss. Also about 70,000 runs with quicker settings, some with a wander that
+  turns just as a gap begins. Leaving aside the time allowed for noticing a jump, no settled stream
+  was misaligned. One settled late, which led to bug 4.
+- Links that are up for 10 ms to 2 s at a time, with a real drift or wander, for up to eight hours.
+  An hour with half to three quarters of the packets lost, and then a gap of 119 s, cost nothing.
+- The code from before the ticket against today's, with no holdover chosen, on 50 hours of lossy
+  links with jumps and changed counts. A checksum of the steps, counts and one frame of each block
+  was the same, and so was the time taken.
+- Tones from 0 to 0.4 of the sample rate, in steps of 0.001. The worst error was -89.98 dB.
+- README.md's three examples, from another project after `stet add`.
+- The longest runs that the programs allow. `weeks 365` took 71 s and `live 1440` 78 s, with no fault.
+
+The cases below count and time their calls as those above do. Packet k has `packet_size` samples and
+the number k times that, x is the nominal time of its end in seconds, and stamps are rounded to 1 µs.
+
+### Bug 3: a link that's up in short bursts loses sound that came on time, even with exact stamps
+**Input.** A `NumberedTimeline` with default settings but for the holdover. Each gap is within it.
+
+| Holdover | Packet k's stamp, in µs | Packet k never comes if | What the program did |
+|-|-|-|-|
+| 10 s | 10,002(k + 1): a clock that's 200 ppm slow | k mod 1000 ≥ 50 | Samples were stale from 1,230 s on. In an hour, 2,297,603 of the 8,640,000 that came were thrown away, and block 161,762 was an underrun. |
+| 20 s | 999,900x + 0.005x²: 100 ppm fast, and slowing by 0.01 ppm a second | k ≥ 6000 and k mod 2000 ≥ 100 | It settled at 40 s. Samples were stale from 12,760 s on. In five hours, 1,273,832 were thrown away, and block 656,272 was an underrun. |
+
+With a holdover of 60 s, a clock that's 200 ppm fast and a link that's up for 1 s in each 30, there
+were 8 overruns in an hour.
+
+**The right answer.** No fault, and nothing discarded, for the reasons given for bug 1. With no
+holdover chosen, the table's two inputs discard nothing.
+
+Bug 1 wasn't seen with exact stamps, or with gaps of 20 s or less. These have exact stamps, and gaps
+of 9.5 s and 19 s, so try them on any cure for it. The first stream also never finds its drift: with
+a holdover of 60 s and a clock that's 100 ppm slow, the same link left `drift_ppm()` at -23 after an
+hour.
+
+### Bug 4 (minor): with precise stamps, losses within the limits can make a stream settle late
+**Input.** A `NumberedTimeline` with `block_size: 128, packet_size: 48, stamp_jitter: 1us,
+call_jitter: 20ms`, and no holdover chosen. Its settle time is 40 s. Packet k's stamp is
+1,000,198x - 0.00995x² µs, so the clock is 198 ppm slow and gains 0.0199 ppm a second. Packet k
+never comes if 1200 ≤ k < 5200 and k mod 1000 ≠ 199. That's four gaps of 0.999 s, and no other loss.
+
+**The right answer.** Settled by 60 s. The drift, the wander and the losses are all within the
+limits, and README.md says that a stream then "settles within one and a half settle times". With the
+same gaps a second later, or with no wander, it settles at 44 s.
+
+**What the program did.** It was first settled at 64.6 s. There was no fault.
+
+I drew 200,000 runs like this one, with other rates, sizes and jitters, random stamps, and the gaps
+beginning in the first sixteenth of the settle time. Of those, 653 took over 1.5 settle times, and
+the worst took 1.68. Each had a `stamp_jitter` of 25 µs or less and a `call_jitter` of 10 ms or more,
+so none had the default settings.
+
+### Bug 5 (cosmetic): `weeks 365` runs its first three columns together
+Its first row is `  11,513,726,911,8401,513,726,910,606    1,234 …`. That should read as hydrophone
+1, with 1,513,726,911,840 written and 1,513,726,910,606 consumed.
+
+### For the owner to decide
+- **Nearly silent samples are slow.** Twelve minutes of samples of 1e-40 took a `Stream` 4.3 s, and
+  of 1e-36 2.8 s, against 0.05 s for 0.5 or 0. A filter that's decaying in front of the stream could
+  give such samples. It's still far quicker than real time, and README.md doesn't mention it.
