@@ -183,6 +183,25 @@ test "with any settings, a gap of the whole holdover costs a settled stream no f
   expect_long_gap_ridden_out(settings, circumstances.conditions())
 }
 
+test "twenty gaps of 119 s cost a settled stream no fault or sample, and it settles again" (
+  circumstances: Circumstances,
+) {
+  heard = each(400, 1)
+  conditions = Conditions { ..circumstances.conditions(), is_ragged: false }
+  var run = LossyRun.new(Settings { holdover_time: 120s }, conditions), count = 0
+  run.run_until(60s, _ => :delivered)
+  last_gap_end = 60s + (20 * 11_900 + 19 * heard) * 10ms
+  run.run_until(last_gap_end + 59s, _ => {
+    is_lost = count < 20 * (11_900 + heard) and count % (11_900 + heard) < 11_900
+    count += 1
+    if is_lost { :lost } else { :delivered }
+  })
+
+  expect run.faults() == 0 and run.timeline.discarded == 0
+  expect run.timeline.missing == 20 * 119 * 48_000
+  expect run.timeline.is_settled() and run.stayed_aligned()
+}
+
 test "a settled stream stays settled and aligned through a gap of 5.7 s in each minute" (
   seed: u32,
 ) {

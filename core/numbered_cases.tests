@@ -1,0 +1,95 @@
+// The tickets' cases that only need a numbered stream's timing. Packets count from 0. Unless a case
+// says otherwise, packet k has 480 samples and the number 480k, and is written at its stamp.
+
+import ./numbered_timeline { NumberedTimeline }
+import ./settings { HoldoverTime, Settings }
+
+// A timeline whose blocks are read at their times, each after any write at the same time.
+type Replay {
+  timeline: NumberedTimeline,
+
+  // When it last became settled, if it still is, and when it last underran.
+  settled_since: Duration? = none,
+  underran_at: Duration? = none,
+}
+
+fn Replay.new(settings: Settings) -> Replay { Replay { timeline: NumberedTimeline.new(settings) } }
+
+fn with_holdover(holdover_time: HoldoverTime) -> Replay { Replay.new(Settings { holdover_time }) }
+
+fn Replay.read_until(edit self, time: Duration) {
+  while @timeline.frames_read * 1000 < time.micros() * 48 {
+    now = @timeline.frames_read * 1ms / 48
+    if @timeline.read() is :underrun(_) { @underran_at = now }
+    @settled_since = if @timeline.is_settled() { @settled_since else now } else { none }
+  }
+}
+
+fn Replay.write(edit self, size: Size, stamp: Duration, number: Size) {
+  @read_until(stamp)
+  _ = @timeline.write(size, stamp, number)
+}
+
+// Plays for this long. The link gives each packet's stamp, or none if it never comes.
+fn Replay.play(edit self, length: Duration, link: fn(Int) -> Duration?) {
+  for k in 0..length.ms() / 10 {
+    if link(k) is some(stamp) { @write(480, stamp, 480 * k) }
+  }
+
+  @read_until(length)
+}
+
+fn Replay.lost_nothing(self) -> Bool { @timeline.discarded == 0 and @timeline.overruns == 0 }
+
+fn Replay.is_settled_by(self, time: Duration) -> Bool {
+  @settled_since is some(since) and since <= time
+}
+
+// The stamp of a clock whose time is `rate` x + `curve` x² microseconds after x nominal seconds.
+fn curved(rate: F64, curve: F64, x: F64) -> Duration {
+  ((rate * x + curve * x * x).round().to_int() else panic("a case lasts for hours")) * 1us
+}
+
+test "a link that's up for a few seconds in each minute loses nothing that comes" {
+  lost = each(5700, 5750)
+  var replay = with_holdover(60s)
+  replay.play(1h, k => {
+    if k >= 6000 and k % 6000 < lost { return none }
+    (10_000 * (k + 1) + 7919 * k * k % 1_000_003 % 501 - 250) * 1us
+  })
+
+  expect replay.lost_nothing() and replay.timeline.underruns == 0
+  expect replay.timeline.drift_ppm().abs() <= 10.0
+}
+
+test "a link that's only ever up for half a second loses nothing, and its drift is found" {
+  var replay = with_holdover(10s)
+  replay.play(1h, k => if k % 1000 >= 50 { none } else { 10_002us * (k + 1) })
+  expect replay.timeline.written == 8_640_000
+  expect replay.lost_nothing() and replay.timeline.underruns == 0
+  expect replay.timeline.drift_ppm().is_near(-200.0, 10.0)
+}
+
+test "a link that's up in short bursts follows a wandering clock for five hours" {
+  var replay = with_holdover(20s)
+  replay.play(5h, k => {
+    if k >= 6000 and k % 2000 >= 100 { return none }
+    curved(999_900.0, 0.005, F64(k + 1) / 100.0)
+  })
+
+  expect replay.lost_nothing() and replay.timeline.underruns == 0
+}
+
+test "a long gap in a run's first second costs no sample" {
+  period = each(10_002us, 9998us)
+  var replay = with_holdover(120s)
+  replay.play(200s, k => if 10 <= k < 11_910 { none } else { period * (k + 1) })
+  expect replay.lost_nothing() and replay.is_settled_by(180s)
+  expect (replay.underran_at else 0s) < period * 11_911
+}
+
+test "long gaps cost no sample on a link that's never up for long enough to settle" {
+  var replay = with_holdover(60s)
+  replay.play(1h, k => if k % 3000 >= 100 { none } else { 9998us * (k + 1) })
+  expect replay.lost_nothing()
+}
