@@ -26,6 +26,9 @@ pub data LossyRun {
   // said it was settled.
   worst_lag: F64 = 0.0,
 
+  // The same at any block of a run, settled or not.
+  worst_lag_in_run: F64 = 0.0,
+
   // When it first said so, and whether it has been unsettled since.
   settled_at: Duration? = none,
   has_relapsed: Bool = false,
@@ -71,6 +74,7 @@ fn LossyRun.write(edit self, sent: NumberedPacket) {
 
 fn LossyRun.read(edit self) {
   _ = @timeline.read()
+  if @timeline.is_running { @worst_lag_in_run = max(@worst_lag_in_run, @lag().abs()) }
   if @timeline.is_settled() {
     @worst_lag = max(@worst_lag, @lag().abs())
     if @settled_at is none { @settled_at = @now() }
@@ -98,6 +102,15 @@ pub fn LossyRun.faults(self) -> Int { @timeline.overruns + @timeline.underruns }
 // Two streams are within the tolerance of each other if each is within half of it of the master.
 pub fn LossyRun.stayed_aligned(self) -> Bool {
   @worst_lag <= @settings.tolerance().float_seconds() / 2.0
+}
+
+// Within this, proved.stet shows that a packet that comes on time fits, and is in time to be
+// played.
+pub fn LossyRun.stayed_on_course(self) -> Bool {
+  @worst_lag_in_run
+    <= 2.0 * @settings.stamp_jitter.float_seconds()
+      + @frame_period
+      + @settings.settle_time().float_seconds() / 12_500.0
 }
 
 // Loses packets when it's asked to, but only as far as the limits on losses allow.

@@ -5,7 +5,7 @@ import ../core/settings { HoldoverTime }
 import ../core/timeline { Timeline }
 import ./array { dozen }
 import ./drawing { DriftPpm, Setup, any_holdover, any_magnitude, any_settings }
-import ./hydrophone { CallJitter }
+import ./hydrophone { CallJitter, StampJitter }
 
 // A link mustn't draw the same numbers as its hydrophone, or it would lose packets by their stamps'
 // errors, and those that are left wouldn't average zero.
@@ -200,6 +200,75 @@ test "twenty gaps of 119 s cost a settled stream no fault or sample, and it sett
   expect run.faults() == 0 and run.timeline.discarded == 0
   expect run.timeline.missing == 20 * 119 * 48_000
   expect run.timeline.is_settled() and run.stayed_aligned()
+}
+
+// A link that's up for so many samples, and at least a packet, and then down for up to so many.
+type FitfulLink { up: Size, down: Size, is_up: Bool = true, sent: Size = 0 }
+
+fn FitfulLink.fate(edit self, packet: Packet) -> Fate {
+  if @is_up and @sent >= @up { self = FitfulLink { ..self, is_up: false, sent: 0 } }
+  if not @is_up and @sent + packet.size > @down {
+    self = FitfulLink { ..self, is_up: true, sent: 0 }
+  }
+
+  @sent += packet.size
+  if @is_up { :delivered } else { :lost }
+}
+
+// Stamps that are biased may keep a stream from settling, but they're within their limit.
+fn expect_no_sound_lost(settings: Settings, circumstances: Circumstances, edit rng: random.Rng) {
+  settle_time = settings.settle_time()
+  half_period = settle_time.float_seconds() * 4.0 / F64(any_magnitude(edit rng, 400))
+  stamps = each(StampJitter.extreme, :flipping(half_period))
+  var run = LossyRun.new(settings, Conditions { ..circumstances.conditions(), stamps })
+  if rng.chance(0.7) {
+    run.run_until(settle_time / 100 * rng.below(200), _ => :delivered)
+  }
+
+  holdover = settings.holdover()
+  var link = FitfulLink { up: 1, down: 0 }
+  for _ in 0..3 {
+    link.up = any_magnitude(edit rng, 40 * default_holdover(settings))
+    link.down = if rng.chance(0.5) { holdover } else { rng.below(holdover + 1) }
+    period = (link.up + link.down) * 1s / settings.sample_rate
+    for _ in 0..4 {
+      (has_settled, underruns) = (run.settled_at is not none, run.timeline.underruns)
+      run.run_until(run.now() + max(period, settle_time / 4), packet => link.fate(packet))
+      expect run.timeline.discarded == 0 and run.timeline.overruns == 0
+      if has_settled or holdover <= 4 * default_holdover(settings) {
+        expect run.timeline.underruns == underruns
+      }
+    }
+  }
+
+  expect run.stayed_on_course()
+  if stamps is :extreme { expect run.stayed_aligned() }
+}
+
+test "with any settings, gaps within the holdover cost no sample, nor a fault once it has settled" (
+  circumstances: Circumstances,
+) {
+  var rng = link_rng(circumstances.seed)
+  holdover_time: HoldoverTime? = each(none, any_holdover(edit rng), 120s)
+  settings = Settings { ..any_settings(edit rng), holdover_time }
+  expect_no_sound_lost(settings, circumstances, edit rng)
+}
+
+// The delay and the capacity have the least to spare with the shortest settle time, and 388 us is
+// the most jitter that has it.
+test "the quickest loop loses no sample to gaps within the holdover, whatever its stamp jitter" (
+  circumstances: Circumstances,
+) {
+  var rng = link_rng(circumstances.seed)
+  settings = Settings {
+    block_size: 512,
+    packet_size: rng.between(200, 1400),
+    stamp_jitter: each(0us, rng.below(388) * 1us, 388us),
+    holdover_time: each(none, any_holdover(edit rng), 120s),
+  }
+
+  expect settings.settle_time() == 40s
+  expect_no_sound_lost(settings, circumstances, edit rng)
 }
 
 test "a settled stream stays settled and aligned through a gap of 5.7 s in each minute" (
