@@ -1,14 +1,7 @@
 # Notes
 
 ## Open questions
-- Should a stream stay settled through a gap of any length up to its holdover? The ticket says so,
-  but rule 9 can't then hold: in 120 s the wander alone moves a stream by 144 µs, and the tolerance
-  is 132. I kept rule 9. A stream stays settled for as long as it has the margin that the ticket
-  accepts, which is 5.8 s with the default settings. A longer gap is still patched, but unsettles it.
-- Should a stream that isn't settled ride out a gap of over a tenth of its settle time? It may not
-  know its drift yet, and 120 s at 200 ppm is 24 ms, which is more than its delay and capacity allow
-  for. The ticket fixes those, so it plays on through the gap, but may have a fault or stale samples
-  when the sound is back. With the default settings I only saw that in a run's first few seconds.
+None.
 
 ## Rules that must always hold
 1. While drift and jitter are within the limits, I never lose a sample that comes in time, or hear
@@ -30,6 +23,9 @@
     silence, and I'm told of every block that it touches.
 11. Given every packet once, in order and within the limits, my choice of holdover makes no
     difference to any frame, report or count.
+12. While the clock, stamps and calls are within their limits, gaps within the holdover never cost
+    me a sample that comes on time. Once a run has been settled they cause no fault either, however
+    many there are and however little sound comes between them.
 
 ## Other rules
 - A stream is silent until its first packet, and that's reported as starting, not as an underrun.
@@ -69,10 +65,12 @@
   run's first sample isn't missing, and nor is a block that underruns.
 - In a run, a read underruns only if it would use a place more than the holdover past the highest
   that's been kept. So even with a holdover of 0, a gap that has later samples waiting is patched.
+  Until a run has first been settled, its holdover is at most ten times the default one.
 - Only sound that's heard counts toward the settle time. A stream unsettles once over 10.5% of a
   settle time goes missing in one burst, or once it goes on losing more than that share. It then has
-  to hear 1.05 settle times of sound without that happening again. It keeps its estimate of the
-  drift. None of that depends on the holdover, but for the next rule.
+  to hear 1.05 settle times of sound without that happening again. Until then `drift_ppm()` gives
+  the drift that it knew when it was last settled, or one that it has measured since between stamps
+  that are far apart. None of that depends on the holdover, but for the next rule.
 - A settled stream gets through a longer burst if that includes a gap of over a fortieth of the
   settle time. It then unsettles only once it can't be sure enough that it's aligned.
 - A packet's stamp counts toward the timing by the number of its samples that are kept.

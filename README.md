@@ -166,14 +166,16 @@ and their streams can still be compared. A plain stream ignores it. Even with a 
 that has later samples waiting behind it is patched.
 
 A gap can be within the holdover and still be beyond the limit of a tenth of the settle time:
-- A settled stream patches it with no fault, however long it is. But it only stays settled for as
-  long as it's sure to be aligned, with no less margin than the worst above. That's **5.8 s** with
-  the default settings, and at least a tenth of the settle time with any. After a longer gap it has
-  to settle again, which takes 42 s with the default settings.
+- Once a run has been settled, it patches such gaps with no fault, and loses no sample that comes on
+  time. That holds however many there are, and however little sound comes between them.
+- Until then it may not know its drift, so it plays through at most **a quarter of the settle
+  time**, which is 10 s with the default settings. A longer gap is an underrun. The next packet
+  starts the stream again, so nothing that comes is lost.
+- A stream only stays settled for as long as it's sure to be aligned, with no less margin than the
+  worst above. That's **5.8 s** with the default settings, and at least a tenth of the settle time
+  with any. After a longer gap it has to settle again, which takes 42 s with the default settings.
 - Gaps that come close together add up, so a link that goes on losing over a tenth of its sound
   unsettles a stream, whatever its holdover.
-- A stream that isn't settled may not know its drift yet. If such a gap comes in its first few
-  seconds, it can be far enough out to have stale samples or a fault when the sound is back.
 
 ## Programs
 ```sh
@@ -254,7 +256,8 @@ Proved of a numbered stream, for any calls at all:
   the first and the last such frames. `missing` counts each of those places once.
 - In a run, a read underruns exactly when it would use a place more than the holdover past the
   highest that's been kept. The holdover is the time that was chosen, or else a fortieth of the
-  settle time, rounded down to samples.
+  settle time, rounded down to samples. Until the run has been settled, it's at most ten such
+  fortieths.
 - Two timelines that differ only in their holdover have the same reports, counts and timing, until
   the one with the shorter holdover underruns and the other doesn't. The holdover has no effect on
   the delay, capacity, settle time or tolerance, or on a plain `Timeline`.
@@ -285,9 +288,10 @@ Only tested:
   stay settled. That with heavier loss, or after a jump, it's aligned whenever it says that it's
   settled, and settles again. The tests draw the settings as above, the holdover, and the pattern of
   the losses.
-- That one gap of the whole holdover costs a settled stream no fault and no sample. Many long gaps
-  with only a few seconds between them can cost both (see REVIEWS.md). How long it stays settled
-  comes from a linear model of the loop, and is tested with three sizes of stamp jitter.
+- That gaps within the holdover leave a stream on course and cost no sample, and cause no fault once
+  it has been settled. The tests draw the settings, the holdover, how long the link is up and down,
+  and stamps that are random or biased. How long it stays settled in a gap comes from a linear model
+  of the loop, and is tested with three sizes of stamp jitter.
 - That with a perfect link a numbered stream has a plain one's frames, reports and counts, whatever
   its holdover.
 - That a master clock that's a century old costs under a microsecond. Stamps are measured in floats,

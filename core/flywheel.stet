@@ -5,6 +5,8 @@
 // and on as much of its error as the drift's wander explains. With nothing missing, it steers
 // exactly as it would by itself.
 //
+// After too much loss it's on *probation*, and goes by dead reckoning until enough has been heard.
+//
 // A gap is *long* from when it's past the default holdover until a later sample comes.
 
 part of dll
@@ -12,6 +14,9 @@ part of dll
 // The share of a settle time's sound that a settled loop may miss. The limit is a tenth, and the
 // rest allows for counting in blocks, and for the drift.
 const max_loss = 0.105
+
+// What the dead reckoning makes of the drift and the error.
+pub data Reckoned { drift: F64, error: F64 }
 
 pub data Flywheel {
   // The error smoothed once more, twice as quickly as the trend. A slower one would fall behind a
@@ -31,19 +36,31 @@ pub data Flywheel {
 
   // The frames of sound that the loop has to hear before it starts again, after too much loss.
   probation: F64 = 0.0,
+
+  // Whether the loop has been on probation since it was last settled.
+  is_recovering: Bool = false,
 }
 
 // Moves the loop on by one block, which was the first to use this many missing places.
-pub fn Flywheel.steer(edit self, edit dll: Dll, design: Design, missing: Size, is_long_gap: Bool) {
+pub fn Flywheel.steer(
+  edit self,
+  edit dll: Dll,
+  design: Design,
+  missing: Size,
+  is_long_gap: Bool,
+  reckoned: Reckoned,
+) {
   block = F64(design.block_size)
   missed = min(F64(missing), block)
   @shortfall = max(@shortfall + missed - max_loss * block, 0.0)
   @has_long_gap = is_long_gap or (@has_long_gap and @shortfall > 0.0)
-  if @has_missed_too_much(dll, design) { self = Flywheel { probation: design.shortest_memory } }
+  if @has_missed_too_much(dll, design) {
+    self = Flywheel { probation: design.shortest_memory, is_recovering: true }
+  }
 
   if @probation > 0.0 {
     @probation -= block - missed
-    dll.scrape_by(design, is_long_gap)
+    dll.scrape_by(design, missing, reckoned)
     return
   }
 
@@ -52,11 +69,14 @@ pub fn Flywheel.steer(edit self, edit dll: Dll, design: Design, missing: Size, i
     @start_swing += max_drift * missed * design.shortest_memory / design.memory_at(dll.age)
     dll.settle(design, heard, dll.gains.lock_threshold + @gap_allowance(design, dll.age))
     if dll.age == 0.0 or dll.is_settled(design) { @start_swing = 0.0 }
+    if dll.is_settled(design) { @is_recovering = false }
   } else if dll.error.abs() > dll.gains.lock_threshold {
     dll.settle(design, heard, dll.gains.lock_threshold)
   }
 
   @lasting_error = smoothed(@lasting_error, dll.error, heard * 2.0 * dll.gains.trend)
+  if missing == 0 { return dll.correct(dll.error) }
+
   wander = wander_allowance(design, dll.age + @shortfall)
   dll.correct(heard * dll.error + (1.0 - heard) * min(max(@lasting_error, -wander), wander))
 }
@@ -84,10 +104,11 @@ fn wander_allowance(design: Design, age: F64) -> F64 {
 }
 
 // Loses lock, and steers by the error without learning any drift from it. That's stable however
-// seldom packets come, and the whole loop isn't. But in a long gap the error has been worked off
-// already, and going on would take the stream off course.
-fn Dll.scrape_by(edit self, design: Design, is_long_gap: Bool) {
+// seldom packets come, and the whole loop isn't. The reckoning stands in for the missing places, or
+// the loop would go on working off an error that had gone.
+fn Dll.scrape_by(edit self, design: Design, missing: Size, reckoned: Reckoned) {
   gains = Gains.new(design, 0.0)
-  step = step_for(if is_long_gap { @drift } else { gains.correction(@drift, @error) })
-  self = Dll { step, ratio: in_samples(step), drift: @drift, error: @error, gains }
+  error = smoothed(@error, reckoned.error, gains.weight(missing))
+  step = step_for(gains.correction(reckoned.drift, error))
+  self = Dll { step, ratio: in_samples(step), drift: reckoned.drift, error, gains }
 }

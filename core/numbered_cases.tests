@@ -93,3 +93,18 @@ test "long gaps cost no sample on a link that's never up for long enough to sett
   replay.play(1h, k => if k % 3000 >= 100 { none } else { 9998us * (k + 1) })
   expect replay.lost_nothing()
 }
+
+// This is about the worst that stamps within their limit can do to a settled loop's drift.
+test "stamps that slide across their range just before the longest gap leave it on course" {
+  settings = Settings { block_size: 512, packet_size: 1400, stamp_jitter: 388us, call_jitter: 0s }
+  var replay = Replay.new(Settings { ..settings, holdover_time: 120s })
+  for k in 0..1400 {
+    error = 388us - 776us * (1150 - k).clamp(0, 550) / 550
+    replay.write(1400, 1400 * (k + 1) * 1s / 48_000 + error, 1400 * k)
+  }
+
+  expect replay.timeline.is_settled()
+  replay.read_until(160.8s)
+  lag = replay.timeline.frames_read - settings.delay_frames() - replay.timeline.place
+  expect replay.timeline.underruns == 0 and lag.abs() * 1s / 48_000 <= 2 * 388us + 3.2ms
+}

@@ -10,6 +10,7 @@ import ./dll { Dll, Flywheel }
 import ./gaps { Gap, Gaps, Place, endless }
 import ./interpolator { history, lookahead }
 import ./position { Fraction, Step, advance, max_frames, one }
+import ./reckoning { Mark, Reckoning }
 import ./settings { ChunkSize, Design, HoldoverTime, Settings, default_holdover }
 import ./timeline { Gauge, Timeline, add_to_count, is_far_from_playing, run_start }
 
@@ -65,6 +66,9 @@ pub type NumberedTimeline {
   pub readonly lead_in: Size = 0,
   pub readonly is_running: Bool = false,
 
+  // Whether the run has ever been settled, and so knows its drift well enough for any gap.
+  has_settled: Bool = false,
+
   // The number of the run's first sample. The read position is `fraction` past `place`.
   pub readonly first_number: Int = 0,
   pub readonly place: Size = 0,
@@ -76,6 +80,9 @@ pub type NumberedTimeline {
   gaps: Gaps,
   dll: Dll,
   flywheel: Flywheel = Flywheel {},
+
+  // This only means something in a run.
+  reckoning: Reckoning = Reckoning.new(Mark { end: 0, stamp: 0s }),
 }
   claim @written == @consumed + @waiting and @discarded <= @consumed
 
@@ -88,7 +95,11 @@ pub type NumberedTimeline {
   claim if @is_running {
     @written > 0
   } else {
-    @gaps.filled_end() == 0 and @used_end == 0 and @fraction == 0 and @lead_in == 0
+    @gaps.filled_end() == 0
+      and @used_end == 0
+      and @fraction == 0
+      and @lead_in == 0
+      and not @has_settled
   }
 
   // The places that a block uses are all within the capacity, even at the top speed.
@@ -215,6 +226,7 @@ pub fn NumberedTimeline.write(
       and @position() == before.position()
       and @lead_in == before.lead_in
       and @used_end == before.used_end
+      and @has_settled == before.has_settled
       and every place: Int {
         @is_empty_at(place)
           == (before.is_empty_at(place)
@@ -260,11 +272,15 @@ pub fn NumberedTimeline.write(
   // A packet counts for as much of it as is new, so that a repeat doesn't count its stamp twice.
   if kept > 0 {
     fill(edit @gaps, @place, from, to)
-    gauge = Gauge.new(@design.delay - @frames_read, @lead_in, @fraction)
-    @dll.observe(gauge.surplus(@design, to - @place, stamp, @dll.ratio), kept)
+    @dll.observe(@gauge().surplus(@design, to - @place, stamp, @dll.ratio), kept)
+    @reckoning.observe(Mark { end: to, stamp })
   }
 
   if kept == size { :stored } else { :stale(size - kept) }
+}
+
+inline fn NumberedTimeline.gauge(self) -> Gauge {
+  Gauge.new(@design.delay - @frames_read, @lead_in, @fraction)
 }
 
 // Fills the places in `from..to`, which are no earlier than the read position's.
@@ -285,6 +301,7 @@ spec fn NumberedTimeline.has_begun_run(self, size: Size, stamp: Duration, number
     and @is_running == (@waiting > 0)
     and @position() == 0
     and @used_end == 0
+    and not @has_settled
     and @gaps.filled_end() == @waiting
     and if @is_running { @lead_in == lead_in and @first_number == number + skipped }
     and every place in 0..endless { @is_empty_at(place) == (place >= @waiting) }
@@ -315,6 +332,7 @@ fn NumberedTimeline.write_outside_run(
     @lead_in = lead_in
     @is_running = true
     @first_number = number + skipped
+    @reckoning = Reckoning.new(Mark { end: @waiting, stamp })
     fill(edit @gaps, 0, 0, @waiting)
   }
 
@@ -326,6 +344,7 @@ pub fn NumberedTimeline.read(edit self) -> NumberedReadReport {
   spec before = old self
   spec wanted = before.frames_due()
   spec used_end = if wanted > 0 { before.place_after(wanted - 1) + 17 } else { before.used_end }
+  spec gap = used_end - before.gaps.filled_end()
 
   claim never allocates
   claim never frees
@@ -333,7 +352,10 @@ pub fn NumberedTimeline.read(edit self) -> NumberedReadReport {
   claim @has_settings_of(before) and @frames_read == before.frames_read + @block_size()
   claim @written == before.written
   claim (result is :underrun(_))
-    == (wanted > 0 and (not before.is_running or used_end > before.gaps.filled_end() + @holdover))
+    == (wanted > 0
+      and (not before.is_running
+        or gap > @holdover
+        or (gap > 10 * @long_gap and not before.has_settled)))
 
   // An underrun uses no place. Any other read counts each empty place that it's the first to use.
   claim if result is :underrun(lost) {
@@ -347,6 +369,7 @@ pub fn NumberedTimeline.read(edit self) -> NumberedReadReport {
       and @is_running == before.is_running
       and @first_number == before.first_number
       and @used_end == used_end
+      and @has_settled == (before.has_settled or (@is_running and @is_settled()))
       and @gaps.filled_end() == before.gaps.filled_end()
       and @missing - before.missing
         == used_end - before.used_end - before.gaps.filled_in(before.used_end, used_end)
@@ -373,7 +396,7 @@ pub fn NumberedTimeline.read(edit self) -> NumberedReadReport {
   var patch: Patch? = none, missing: Size = 0, past_newest = 0
   if silence < block {
     past_newest = @used_after(block - silence) - @gaps.filled_end()
-    if not @is_running or past_newest > @holdover {
+    if not @is_running or past_newest > @longest_gap() {
       lost = @interrupt()
       @frames_read = frames_read
       @underruns += 1
@@ -387,11 +410,20 @@ pub fn NumberedTimeline.read(edit self) -> NumberedReadReport {
   @frames_read = frames_read
   @lead_in -= silence
   if not is_far_from_playing(@design, @lead_in) {
-    @flywheel.steer(edit @dll, @design, missing, past_newest > @long_gap)
+    @reckoning.update(@design, @dll)
+    reckoned = @reckoning.at(@design, @gauge(), @place)
+    @flywheel.steer(edit @dll, @design, missing, past_newest > @long_gap, reckoned)
   }
 
+  if @is_settled() { @has_settled = true }
   if patch is some(found) { return :patched(found) }
   if silence > 0 { :starting(silence) } else { :played }
+}
+
+// How far past its highest sample the run may play. In a quarter of the settle time, a drift that's
+// not known at all can't take it off course.
+fn NumberedTimeline.longest_gap(self) -> Size {
+  if @has_settled { @holdover } else { min(@holdover, 10 * @long_gap) }
 }
 
 // The place after the last that the next frames of sound would use.
@@ -452,6 +484,7 @@ fn NumberedTimeline.interrupt(edit self) -> Size {
   @waiting = 0
   @lead_in = 0
   @is_running = false
+  @has_settled = false
   @place = 0
   @fraction = 0
   @used_end = 0
@@ -476,7 +509,10 @@ pub fn NumberedTimeline.is_settled(self) -> Bool { @dll.is_settled(@design) }
 pub fn NumberedTimeline.step(self) -> Step { @dll.step }
 
 // How much faster than the master's the hydrophone's clock seems to be, in parts per million.
-pub fn NumberedTimeline.drift_ppm(self) -> F64 { @dll.drift * 1e6 }
+pub fn NumberedTimeline.drift_ppm(self) -> F64 {
+  // A loop that has just started again is far noisier than the reckoning.
+  1e6 * if @flywheel.is_recovering { @reckoning.drift } else { @dll.drift }
+}
 
 // These three are for a NumberedStream. They aren't methods, since the package's users would see
 // those.

@@ -47,6 +47,15 @@ test "a run plays for just the holdover past its highest sample" {
   expect timeline.missing == if size == 1003 { 48_000 } else { 46_977 }
 }
 
+// The 472nd block ends at place 481,131.
+test "a run that has never been settled plays for just a quarter of the settle time past it" {
+  (size, is_underrun) = each((1131, false), (1130, true))
+  var timeline = NumberedTimeline.new(Settings { holdover_time: 120s })
+  expect timeline.write(size, size * 1s / 48_000, 0) == :stored
+  for _ in 0..471 { expect timeline.read() is not :underrun(_) }
+  expect (timeline.read() is :underrun(_)) == is_underrun
+}
+
 test "an empty packet changes nothing, and nor does a stale one but for the counts" {
   var timeline = with_first_packet()
   before = copy timeline
@@ -138,6 +147,11 @@ fn Model.underrun(edit self) -> NumberedReadReport {
   :underrun(lost)
 }
 
+// No run here lasts long enough to settle.
+fn Model.longest_gap(self) -> Size {
+  min(@settings.holdover(), @settings.settle_time().ms() * @settings.sample_rate / 4000)
+}
+
 fn Model.read(edit self, step: Int) -> NumberedReadReport {
   block = @settings.block_size
   @frames_read += block
@@ -145,7 +159,7 @@ fn Model.read(edit self, step: Int) -> NumberedReadReport {
 
   var run = copy (@run else return @underrun())
   var silence: Size = 0, missing = 0, patched = List<Size>()
-  furthest = (run.filled.keys().max() else panic("a run has a sample")) + @settings.holdover()
+  furthest = (run.filled.keys().max() else panic("a run has a sample")) + @longest_gap()
   for frame in 0..block {
     if run.lead_in > 0 {
       run.lead_in -= 1

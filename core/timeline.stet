@@ -56,7 +56,7 @@ inline fn frames_until_due(design: Design, horizon: F64, stamp_micros: F64) -> F
 }
 
 // How many samples further ahead of the read position a packet ends than its stamp says it should.
-pub inline fn Gauge.surplus(self, design: Design, ahead: Size, stamp: Duration, ratio: F64) -> F64 {
+pub inline fn Gauge.surplus(self, design: Design, ahead: Int, stamp: Duration, ratio: F64) -> F64 {
   due = frames_until_due(design, @horizon, F64(stamp.micros()))
   F64(ahead) - @fraction - (due - @lead_in) * ratio
 }

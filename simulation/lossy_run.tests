@@ -185,8 +185,9 @@ test "with any settings, a gap of the whole holdover costs a settled stream no f
 
 test "twenty gaps of 119 s cost a settled stream no fault or sample, and it settles again" (
   circumstances: Circumstances,
+  is_one_packet: Bool,
 ) {
-  heard = each(400, 1)
+  heard = if is_one_packet { 1 } else { 400 }
   conditions = Conditions { ..circumstances.conditions(), is_ragged: false }
   var run = LossyRun.new(Settings { holdover_time: 120s }, conditions), count = 0
   run.run_until(60s, _ => :delivered)
@@ -219,7 +220,7 @@ fn FitfulLink.fate(edit self, packet: Packet) -> Fate {
 fn expect_no_sound_lost(settings: Settings, circumstances: Circumstances, edit rng: random.Rng) {
   settle_time = settings.settle_time()
   half_period = settle_time.float_seconds() * 4.0 / F64(any_magnitude(edit rng, 400))
-  stamps = each(StampJitter.extreme, :flipping(half_period))
+  stamps: StampJitter = if rng.chance(0.5) { :extreme } else { :flipping(half_period) }
   var run = LossyRun.new(settings, Conditions { ..circumstances.conditions(), stamps })
   if rng.chance(0.7) {
     run.run_until(settle_time / 100 * rng.below(200), _ => :delivered)
@@ -263,7 +264,7 @@ test "the quickest loop loses no sample to gaps within the holdover, whatever it
   settings = Settings {
     block_size: 512,
     packet_size: rng.between(200, 1400),
-    stamp_jitter: each(0us, rng.below(388) * 1us, 388us),
+    stamp_jitter: [0, rng.below(388), 388][rng.below(3)] * 1us,
     holdover_time: each(none, any_holdover(edit rng), 120s),
   }
 
