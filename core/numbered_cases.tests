@@ -108,3 +108,53 @@ test "stamps that slide across their range just before the longest gap leave it 
   lag = replay.timeline.frames_read - settings.delay_frames() - replay.timeline.place
   expect replay.timeline.underruns == 0 and lag.abs() * 1s / 48_000 <= 2 * 388us + 3.2ms
 }
+
+// Plays for ten minutes with exact stamps. The link gives each packet's number, or none if it never
+// comes.
+fn play_renumbered(link: fn(Int) -> Int?) -> Replay {
+  var replay = with_holdover(120s)
+  for k in 0..60_000 {
+    if link(k) is some(number) { replay.write(480, 10ms * (k + 1), number) }
+  }
+
+  replay
+}
+
+test "one number that's far too high costs a long holdover no more than the default one" {
+  replay = play_renumbered(k => 480 * k + if k == 6000 { 1 << 30 } else { 0 })
+  expect replay.timeline.overruns == 1 and replay.timeline.underruns == 1
+  expect replay.timeline.discarded <= 50_661 and replay.is_settled_by(102s)
+}
+
+test "a count that starts again costs a long holdover no more than the default one" {
+  (restart, settled_by) = each((6000, 102s), (7000, 112s))
+  replay = play_renumbered(k => {
+    if k < 6000 { 480 * k } else if k < restart { none } else { 480 * (k - restart) }
+  })
+
+  expect replay.timeline.overruns == 0 and replay.timeline.underruns > 0
+  expect replay.timeline.discarded <= 49_440 and replay.is_settled_by(settled_by)
+}
+
+test "a backlog of three seconds doesn't end a run" {
+  var replay = with_holdover(120s)
+  for k in 0..12_000 {
+    if k == 6000 { replay.read_until(63_005ms) }
+    replay.write(480, 10ms * (k + 1), 480 * k)
+  }
+
+  expect replay.timeline.overruns == 0 and replay.timeline.underruns == 0
+  expect replay.timeline.discarded == 142_699 and replay.is_settled_by(41s)
+}
+
+test "three seconds of nothing but repeats don't end a run" {
+  var replay = with_holdover(120s)
+  for turn in 0..12_000 {
+    replay.read_until(10ms * (turn + 1))
+    k = if 6000 <= turn < 6300 { turn - 300 } else { turn }
+    replay.write(480, 10ms * (k + 1), 480 * k)
+  }
+
+  expect replay.timeline.overruns == 0 and replay.timeline.underruns == 0
+  expect replay.timeline.discarded == 144_000 and replay.is_settled_by(41s)
+}
