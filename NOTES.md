@@ -60,7 +60,10 @@ None.
   position, however large it is. One that doesn't is an overrun.
 - Of a packet that fits, a sample is stale if its place is before the run's first, is already
   filled, or has been used by a frame. A wholly stale packet has no effect on any frame or on the
-  timing.
+  timing, unless it's misnumbered.
+- A wholly stale packet is misnumbered if no sample is waiting, and its stamp is within a block and
+  twice `call_jitter` of the next block's time. From the second of those until a sample is kept, the
+  holdover is at most the default one. A repeat of the first doesn't count as a second.
 - A place that's empty when a frame uses it is missing, and is counted once. The silence before a
   run's first sample isn't missing, and nor is a block that underruns.
 - In a run, a read underruns only if it would use a place more than the holdover past the highest

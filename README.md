@@ -165,6 +165,11 @@ The delay, capacity, settle time and tolerance don't depend on it, so each link 
 and their streams can still be compared. A plain stream ignores it. Even with a holdover of 0, a gap
 that has later samples waiting behind it is patched.
 
+A longer one doesn't make wrong numbers cost more. Once **two packets** have come on time and been
+thrown away for their numbers, with none kept since, the holdover is **at most the default one**. So
+a restarted count, or one number that's far too high, costs about a second of sound with the default
+settings. Repeats and held-up packets don't count toward the two.
+
 A gap can be within the holdover and still be beyond the limit of a tenth of the settle time:
 - Once a run has been settled, it patches such gaps with no fault, and loses no sample that comes on
   time. That holds however many there are, and however little sound comes between them.
@@ -246,7 +251,7 @@ Proved of a numbered stream, for any calls at all:
 - In a run, a packet *fits* if its last sample is less than the capacity past the read position. Of
   such a packet, the stream keeps just the samples whose places are in the run, empty and not yet
   used. Each goes in its own place, and no other place changes. A wholly stale packet changes only
-  the counts. So no sample is kept twice in one run, but a repeat that comes after a fault can be.
+  the counts, and if it's on time and nothing is waiting, the note of misnumbered packets. So no sample is kept twice in one run, but a repeat that comes after a fault can be.
 - A write reports an overrun exactly when its packet doesn't fit, or with no run, when it's larger
   than the capacity. A write says exactly how many samples it threw away, and the counts go up by
   just that. A run never begins late, as above.
@@ -257,7 +262,7 @@ Proved of a numbered stream, for any calls at all:
 - In a run, a read underruns exactly when it would use a place more than the holdover past the
   highest that's been kept. The holdover is the time that was chosen, or else a fortieth of the
   settle time, rounded down to samples. Until the run has been settled, it's at most ten such
-  fortieths.
+  fortieths, and after two misnumbered packets, at most one.
 - Two timelines that differ only in their holdover have the same reports, counts and timing, until
   the one with the shorter holdover underruns and the other doesn't. The holdover has no effect on
   the delay, capacity, settle time or tolerance, or on a plain `Timeline`.
@@ -292,6 +297,8 @@ Only tested:
   it has been settled. The tests draw the settings, the holdover, how long the link is up and down,
   and stamps that are random or biased. How long it stays settled in a gap comes from a linear model
   of the loop, and is tested with three sizes of stamp jitter.
+- That wrong numbers cost a long holdover no more than the default one, give or take a few packets,
+  and that repeats and held-up packets are never taken for misnumbered ones.
 - That with a perfect link a numbered stream has a plain one's frames, reports and counts, whatever
   its holdover.
 - That a master clock that's a century old costs under a microsecond. Stamps are measured in floats,

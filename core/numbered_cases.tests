@@ -158,3 +158,25 @@ test "three seconds of nothing but repeats don't end a run" {
   expect replay.timeline.overruns == 0 and replay.timeline.underruns == 0
   expect replay.timeline.discarded == 144_000 and replay.is_settled_by(41s)
 }
+
+// Packets stop at 60 s, but for those that come here, each on time.
+test "it takes two misnumbered packets to cut a gap short, and a kept one undoes them" {
+  var replay = with_holdover(120s)
+  replay.play(60s, k => 10ms * (k + 1))
+  for _ in 0..2 { replay.write(480, 62s, 0) }
+  replay.write(480, 65s, 480 * 6499)
+  for stamp in [65.5s, 65.6s] { replay.write(480, stamp, 0) }
+  replay.write(480, 65.7s, 480 * 6569)
+  replay.read_until(70s)
+  expect replay.timeline.underruns == 0
+
+  for stamp in [70s, 75s] { replay.write(480, stamp, 0) }
+  expect replay.timeline.underruns == 0 and replay.timeline.read() == :underrun(0)
+}
+
+test "packets that were overtaken by a run's first aren't misnumbered" {
+  var replay = with_holdover(4s)
+  for k in [2, 1, 0] { replay.write(480, 10ms * (k + 1), 480 * k) }
+  replay.read_until(4s)
+  expect replay.timeline.discarded == 960 and replay.timeline.underruns == 0
+}

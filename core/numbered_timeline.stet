@@ -3,6 +3,9 @@
 //
 // A sample's *place* is how far its number is past that of the run's first. A run plays on through
 // empty places, and only underruns once it's more than the holdover past the highest that's filled.
+//
+// A packet is *misnumbered* if it's wholly stale, though it comes on time and after the run has
+// played all that it had. No repeat or held-up packet can do both.
 
 part holdover_laws
 
@@ -44,6 +47,14 @@ pub data Patch {
   silence: Size = 0,
 }
 
+// The misnumbered packets that have come since a sample was last kept. The first one's stamp tells
+// a repeat of it from a second.
+type Misnumbered = no_packet | one_packet(Duration) | several
+
+fn Misnumbered.with_packet(self, stamp: Duration) -> Misnumbered {
+  if self == :no_packet or self == :one_packet(stamp) { :one_packet(stamp) } else { :several }
+}
+
 pub type NumberedTimeline {
   design: Design,
   holdover: Size,
@@ -68,6 +79,8 @@ pub type NumberedTimeline {
 
   // Whether the run has ever been settled, and so knows its drift well enough for any gap.
   has_settled: Bool = false,
+
+  misnumbered: Misnumbered = :no_packet,
 
   // The number of the run's first sample. The read position is `fraction` past `place`.
   pub readonly first_number: Int = 0,
@@ -100,6 +113,7 @@ pub type NumberedTimeline {
       and @fraction == 0
       and @lead_in == 0
       and not @has_settled
+      and @misnumbered == :no_packet
   }
 
   // The places that a block uses are all within the capacity, even at the top speed.
@@ -236,14 +250,23 @@ pub fn NumberedTimeline.write(
 
   claim if fits and size > 0 { reach_of(self) == max(reach_of(before), start + size) }
 
-  // If none is open, nothing changes but the counts.
+  // If none is open, nothing changes but the counts, and the note of misnumbered packets.
+  spec is_on_time =
+    before.design.frames_after(before.frames_read, stamp).abs() <= before.design.call_slack
   claim if size == 0 or (fits and @waiting == before.waiting) {
     identical(self, NumberedTimeline {
       ..before,
       written: @written,
       consumed: @consumed,
       discarded: @discarded,
+      misnumbered: if size > 0 and is_on_time and @waiting == 0 {
+        before.misnumbered.with_packet(stamp)
+      } else {
+        before.misnumbered
+      },
     })
+  } else {
+    @misnumbered == :no_packet
   }
 
   // Any other packet begins a run, just as it would in a Timeline.
@@ -274,6 +297,10 @@ pub fn NumberedTimeline.write(
     fill(edit @gaps, @place, from, to)
     @dll.observe(@gauge().surplus(@design, to - @place, stamp, @dll.ratio), kept)
     @reckoning.observe(Mark { end: to, stamp })
+    @misnumbered = :no_packet
+  } else if @waiting == 0
+      and @design.frames_after(@frames_read, stamp).abs() <= @design.call_slack {
+    @misnumbered = @misnumbered.with_packet(stamp)
   }
 
   if kept == size { :stored } else { :stale(size - kept) }
@@ -355,7 +382,8 @@ pub fn NumberedTimeline.read(edit self) -> NumberedReadReport {
     == (wanted > 0
       and (not before.is_running
         or gap > @holdover
-        or (gap > 10 * @long_gap and not before.has_settled)))
+        or (gap > 10 * @long_gap and not before.has_settled)
+        or (gap > @long_gap and before.misnumbered == :several)))
 
   // An underrun uses no place. Any other read counts each empty place that it's the first to use.
   claim if result is :underrun(lost) {
@@ -369,6 +397,7 @@ pub fn NumberedTimeline.read(edit self) -> NumberedReadReport {
       and @is_running == before.is_running
       and @first_number == before.first_number
       and @used_end == used_end
+      and @misnumbered == before.misnumbered
       and @has_settled == (before.has_settled or (@is_running and @is_settled()))
       and @gaps.filled_end() == before.gaps.filled_end()
       and @missing - before.missing
@@ -420,9 +449,12 @@ pub fn NumberedTimeline.read(edit self) -> NumberedReadReport {
   if silence > 0 { :starting(silence) } else { :played }
 }
 
-// How far past its highest sample the run may play. In a quarter of the settle time, a drift that's
-// not known at all can't take it off course.
+// How far past its highest sample the run may play.
 fn NumberedTimeline.longest_gap(self) -> Size {
+  // The link is up, so waiting any longer would only throw more of its sound away.
+  if @misnumbered is :several { return min(@holdover, @long_gap) }
+
+  // In a quarter of the settle time, a drift that's not known at all can't take a run off course.
   if @has_settled { @holdover } else { min(@holdover, 10 * @long_gap) }
 }
 
@@ -485,6 +517,7 @@ fn NumberedTimeline.interrupt(edit self) -> Size {
   @lead_in = 0
   @is_running = false
   @has_settled = false
+  @misnumbered = :no_packet
   @place = 0
   @fraction = 0
   @used_end = 0

@@ -94,6 +94,9 @@ type ModelRun {
   position: Int = 0,
   filled: Set<Int> = Set(),
   used: Set<Int> = Set(),
+
+  // The stamps of the misnumbered packets since a sample was last kept.
+  misnumbered: Set<Duration> = Set(),
 }
 
 fn ModelRun.number(self) -> Int { @first + @position / one }
@@ -109,9 +112,15 @@ fn Model.discard(edit self, count: Size) -> Size {
   count
 }
 
+// The settings here have no call jitter.
+fn Model.is_on_time(self, stamp: Duration) -> Bool {
+  (stamp.ms() * @settings.sample_rate / 1000 - @frames_read).abs() <= @settings.block_size
+}
+
 fn Model.write(edit self, size: Size, stamp: Duration, number: Size) -> NumberedWriteReport {
   if size == 0 { return :stored }
   @written += size
+  is_misnumbered_if_stale = @waiting() == 0 and @is_on_time(stamp)
   if edit @run is some(run) and number + size - 1 - run.number() < @settings.capacity() {
     var stale: Size = 0
     for sample in number..number + size {
@@ -120,6 +129,12 @@ fn Model.write(edit self, size: Size, stamp: Duration, number: Size) -> Numbered
       } else {
         run.filled.add(sample)
       }
+    }
+
+    if stale < size {
+      run.misnumbered = Set()
+    } else if is_misnumbered_if_stale {
+      run.misnumbered.add(stamp)
     }
 
     return if stale == 0 { :stored } else { :stale(@discard(stale)) }
@@ -148,8 +163,9 @@ fn Model.underrun(edit self) -> NumberedReadReport {
 }
 
 // No run here lasts long enough to settle.
-fn Model.longest_gap(self) -> Size {
-  min(@settings.holdover(), @settings.settle_time().ms() * @settings.sample_rate / 4000)
+fn Model.longest_gap(self, run: ModelRun) -> Size {
+  share = if run.misnumbered.size >= 2 { 40 } else { 4 }
+  min(@settings.holdover(), @settings.settle_time().ms() * @settings.sample_rate / 1000 / share)
 }
 
 fn Model.read(edit self, step: Int) -> NumberedReadReport {
@@ -159,7 +175,7 @@ fn Model.read(edit self, step: Int) -> NumberedReadReport {
 
   var run = copy (@run else return @underrun())
   var silence: Size = 0, missing = 0, patched = List<Size>()
-  furthest = (run.filled.keys().max() else panic("a run has a sample")) + @longest_gap()
+  furthest = (run.filled.keys().max() else panic("a run has a sample")) + @longest_gap(run)
   for frame in 0..block {
     if run.lead_in > 0 {
       run.lead_in -= 1

@@ -50,6 +50,9 @@ pub data Design {
   // The most samples that can be waiting.
   capacity: Span,
 
+  // How far a packet's stamp can be from the next block's first frame, when it's written on time.
+  call_slack: F64,
+
   // The loop's memory starts short, to find the drift quickly, and grows to average out jitter.
   shortest_memory: F64,
   longest_memory: F64,
@@ -131,6 +134,7 @@ pub fn Design.new(settings: Settings) -> Design {
     frames_per_microsecond: rate / 1e6,
     delay,
     capacity: whole_frames((F64(delay) + leeway) * 1.001 + 2.0),
+    call_slack: F64(settings.block_size) + 2.0 * call_jitter + rate / 1e6,
     shortest_memory,
     longest_memory,
     settle_time,
@@ -141,6 +145,11 @@ pub fn Design.new(settings: Settings) -> Design {
     position_noise: noise_gain * stamp_jitter,
     wander_lag: wander_error / 1.2,
   }
+}
+
+// How many frames later than this one a stamp is.
+pub fn Design.frames_after(self, frame: Size, stamp: Duration) -> F64 {
+  F64(stamp.micros()) * @frames_per_microsecond - F64(frame)
 }
 
 // The loop's memory, this long after it started.
