@@ -355,3 +355,33 @@ test "a plain stream ignores the holdover" {
 
   expect chosen.timeline == usual.timeline and usual.timeline.underruns > 0
 }
+
+test "a repeat that comes just after an underrun isn't heard again" {
+  var stream = NumberedStream.new(Settings { holdover_time: 0s, block_size: 64, stamp_jitter: 5ms })
+  var block = [F32(9); 64], output = List<F32>(), samples = [F32(0); 480]
+  for k in 0..100 {
+    stamp = if k == 99 { 1005ms } else { (k + 1) * 10ms }
+    while output.size * 1000 < stamp.micros() * 48 {
+      expect stream.read(edit block) is not :underrun(_)
+      output.extend(block)
+    }
+
+    if k == 99 { samples[380] = 1.0 }
+    expect stream.write(samples, stamp, 480 * k) == :stored
+  }
+
+  while output.size < 900 * 64 {
+    report = stream.read(edit block)
+    if output.size <= 811 * 64 { expect (report is :underrun(_)) == (output.size == 811 * 64) }
+    if output.size == 811 * 64 {
+      // Frames have used all but its last 11 samples.
+      discarded = stream.timeline.discarded
+      expect stream.write(samples, 1005ms, 480 * 99) == :late(469)
+      expect stream.timeline.discarded == discarded + 469
+    }
+
+    output.extend(block)
+  }
+
+  expect output[51_831] > 0.5 and output[51_900..].all(frame => frame == 0.0)
+}
