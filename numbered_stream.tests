@@ -385,3 +385,73 @@ test "a repeat that comes just after an underrun isn't heard again" {
 
   expect output[51_831] > 0.5 and output[51_900..].all(frame => frame == 0.0)
 }
+
+// A packet that was sent, and how many of its first samples frames have used since it was kept.
+type Sent { size: Size, stamp: Duration, number: Size, run: Int? = none, played: Size = 0 }
+
+// A stream whose runs are counted, and that's given NaN for any sample that it has played.
+type Witness { stream: NumberedStream, sent: List<Sent> = [], run: Int = 0 }
+
+fn Witness.write(edit self, index: Size) -> NumberedWriteReport {
+  edit packet = @sent[index]
+  samples = List.filled_by(packet.size, at => if at < packet.played { F32.nan() } else { F32(1) })
+  report = @stream.write(samples, packet.stamp, packet.number)
+  if report is :overrun(_) { @run += 1 }
+  if report is :stored | :overrun(0) { packet.run = @run }
+  report
+}
+
+fn Witness.read(edit self, edit block: [F32]) {
+  report = @stream.read(edit block)
+  expect not block.any(frame => frame.is_nan())
+  if report is :underrun(_) { @run += 1 }
+
+  timeline = @stream.timeline
+  if timeline.place == 0 { return }
+  for edit packet in @sent {
+    if packet.run == @run {
+      packet.played =
+        (timeline.first_number + timeline.place + 15 - packet.number).clamp(0, packet.size)
+    }
+  }
+}
+
+// Stamps can be out by several packets, so a repeat may look as if it's still to be played.
+test "whatever the faults and the count do, no repeat is heard, or ends a run" (seed: u32) {
+  var rng = random.new(seed)
+  settings = Settings {
+    sample_rate: 1000,
+    block_size: rng.between(1, 20),
+    packet_size: rng.between(1, 40),
+    stamp_jitter: rng.below(50) * 1ms,
+    call_jitter: rng.below(5) * 1ms,
+    holdover_time: each(0s, rng.below(50) * 1ms),
+  }
+
+  conditions = Conditions { seed: seed + (1 << 40), stamps: :extreme, is_ragged: rng.chance(0.5) }
+  var hydrophone = Hydrophone.new(settings, conditions)
+  var witness = Witness { stream: NumberedStream.new(settings) }
+  var block = List.filled(settings.block_size, F32(0)), number: Size = 0, down_until = 0.0
+  wild_stamp_at = rng.below(100)
+  while witness.stream.timeline.frames_read < 4000 {
+    now = hydrophone.read_time(witness.stream.timeline.frames_read)
+    if rng.below(300) < settings.block_size { down_until = now + 0.3 * rng.float() }
+    while hydrophone.packet_by(now) is some(packet) {
+      if rng.below(1000) < packet.size {
+        number = rng.below(if rng.chance(0.8) { 3000 } else { 1 << 40 })
+      }
+
+      stamp = packet.stamp + if witness.sent.size == wild_stamp_at { 1h } else { 0s }
+      witness.sent.push(Sent { size: packet.size, stamp, number })
+      number += packet.size
+      if packet.start > down_until { _ = witness.write(witness.sent.size - 1) }
+    }
+
+    witness.read(edit block)
+    newest = witness.sent.find_last_where(packet => packet.played > 0) else continue
+    index = newest - rng.below(if rng.chance(0.8) { 3 } else { 100 })
+    if index >= 0 and witness.sent[index].played > 0 {
+      expect witness.write(index) is not :overrun(_)
+    }
+  }
+}
