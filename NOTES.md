@@ -19,8 +19,8 @@ None.
 9. Whatever the link loses, repeats or reorders, a numbered stream that says it's settled is aligned
    within the tolerance. That goes for any holdover. The limit on stamps is about those that get
    through.
-10. Each sample that a numbered stream keeps is heard once, in its own place. A missing place is
-    silence, and I'm told of every block that it touches.
+10. Each sample that a numbered stream keeps is heard once, in its own place, and never again, even
+    after a fault. A missing place is silence, and I'm told of every block that it touches.
 11. Given every packet once, in order and within the limits, my choice of holdover makes no
     difference to any frame, report or count.
 12. While the clock, stamps and calls are within their limits, gaps within the holdover never cost
@@ -53,11 +53,18 @@ None.
   plain stream ignores it.
 
 ## Other rules of numbered streams
-- With no run, a packet is treated as a plain stream treats it, whatever its number. An overrun's
-  packet begins a new run by its own number. So after one number that's wildly too high, every
-  packet is stale until the run underruns.
+- With no run, a packet is treated as a plain stream treats it, whatever its number, unless it's
+  old. An overrun's packet begins a new run by its own number. So after one number that's wildly too
+  high, every packet is stale until the run underruns.
+- A packet is old if its stamp is no later than one that an ended run kept, or if it was overdue at
+  the last fault. Its samples are thrown away up to the highest number that an ended run's frames
+  have used. That's reported as stale in a run, and otherwise as late. A run that never played
+  leaves no stamps or numbers behind.
+- A stamp is wild if it's more than the default holdover ahead of the next frame of sound when it's
+  kept. It makes no other stamp old. The last wild stamp is remembered by itself, but a repeat of an
+  earlier one isn't recognized after a fault until its time has passed.
 - In a run, a packet fits if its last sample is less than the capacity past the sample at the read
-  position, however large it is. One that doesn't is an overrun.
+  position, however large it is. One that doesn't is an overrun, or if it's old, wholly stale.
 - Of a packet that fits, a sample is stale if its place is before the run's first, is already
   filled, or has been used by a frame. A wholly stale packet has no effect on any frame or on the
   timing, unless it's misnumbered.

@@ -123,11 +123,14 @@ fn main() {
 - Numbers start anywhere from 0 to 2^55, and mustn't wrap.
 - A frame uses the 32 places around its position. A place that's empty then is *missing*, and a
   sample that comes for it afterward is *stale*. So is a repeat, and one from before the first.
+- A repeat has its original's number and stamp. What has been played of it is thrown away even after
+  a fault, and if there's no run then, the write reports that as `:late`.
 - A gap's edge sounds like a click. `patch.first` and `patch.last` are the block's first and last
   frames that used a missing place, and `patch.silence` is any starting silence.
 - A stream plays on for `settings.holdover()` samples past its newest, and then underruns. The next
-  packet starts it again, whatever its number. That's also how it gets over a count that starts
-  again. A packet that's numbered too far ahead is an overrun.
+  packet with a new stamp starts it again, whatever its number. That's also how it gets over a count
+  that starts again. A packet that's numbered too far ahead is an overrun, unless its stamp is from
+  before the last fault.
 
 | Losses are within the limits if | With the default settings | For other settings |
 |-|-|-|
@@ -250,11 +253,16 @@ Proved of a numbered stream, for any calls at all:
   filled places that the read position hasn't passed.
 - In a run, a packet *fits* if its last sample is less than the capacity past the read position. Of
   such a packet, the stream keeps just the samples whose places are in the run, empty and not yet
-  used. Each goes in its own place, and no other place changes. A wholly stale packet changes only
-  the counts, and if it's on time and nothing is waiting, the note of misnumbered packets. So no sample is kept twice in one run, but a repeat that comes after a fault can be.
-- A write reports an overrun exactly when its packet doesn't fit, or with no run, when it's larger
-  than the capacity. A write says exactly how many samples it threw away, and the counts go up by
-  just that. A run never begins late, as above.
+  used, less any that it takes for repeats from an earlier run. That it takes no others for repeats
+  is only tested. Each goes in its own place, and no other place changes. A wholly stale packet
+  changes only the counts, and if it's on time and nothing is waiting, the note of misnumbered
+  packets.
+- A sample that a frame has used is never kept again from a packet with the same number and stamp,
+  in that run or any later one. That leaves out a stamp that was over a fortieth of the settle time
+  in the future. One such stamp is only tested, and only the last is remembered.
+- A write reports an overrun exactly when its packet doesn't fit and isn't from before the last
+  fault, or with no run, when it's larger than the capacity. A write says exactly how many samples
+  it threw away, and the counts go up by just that. A run never begins late, as above.
 - The read position moves as above, and each frame of sound is exactly the filter's sum over the 32
   places around it. An empty place is silence, and so are the frames that are reported as silent.
 - Unless it underruns, a block is reported as patched exactly when a frame uses an empty place, with

@@ -39,7 +39,7 @@ pub fn NumberedStream.write(
 ) -> NumberedWriteReport {
   spec before = old self
   spec start = number - before.timeline.first_number
-  spec fits = fits_in_run(before.timeline, samples.size, number)
+  spec repeats = left_over(before.timeline, samples.size, stamp, number)
 
   claim never allocates
   claim never frees
@@ -50,9 +50,10 @@ pub fn NumberedStream.write(
   )
 
   // A sample that's kept goes in its own place, and no other place changes.
-  claim if fits or (samples.size == 0 and @timeline.is_running) {
+  claim if repeats is not none or (samples.size == 0 and @timeline.is_running) {
     every place in @timeline.place - history..@timeline.place + @timeline.capacity() {
-      is_kept = start <= place < start + samples.size and before.timeline.is_open_at(place)
+      is_kept = start + (repeats else 0) <= place < start + samples.size
+        and before.timeline.is_open_at(place)
       identical(
         @sound_at(place),
         if is_kept { samples[place - start] } else { before.sound_at(place) },
@@ -61,15 +62,18 @@ pub fn NumberedStream.write(
   }
 
   // A new run has what's kept of its first packet.
-  claim if not fits and samples.size > 0 {
+  claim if repeats is none and samples.size > 0 {
     every place in 0..@timeline.waiting {
       identical(@sound_at(place), samples[@timeline.first_number + place - number])
     }
   }
 
   if samples.is_empty() { return :stored }
-  if fits_in_run(@timeline, samples.size, number) {
-    put_in_place(edit @ring, @timeline, samples, number - @timeline.first_number)
+  if left_over(@timeline, samples.size, stamp, number) is some(count) {
+    if count < samples.size {
+      put_in_place(edit @ring, @timeline, samples[count..], number + count - @timeline.first_number)
+    }
+
     return @timeline.write(samples.size, stamp, number)
   }
 

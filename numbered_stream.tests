@@ -80,9 +80,10 @@ test "whatever the calls, it plays what a map of its samples would" (seed: u32) 
       due = alone.frames_read + alone.lead_in + offset + size + rng.between(-3, 3)
       stamp = (due - settings.delay_frames()) * 100ms
       samples = List.filled_by(size, _ => F32(2.0 * rng.float() - 1.0))
+      repeats = left_over(alone, size, stamp, number) else 0
       report = stream.write(samples, stamp, number)
       expect report == alone.write(size, stamp, number)
-      plain.write(samples, number, report)
+      plain.write(samples[repeats..], number + repeats, report)
     }
 
     for _ in 0..(if rng.chance(0.02) { 40 } else { rng.below(2) }) {
@@ -371,13 +372,14 @@ test "a repeat that comes just after an underrun isn't heard again" {
   }
 
   while output.size < 900 * 64 {
+    if output.size == 811 * 64 { expect stream.timeline.place == 47_972 }
     report = stream.read(edit block)
     if output.size <= 811 * 64 { expect (report is :underrun(_)) == (output.size == 811 * 64) }
     if output.size == 811 * 64 {
-      // Frames have used all but its last 11 samples.
+      // The last frame was on place 47,971, so it used all but the packet's last 12 samples.
       discarded = stream.timeline.discarded
-      expect stream.write(samples, 1005ms, 480 * 99) == :late(469)
-      expect stream.timeline.discarded == discarded + 469
+      expect stream.write(samples, 1005ms, 480 * 99) == :late(468)
+      expect stream.timeline.discarded == discarded + 468
     }
 
     output.extend(block)

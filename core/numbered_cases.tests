@@ -180,3 +180,24 @@ test "packets that were overtaken by a run's first aren't misnumbered" {
   replay.read_until(4s)
   expect replay.timeline.discarded == 960 and replay.timeline.underruns == 0
 }
+
+test "a stamp that's far in the future doesn't make a restarted count look like repeats" {
+  wild = each(3000, 5999)
+  var replay = with_holdover(120s)
+  for k in 0..12_000 {
+    replay.read_until(10ms * (k + 1))
+    _ = replay.timeline.write(480, if k == wild { 1h } else { 10ms * (k + 1) }, 480 * (k % 6000))
+  }
+
+  expect replay.timeline.discarded <= 49_440 and replay.timeline.is_running
+}
+
+test "a packet that's left over from a count that has started again doesn't end the new run" {
+  var replay = with_holdover(120s)
+  for k in 0..7000 {
+    if k != 5999 { replay.write(480, 10ms * (k + 1), 480 * (k % 6000)) }
+  }
+
+  k = each(5998, 5999)
+  expect replay.timeline.write(480, 10ms * (k + 1), 480 * k) == :stale(480)
+}

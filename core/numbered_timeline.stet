@@ -12,6 +12,7 @@ part holdover_laws
 import ./dll { Dll, Flywheel }
 import ./gaps { Gap, Gaps, Place, endless }
 import ./interpolator { history, lookahead }
+import ./past { Past, Stamps }
 import ./position { Fraction, Step, advance, max_frames, one }
 import ./reckoning { Mark, Reckoning }
 import ./settings { ChunkSize, Design, HoldoverTime, Settings, default_holdover }
@@ -21,10 +22,11 @@ pub type NumberedWriteReport =
   | stored
 
   // This many of the packet's samples, never 0, were thrown away, since their places were before
-  // the run's first, already filled or already used by a frame. The rest were kept.
+  // the run's first, already filled or already used by a frame, or since they were left over from
+  // an earlier run. The rest were kept.
   | stale(Size)
 
-  // These are as in a WriteReport.
+  // These are as in a WriteReport, but also count any samples that an earlier run has played.
   | overrun(Size)
   | late(Size)
 
@@ -82,6 +84,10 @@ pub type NumberedTimeline {
 
   misnumbered: Misnumbered = :no_packet,
 
+  // The stamps that this run has kept, and what's remembered of the runs before it.
+  stamps: Stamps = Stamps {},
+  past: Past = Past {},
+
   // The number of the run's first sample. The read position is `fraction` past `place`.
   pub readonly first_number: Int = 0,
   pub readonly place: Size = 0,
@@ -131,6 +137,20 @@ pub spec fn NumberedTimeline.is_empty_at(self, place: Int) -> Bool { @gaps.is_em
 // Whether a sample for this place would be kept. If not, it's stale.
 pub spec fn NumberedTimeline.is_open_at(self, place: Int) -> Bool {
   place >= @used_end and @is_empty_at(place)
+}
+
+// Whether a frame of any run may have used this sample of a packet with this stamp.
+spec fn NumberedTimeline.has_played(self, number: Int, stamp: Duration) -> Bool {
+  (number < @past.played_end and stamp <= @past.stamps.latest)
+    or (@used_end > 0 and number < @first_number + @used_end and stamp <= @stamps.latest)
+}
+
+spec fn NumberedTimeline.remembers_all_of(self, before: NumberedTimeline) -> Bool {
+  every number: Int {
+    every stamp: Duration {
+      if before.has_played(number, stamp) { @has_played(number, stamp) }
+    }
+  }
 }
 
 // How many of the next block's frames come after its starting silence.
@@ -210,8 +230,12 @@ pub fn NumberedTimeline.write(
   number: Size,
 ) -> NumberedWriteReport {
   spec before = old self
-  spec start = number - before.first_number
-  spec fits = before.is_running and start + size - 1 - before.place < before.capacity()
+  spec end = number + size - before.first_number
+  spec fits = before.is_running and end - 1 - before.place < before.capacity()
+
+  // A packet from before the last fault can't end a run. If it doesn't fit, it's wholly stale.
+  spec is_for_run = fits or (before.is_running and before.past.includes(stamp))
+  spec start = if fits { end - size + before.past.played_of(size, stamp, number) } else { end }
 
   claim never allocates
   claim never frees
@@ -219,14 +243,14 @@ pub fn NumberedTimeline.write(
   claim @has_settings_of(before) and @frames_read == before.frames_read
   claim @written == before.written + size and @missing == before.missing
   claim (result is :overrun(_))
-    == (size > 0 and not fits and (before.is_running or size > @capacity()))
+    == (size > 0 and not is_for_run and (before.is_running or size > @capacity()))
 
   // Each sample that's thrown away is reported, and counted, once. Nothing else is consumed.
   claim @consumed - before.consumed == @discarded - before.discarded
   claim match result {
     :stored => @has_counted(before, overruns: 0, underruns: 0, discarded: 0)
     :stale(lost) =>
-      fits and lost > 0 and @has_counted(before, overruns: 0, underruns: 0, discarded: lost)
+      is_for_run and lost > 0 and @has_counted(before, overruns: 0, underruns: 0, discarded: lost)
     :overrun(lost) => @has_counted(before, overruns: 1, underruns: 0, discarded: lost)
     :late(lost) => not before.is_running
       and lost > 0
@@ -234,7 +258,7 @@ pub fn NumberedTimeline.write(
   }
 
   // A packet that fits fills its open places, and leaves the read position alone.
-  claim if fits {
+  claim if is_for_run {
     @is_running
       and @first_number == before.first_number
       and @position() == before.position()
@@ -243,17 +267,33 @@ pub fn NumberedTimeline.write(
       and @has_settled == before.has_settled
       and every place: Int {
         @is_empty_at(place)
-          == (before.is_empty_at(place)
-            and not (start <= place < start + size and before.is_open_at(place)))
+          == (before.is_empty_at(place) and not (start <= place < end and before.is_open_at(place)))
       }
   }
 
-  claim if fits and size > 0 { reach_of(self) == max(reach_of(before), start + size) }
+  claim if is_for_run and start < end { reach_of(self) == max(reach_of(before), end) }
+
+  // No sample that has been played is kept again, in this run or any other, unless its stamp was
+  // wild.
+  claim @remembers_all_of(before)
+  claim if is_for_run {
+    every place in start..end {
+      if before.is_open_at(place) { not before.has_played(before.first_number + place, stamp) }
+    }
+  } else if size > 0 and @is_running {
+    not before.has_played(@first_number, stamp)
+  }
+
+  claim if is_for_run { @stamps.latest >= before.stamps.latest }
+  claim if @waiting > (if is_for_run or size == 0 { before.waiting } else { 0 })
+      and not @is_wild(stamp) {
+    stamp <= @stamps.latest
+  }
 
   // If none is open, nothing changes but the counts, and the note of misnumbered packets.
   spec is_on_time =
     before.design.frames_after(before.frames_read, stamp).abs() <= before.design.call_slack
-  claim if size == 0 or (fits and @waiting == before.waiting) {
+  claim if size == 0 or (is_for_run and @waiting == before.waiting) {
     identical(self, NumberedTimeline {
       ..before,
       written: @written,
@@ -269,23 +309,25 @@ pub fn NumberedTimeline.write(
     @misnumbered == :no_packet
   }
 
-  // Any other packet begins a run, just as it would in a Timeline.
-  claim if size > 0 and not fits { @has_begun_run(size, stamp, number) }
+  // Any other packet begins a run, as it would in a Timeline, with what hasn't been played.
+  claim if size > 0 and not is_for_run { @has_begun_run(size, stamp, number) }
 
   // That run never begins late. Its first sample plays when it's due, to the nearest frame.
   spec wait = F64(stamp.micros()) * before.design.frames_per_microsecond
     + F64(before.design.delay - before.frames_read)
     - F64(size)
-  claim if size > 0 and not fits and @is_running and wait <= 1e12 {
+  claim if size > 0 and not is_for_run and @is_running and wait <= 1e12 {
     skipped = size - @waiting
-    (F64(@lead_in - skipped) - wait).abs() <= 0.51 and (skipped == 0 or @lead_in == 0)
+    (F64(@lead_in - skipped) - wait).abs() <= 0.51
+      and (skipped == @past.played_of(size, stamp, number) or @lead_in == 0)
   }
 
   if size == 0 { return :stored }
-  if not fits_in_run(self, size, number) { return @write_outside_run(size, stamp, number) }
+  repeated =
+    left_over(self, size, stamp, number) else return @write_outside_run(size, stamp, number)
 
   // Whatever is before `from` is stale, and so is what's filled from there on.
-  (from, to) = (max(number - @first_number, @used_end), number - @first_number + size)
+  (from, to) = (max(number - @first_number + repeated, @used_end), number - @first_number + size)
   kept = if from < to { @gaps.empty_in(from, to) } else { 0 }
   @written = add_to_count(@written, size)
   @waiting += kept
@@ -297,6 +339,7 @@ pub fn NumberedTimeline.write(
     fill(edit @gaps, @place, from, to)
     @dll.observe(@gauge().surplus(@design, to - @place, stamp, @dll.ratio), kept)
     @reckoning.observe(Mark { end: to, stamp })
+    @stamps.add(stamp, @is_wild(stamp))
     @misnumbered = :no_packet
   } else if @waiting == 0
       and @design.frames_after(@frames_read, stamp).abs() <= @design.call_slack {
@@ -304,6 +347,11 @@ pub fn NumberedTimeline.write(
   }
 
   if kept == size { :stored } else { :stale(size - kept) }
+}
+
+// Whether a stamp is more than the default holdover ahead of the next frame of sound.
+inline fn NumberedTimeline.is_wild(self, stamp: Duration) -> Bool {
+  @design.frames_after(@frames_read, stamp) > F64(@lead_in + @long_gap)
 }
 
 inline fn NumberedTimeline.gauge(self) -> Gauge {
@@ -320,17 +368,20 @@ inline fn fill(edit gaps: Gaps, place: Size, from: Place, to: Place) {
   proof gaps.counts_after_fill(old gaps, place, from, to)
 }
 
-// Whether the run is made of just what a Timeline would keep of this packet, and starts as it
-// would.
+// Whether the run is made of just what a Timeline would keep of this packet, less what has been
+// played, and whether that's due when it would be there.
 spec fn NumberedTimeline.has_begun_run(self, size: Size, stamp: Duration, number: Size) -> Bool {
-  (skipped, lead_in) = run_start(@design, @frames_read, size, stamp)
+  (overdue, lead_in) = run_start(@design, @frames_read, size, stamp)
+  skipped = max(overdue, @past.played_of(size, stamp, number))
   @waiting == size - skipped
     and @is_running == (@waiting > 0)
     and @position() == 0
     and @used_end == 0
     and not @has_settled
     and @gaps.filled_end() == @waiting
-    and if @is_running { @lead_in == lead_in and @first_number == number + skipped }
+    and if @is_running {
+      @lead_in == min(lead_in + skipped - overdue, 1 << 56) and @first_number == number + skipped
+    }
     and every place in 0..endless { @is_empty_at(place) == (place >= @waiting) }
 }
 
@@ -350,15 +401,19 @@ fn NumberedTimeline.write_outside_run(
     @overruns += 1
   }
 
-  (skipped, lead_in) = run_start(@design, @frames_read, size, stamp)
+  (overdue, lead_in) = run_start(@design, @frames_read, size, stamp)
+  skipped = max(overdue, @past.played_of(size, stamp, number))
   @written = add_to_count(@written, size)
   @consumed += skipped
   @discarded += skipped
   if skipped < size {
     @waiting = size - skipped
-    @lead_in = lead_in
+
+    // As in `run_start`, a wait that's past what a stream can count stops at that.
+    @lead_in = min(lead_in + skipped - overdue, 1 << 56)
     @is_running = true
     @first_number = number + skipped
+    @stamps = Stamps { latest: stamp }
     @reckoning = Reckoning.new(Mark { end: @waiting, stamp })
     fill(edit @gaps, 0, 0, @waiting)
   }
@@ -377,7 +432,7 @@ pub fn NumberedTimeline.read(edit self) -> NumberedReadReport {
   claim never frees
   claim terminates
   claim @has_settings_of(before) and @frames_read == before.frames_read + @block_size()
-  claim @written == before.written
+  claim @written == before.written and @remembers_all_of(before)
   claim (result is :underrun(_))
     == (wanted > 0
       and (not before.is_running
@@ -397,6 +452,7 @@ pub fn NumberedTimeline.read(edit self) -> NumberedReadReport {
       and @is_running == before.is_running
       and @first_number == before.first_number
       and @used_end == used_end
+      and @stamps == before.stamps
       and @misnumbered == before.misnumbered
       and @has_settled == (before.has_settled or (@is_running and @is_settled()))
       and @gaps.filled_end() == before.gaps.filled_end()
@@ -510,6 +566,11 @@ fn NumberedTimeline.play(edit self, frames: ChunkSize) -> Size {
 
 // Ends the run, and returns how many samples that cost.
 fn NumberedTimeline.interrupt(edit self) -> Size {
+  // A run that never played may have begun with a wild stamp. Whatever is overdue by now is past
+  // too, whether or not it has come.
+  if @used_end > 0 { @past.add_run(@first_number + @used_end, @stamps) }
+  @past.stamps.add(@design.overdue_at(@frames_read), is_wild: false)
+
   lost = @waiting
   @consumed += lost
   @discarded += lost
@@ -550,10 +611,23 @@ pub fn NumberedTimeline.drift_ppm(self) -> F64 {
 // These three are for a NumberedStream. They aren't methods, since the package's users would see
 // those.
 
-// Whether there's a run, and this packet would fit in it.
-pub fn fits_in_run(timeline: NumberedTimeline, size: Size, number: Size) -> Bool {
+// For a packet that goes to the run, returns how many of its first samples are left over from an
+// earlier one. Returns none if there's no run, or if the packet would overrun it.
+pub inline fn left_over(
+  timeline: NumberedTimeline,
+  size: Size,
+  stamp: Duration,
+  number: Size,
+) -> Size? {
+  if not timeline.is_running { return none }
   end = number - timeline.first_number + size
-  timeline.is_running and end - timeline.place <= timeline.design.capacity
+  if end - timeline.place <= timeline.design.capacity {
+    timeline.past.played_of(size, stamp, number)
+  } else if timeline.past.includes(stamp) {
+    size
+  } else {
+    none
+  }
 }
 
 // Returns the first stretch of places in `from..to` where a sample wouldn't be stale.

@@ -84,6 +84,10 @@ type Model {
   underruns: Int = 0,
   frames_read: Int = 0,
   run: ModelRun? = none,
+
+  // The numbers that ended runs have used, and the stamps that are from before the last fault.
+  played: Set<Int> = Set(),
+  old_stamps: List<Duration> = [],
 }
 
 type ModelRun {
@@ -95,11 +99,16 @@ type ModelRun {
   filled: Set<Int> = Set(),
   used: Set<Int> = Set(),
 
-  // The stamps of the misnumbered packets since a sample was last kept.
+  // The stamps of the packets that were kept, and of the misnumbered ones since the last of those.
+  stamps: List<Duration>,
   misnumbered: Set<Duration> = Set(),
 }
 
 fn ModelRun.number(self) -> Int { @first + @position / one }
+
+fn ModelRun.fits(self, size: Size, number: Size, settings: Settings) -> Bool {
+  number + size - 1 - @number() < settings.capacity()
+}
 
 fn Model.waiting(self) -> Size {
   run = @run else return 0
@@ -117,14 +126,36 @@ fn Model.is_on_time(self, stamp: Duration) -> Bool {
   (stamp.ms() * @settings.sample_rate / 1000 - @frames_read).abs() <= @settings.block_size
 }
 
+// No stamp here is wild.
+fn Model.is_old(self, stamp: Duration) -> Bool { @old_stamps.any(earlier => stamp <= earlier) }
+
+fn Model.end_run(edit self) {
+  if @run.take() is some(run) and not run.used.is_empty() {
+    @played.add_all(run.used)
+    @old_stamps.extend(run.stamps)
+  }
+
+  @old_stamps.push((@frames_read - @settings.delay_frames()) * 1s / @settings.sample_rate)
+}
+
+// The first number that a packet with this stamp may have kept.
+fn Model.first_unplayed(self, stamp: Duration) -> Int {
+  if @is_old(stamp) and @played.keys().max() is some(highest) { highest + 1 } else { 0 }
+}
+
 fn Model.write(edit self, size: Size, stamp: Duration, number: Size) -> NumberedWriteReport {
   if size == 0 { return :stored }
   @written += size
   is_misnumbered_if_stale = @waiting() == 0 and @is_on_time(stamp)
-  if edit @run is some(run) and number + size - 1 - run.number() < @settings.capacity() {
+  (is_old, first_unplayed) = (@is_old(stamp), @first_unplayed(stamp))
+  if edit @run is some(run) and (is_old or run.fits(size, number, @settings)) {
+    fits = run.fits(size, number, @settings)
     var stale: Size = 0
     for sample in number..number + size {
-      if sample < run.first or run.filled.has(sample) or run.used.has(sample) {
+      if not fits
+          or sample < max(run.first, first_unplayed)
+          or run.filled.has(sample)
+          or run.used.has(sample) {
         stale += 1
       } else {
         run.filled.add(sample)
@@ -132,6 +163,7 @@ fn Model.write(edit self, size: Size, stamp: Duration, number: Size) -> Numbered
     }
 
     if stale < size {
+      run.stamps.push(stamp)
       run.misnumbered = Set()
     } else if is_misnumbered_if_stale {
       run.misnumbered.add(stamp)
@@ -143,12 +175,14 @@ fn Model.write(edit self, size: Size, stamp: Duration, number: Size) -> Numbered
   var plain = Timeline.new(@settings)
   while plain.frames_read < @frames_read { _ = plain.read() }
   is_overrun = plain.write(size, stamp) is :overrun(_) or @run is not none
-  lost = @discard(@waiting() + plain.discarded)
-  @run = none
-  if plain.is_running {
-    first = number + plain.discarded
-    filled = Set.of(List.filled_by(plain.waiting, index => first + index))
-    @run = ModelRun { first, lead_in: plain.lead_in, filled }
+  waiting = @waiting()
+  if is_overrun { @end_run() }
+  first = @first_unplayed(stamp).clamp(number + plain.discarded, number + size)
+  lost = @discard(waiting + first - number)
+  if first < number + size {
+    filled = Set.of(List.filled_by(number + size - first, index => first + index))
+    lead_in = plain.lead_in + first - number - plain.discarded
+    @run = ModelRun { first, lead_in, filled, stamps: [stamp] }
   }
 
   if is_overrun { @overruns += 1 }
@@ -157,7 +191,8 @@ fn Model.write(edit self, size: Size, stamp: Duration, number: Size) -> Numbered
 
 fn Model.underrun(edit self) -> NumberedReadReport {
   lost = @discard(@waiting())
-  @run = none
+  @end_run()
+  @frames_read += @settings.block_size
   @underruns += 1
   :underrun(lost)
 }
@@ -170,8 +205,10 @@ fn Model.longest_gap(self, run: ModelRun) -> Size {
 
 fn Model.read(edit self, step: Int) -> NumberedReadReport {
   block = @settings.block_size
-  @frames_read += block
-  if @written == 0 { return :starting(block) }
+  if @written == 0 {
+    @frames_read += block
+    return :starting(block)
+  }
 
   var run = copy (@run else return @underrun())
   var silence: Size = 0, missing = 0, patched = List<Size>()
@@ -198,6 +235,7 @@ fn Model.read(edit self, step: Int) -> NumberedReadReport {
 
   waiting = @waiting()
   @run = run
+  @frames_read += block
   @consumed += waiting - @waiting()
   @missing += missing
   if patched.first() is some(first) and patched.last() is some(last) {

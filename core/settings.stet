@@ -152,6 +152,11 @@ pub fn Design.frames_after(self, frame: Size, stamp: Duration) -> F64 {
   F64(stamp.micros()) * @frames_per_microsecond - F64(frame)
 }
 
+// The latest stamp of a packet that's wholly overdue by this frame.
+pub fn Design.overdue_at(self, frame: Size) -> Duration {
+  (F64(frame - @delay) / @frames_per_microsecond).floor().to_int_clamped() * 1us
+}
+
 // The loop's memory, this long after it started.
 pub inline fn Design.memory_at(self, age: F64) -> F64 {
   min(max(age, @shortest_memory), @longest_memory)
