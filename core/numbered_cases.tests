@@ -201,3 +201,15 @@ test "a packet that's left over from a count that has started again doesn't end 
   k = each(5998, 5999)
   expect replay.timeline.write(480, 10ms * (k + 1), 480 * k) == :stale(480)
 }
+
+test "with precise stamps, four gaps early in a run leave it to settle on time" {
+  var replay =
+    Replay.new(Settings { block_size: 128, packet_size: 48, stamp_jitter: 1us, call_jitter: 20ms })
+  for k in 0..120_000 {
+    if 1200 <= k < 5200 and k % 1000 != 199 { continue }
+    replay.write(48, curved(1_000_198.0, -0.00995, F64(k + 1) / 1000.0), 48 * k)
+  }
+
+  expect replay.lost_nothing() and replay.timeline.underruns == 0
+  expect replay.is_settled_by(60s)
+}
