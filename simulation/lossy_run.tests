@@ -128,6 +128,36 @@ test "with each shape of settings, losses within the limits leave it settled and
   expect_ridden_out(with_each_holdover(setup.settings, edit rng), circumstances, edit rng)
 }
 
+// Precise stamps leave the loop the least to spare, and a gap does the most harm before the drift
+// is found. A little sound between two gaps makes that worse.
+test "whatever gaps come while it's finding the drift, it settles on time and stays aligned" (
+  circumstances: Circumstances,
+) {
+  var rng = link_rng(circumstances.seed)
+  for _ in 0..8 {
+    sample_rate = 8000 * any_magnitude(edit rng, 128)
+    settings = Settings {
+      sample_rate,
+      block_size: sample_rate / rng.between(40, 150),
+      packet_size: sample_rate / rng.between(40, 150),
+      stamp_jitter: (any_magnitude(edit rng, 30) - 1) * 1us,
+      call_jitter: rng.below(20) * 1ms,
+      holdover_time: if rng.chance(0.5) { none } else { any_holdover(edit rng) },
+    }
+
+    drift_ppm = F64(rng.between(150, 198) * if rng.chance(0.5) { 1 } else { -1 })
+    var run = LossyRun.new(settings, Conditions { ..circumstances.conditions(), drift_ppm })
+    var budget = LossBudget.new(settings)
+    (from, lull, lull_length) = (2.5 * rng.float(), 6.0 * rng.float(), rng.float().powi(2))
+    run.run_until(settings.settle_time() * 3 / 2, packet => {
+      budget.fate(packet, packet.start > from and not (0.0 < packet.start - lull < lull_length))
+    })
+
+    expect run.settled_at is not none and not run.has_relapsed
+    expect run.faults() == 0 and run.stayed_aligned()
+  }
+}
+
 // With exact stamps and a slow loop, the wander is nearly all of the tolerance.
 test "gaps don't make a slow loop take a wandering clock for a jump, or fall behind it" {
   settings = Settings { sample_rate: 100, block_size: 400, packet_size: 400, stamp_jitter: 0s }
