@@ -76,7 +76,9 @@ None.
 - In a run, a read underruns only if it would use a place more than the holdover past the highest
   that's been kept. So even with a holdover of 0, a gap that has later samples waiting is patched.
   Until a run has first been settled, its holdover is at most ten times the default one.
-- Only sound that's heard counts toward the settle time. A stream unsettles once over 10.5% of a
+- Only sound that's heard counts toward the settle time. In the first tenth of that, a gap also
+  takes back as much as it lasts.
+- A stream unsettles once over 10.5% of a
   settle time goes missing in one burst, or once it goes on losing more than that share. It then has
   to hear 1.05 settle times of sound without that happening again. Until then `drift_ppm()` gives
   the drift that it knew when it was last settled, or one that it has measured since between stamps

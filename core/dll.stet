@@ -90,7 +90,7 @@ pub inline fn Dll.observe(edit self, error: F64, packet_size: Size) {
 // Moves on by one block, and chooses the next one's step.
 pub inline fn Dll.steer(edit self, design: Design) {
   if @error.abs() > @gains.lock_threshold or not @is_settled(design) {
-    @settle(design, 1.0, @gains.lock_threshold)
+    _ = @settle(design, 1.0, @gains.lock_threshold)
   }
 
   @correct(@error)
@@ -110,16 +110,18 @@ inline fn Dll.correct(edit self, error: F64) {
 }
 
 // Counts this share of a block toward the settle time, or starts that again if the loop has lost
-// lock.
-inline fn Dll.settle(edit self, design: Design, heard: F64, threshold: F64) {
+// lock. Returns whether it has.
+inline fn Dll.settle(edit self, design: Design, heard: F64, threshold: F64) -> Bool {
   @trend = smoothed(@trend, @error, heard * @gains.trend)
   @age += heard * F64(design.block_size)
-  if max(@error.abs(), trend_sensitivity * @trend.abs()) > threshold {
+  has_lost_lock = max(@error.abs(), trend_sensitivity * @trend.abs()) > threshold
+  if has_lost_lock {
     @trend = 0.0
     @age = 0.0
   }
 
   @gains = Gains.new(design, @age)
+  has_lost_lock
 }
 
 // These two are for claims, which can't make a call that edits.

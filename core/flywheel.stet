@@ -66,12 +66,17 @@ pub fn Flywheel.steer(
 
   heard = 1.0 - missed / block
   if not dll.is_settled(design) {
+    // While the loop is finding the drift, a gap takes back as much of its age, so that it works
+    // off the gap's error while it's still quick. Otherwise that leaves a long tail, which can pass
+    // for a jump when it's too late to start again.
+    if dll.age < 2.0 * design.shortest_memory { dll.age = max(dll.age - missed, 0.0) }
+
     @start_swing += max_drift * missed * design.shortest_memory / design.memory_at(dll.age)
-    dll.settle(design, heard, dll.gains.lock_threshold + @gap_allowance(design, dll.age))
-    if dll.age == 0.0 or dll.is_settled(design) { @start_swing = 0.0 }
+    threshold = dll.gains.lock_threshold + @gap_allowance(design, dll.age)
+    if dll.settle(design, heard, threshold) or dll.is_settled(design) { @start_swing = 0.0 }
     if dll.is_settled(design) { @is_recovering = false }
   } else if dll.error.abs() > dll.gains.lock_threshold {
-    dll.settle(design, heard, dll.gains.lock_threshold)
+    _ = dll.settle(design, heard, dll.gains.lock_threshold)
   }
 
   @lasting_error = smoothed(@lasting_error, dll.error, heard * 2.0 * dll.gains.trend)

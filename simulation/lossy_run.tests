@@ -148,7 +148,7 @@ test "whatever gaps come while it's finding the drift, it settles on time and st
     drift_ppm = F64(rng.between(150, 198) * if rng.chance(0.5) { 1 } else { -1 })
     var run = LossyRun.new(settings, Conditions { ..circumstances.conditions(), drift_ppm })
     var budget = LossBudget.new(settings)
-    (from, lull, lull_length) = (2.5 * rng.float(), 6.0 * rng.float(), rng.float().powi(2))
+    (from, lull, lull_length) = (2.5 * rng.float(), 6.0 * rng.float(), 5.0 * rng.float().powi(3))
     run.run_until(settings.settle_time() * 3 / 2, packet => {
       budget.fate(packet, packet.start > from and not (0.0 < packet.start - lull < lull_length))
     })
