@@ -48,6 +48,37 @@ fn run_dozen(settings: Settings, end: Duration, is_singly: Bool) -> List<TimingR
 
 fn micros(seconds: F64) -> Text { (seconds * 1e6).to_fixed(1) }
 
+// A run's samples written, consumed and waiting, its faults, and the range of its lag.
+type Row { counts: [Int; 4], lags: Text }
+
+fn Row.of(run: TimingRun) -> Row {
+  Row {
+    counts: [run.timeline.written, run.timeline.consumed, run.timeline.waiting, run.faults()],
+    lags: "{micros(run.least_lag)} to {micros(run.most_lag)}",
+  }
+}
+
+const headings: List<Text> = ["written", "consumed", "waiting", "faults"]
+const column_widths = [17, 17, 9, 8]
+
+// Returns a line of headings, and then one for each row.
+fn table_of(rows: [Row]) -> List<Text> {
+  var lines: List<Text> = [line_of("#", headings, "lag once settled, in us", column_widths)]
+  for index, row in rows {
+    lines.push(
+      line_of("{index + 1}", row.counts.map(count => count.with_commas()), row.lags, column_widths)
+    )
+  }
+
+  lines
+}
+
+fn line_of(name: Str, cells: [Text], lags: Str, widths: [Int]) -> Text {
+  var line = name.pad_start(3)
+  for column, cell in cells { line.add(cell.pad_start(widths[column])) }
+  line + "  {lags}"
+}
+
 fn main() -> u8 {
   request = parse_request() else {
     Log.line("usage: weeks [DAYS] [--singly], where DAYS is from 1 to 365, and 14 if it's left out")
@@ -58,18 +89,10 @@ fn main() -> u8 {
   settings = Settings {}
   runs = run_dozen(settings, days * 24h, request.is_singly)
 
-  Console.print("  #          written         consumed  waiting  faults  lag once settled, in us")
-  var least = F64.infinity(), most = -F64.infinity()
-  for index, run in runs {
-    Console.print(
-      "{index + 1}".pad_start(3)
-        + run.timeline.written.with_commas().pad_start(17)
-        + run.timeline.consumed.with_commas().pad_start(17)
-        + run.timeline.waiting.with_commas().pad_start(9)
-        + "{run.faults()}".pad_start(8)
-        + "  {micros(run.least_lag)} to {micros(run.most_lag)}"
-    )
+  for line in table_of(runs.map(run => Row.of(run))) { Console.print(line) }
 
+  var least = F64.infinity(), most = -F64.infinity()
+  for run in runs {
     least = min(least, run.least_lag)
     most = max(most, run.most_lag)
   }
