@@ -59,15 +59,22 @@ fn Row.of(run: TimingRun) -> Row {
 }
 
 const headings: List<Text> = ["written", "consumed", "waiting", "faults"]
-const column_widths = [17, 17, 9, 8]
+const least_widths: List<Int> = [17, 17, 9, 8]
 
-// Returns a line of headings, and then one for each row.
+// Returns a line of headings, and then one for each row. A column widens to keep two spaces before
+// its longest count.
 fn table_of(rows: [Row]) -> List<Text> {
-  var lines: List<Text> = [line_of("#", headings, "lag once settled, in us", column_widths)]
+  var widths = least_widths
+  for row in rows {
+    for column, count in row.counts {
+      widths[column] = max(widths[column], count.with_commas().size + 2)
+    }
+  }
+
+  var lines: List<Text> = [line_of("#", headings, "lag once settled, in us", widths)]
   for index, row in rows {
-    lines.push(
-      line_of("{index + 1}", row.counts.map(count => count.with_commas()), row.lags, column_widths)
-    )
+    cells = row.counts.map(count => count.with_commas())
+    lines.push(line_of("{index + 1}", cells, row.lags, widths))
   }
 
   lines
