@@ -130,6 +130,12 @@ pub fn Gaps.fill(edit self, from: Place, to: Place) {
     @is_empty_at(place) == ((old self).is_empty_at(place) and not (from <= place < to))
   }
 
+  // Nearly every packet comes straight after the newest.
+  if from == @filled_end() {
+    @slots[@count - 1].start = to
+    return
+  }
+
   // The gaps from `low` up to `high` give way to whatever sticks out of them at either end.
   (low, high) = (@count_ended_by(from), @count_started_before(to))
   if low == high { return }
