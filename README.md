@@ -253,13 +253,14 @@ Proved of a numbered stream, for any calls at all:
   filled places that the read position hasn't passed.
 - In a run, a packet *fits* if its last sample is less than the capacity past the read position. Of
   such a packet, the stream keeps just the samples whose places are in the run, empty and not yet
-  used, less any that it takes for repeats from an earlier run. That it takes no others for repeats
-  is only tested. Each goes in its own place, and no other place changes. A wholly stale packet
-  changes only the counts, and if it's on time and nothing is waiting, the note of misnumbered
-  packets.
+  used, less any that it takes for repeats from an earlier run. Each goes in its own place, and no
+  other place changes. A wholly stale packet changes only the counts, and if it's on time and
+  nothing is waiting, the note of misnumbered packets.
 - A sample that a frame has used is never kept again from a packet with the same number and stamp,
   in that run or any later one. That leaves out a stamp that was over a fortieth of the settle time
   in the future. One such stamp is only tested, and only the last is remembered.
+- A packet that isn't overdue, and is stamped later than every one before it, is never taken for a
+  repeat. The proof takes the time at which a stamp is overdue as given.
 - A write reports an overrun exactly when its packet doesn't fit and isn't from before the last
   fault, or with no run, when it's larger than the capacity. A write says exactly how many samples
   it threw away, and the counts go up by just that. A run never begins late, as above.

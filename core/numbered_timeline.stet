@@ -12,7 +12,7 @@ part holdover_laws
 import ./dll { Dll, Flywheel }
 import ./gaps { Gap, Gaps, Place, endless }
 import ./interpolator { history, lookahead }
-import ./past { Past, Stamps }
+import ./past { Past, Stamps, long_ago }
 import ./position { Fraction, Step, advance, max_frames, one }
 import ./reckoning { Mark, Reckoning }
 import ./settings { ChunkSize, Design, HoldoverTime, Settings, default_holdover }
@@ -153,6 +153,23 @@ spec fn NumberedTimeline.remembers_all_of(self, before: NumberedTimeline) -> Boo
   }
 }
 
+// Whether nothing that's remembered could make a packet with this stamp pass for a repeat, now or
+// after a fault.
+spec fn NumberedTimeline.is_new(self, stamp: Duration) -> Bool {
+  stamp > max(@stamps.latest, @past.stamps.latest)
+    and @stamps.wild != stamp
+    and @past.stamps.wild != stamp
+}
+
+// Whether each stamp after this one is still new, unless it was overdue.
+spec fn NumberedTimeline.leaves_new(self, before: NumberedTimeline, after: Duration) -> Bool {
+  every stamp: Duration {
+    if before.is_new(stamp) and stamp > max(after, before.design.overdue_at(before.frames_read)) {
+      @is_new(stamp)
+    }
+  }
+}
+
 // How many of the next block's frames come after its starting silence.
 pub spec fn NumberedTimeline.frames_due(self) -> Int {
   if @written == 0 { 0 } else { max(@block_size() - @lead_in, 0) }
@@ -204,6 +221,7 @@ spec fn NumberedTimeline.has_settings_of(self, other: NumberedTimeline) -> Bool 
 pub fn NumberedTimeline.new(settings: Settings = Settings {}) -> NumberedTimeline {
   claim result.written == 0 and not result.is_running and result.holdover == settings.holdover()
   claim result.long_gap == Settings { ..settings, holdover_time: none }.holdover()
+  claim every stamp: Duration { stamp == long_ago or result.is_new(stamp) }
   claim result.block_size() == settings.block_size and result.capacity() == settings.capacity()
 
   design = Design.new(settings)
@@ -288,6 +306,13 @@ pub fn NumberedTimeline.write(
   claim if @waiting > (if is_for_run or size == 0 { before.waiting } else { 0 })
       and not @is_wild(stamp) {
     stamp <= @stamps.latest
+  }
+
+  // A packet that isn't overdue, and is stamped later than all before it, is never taken for a
+  // repeat.
+  claim @leaves_new(before, stamp)
+  claim if before.is_new(stamp) and stamp > before.design.overdue_at(before.frames_read) {
+    not before.past.includes(stamp) and not @past.includes(stamp)
   }
 
   // If none is open, nothing changes but the counts, and the note of misnumbered packets.
@@ -432,7 +457,8 @@ pub fn NumberedTimeline.read(edit self) -> NumberedReadReport {
   claim never frees
   claim terminates
   claim @has_settings_of(before) and @frames_read == before.frames_read + @block_size()
-  claim @written == before.written and @remembers_all_of(before)
+  claim @written == before.written
+  claim @remembers_all_of(before) and @leaves_new(before, long_ago)
   claim (result is :underrun(_))
     == (wanted > 0
       and (not before.is_running

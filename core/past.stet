@@ -3,9 +3,12 @@
 // A number alone can't show that a packet is a repeat, since the count may have started again. But
 // a new count has new stamps.
 
+// The earliest stamp that there can be.
+pub const long_ago = -(1 << 60) * 1us
+
 // Stamps of packets that were kept: any up to `latest`, and perhaps one that's wild. A wild one is
 // too far ahead to believe. If it counted as the latest, no stamp would be new until its time came.
-pub data Stamps { latest: Duration = -(1 << 60) * 1us, wild: Duration? = none }
+pub data Stamps { latest: Duration = long_ago, wild: Duration? = none }
 
 pub inline fn Stamps.add(edit self, stamp: Duration, is_wild: Bool) {
   if is_wild { @wild = stamp } else { @latest = max(@latest, stamp) }
@@ -25,6 +28,8 @@ pub fn Past.includes(self, stamp: Duration) -> Bool {
 
 // How many of a packet's first samples may have been played already.
 pub inline fn Past.played_of(self, size: Size, stamp: Duration, number: Size) -> Size {
+  claim result == 0 or (@includes(stamp) and number + result <= @played_end)
+
   if number < @played_end and @includes(stamp) { min(@played_end - number, size) } else { 0 }
 }
 
