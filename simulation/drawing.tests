@@ -3,6 +3,7 @@
 import random
 
 import ../core/settings { HoldoverTime, Settings }
+import ./hydrophone { CallJitter, Conditions }
 
 // Settings of every shape, at sizes that settle in few enough blocks for a test.
 pub table Setup | settings: Settings {
@@ -44,3 +45,19 @@ pub fn any_settings(edit rng: random.Rng) -> Settings {
 pub fn any_holdover(edit rng: random.Rng) -> HoldoverTime {
   if rng.chance(0.5) { any_magnitude(edit rng, 120) * 1s } else { rng.below(1_000_001) * 1us }
 }
+
+pub data Circumstances { seed: u32, drift_ppm: DriftPpm, calls: CallJitter, is_ragged: Bool }
+
+pub fn Circumstances.conditions(self) -> Conditions {
+  Conditions {
+    seed: @seed,
+    drift_ppm: F64(@drift_ppm),
+    stamps: :extreme,
+    calls: @calls,
+    is_ragged: @is_ragged,
+  }
+}
+
+// A link mustn't draw the same numbers as its hydrophone, or it would lose packets by their stamps'
+// errors, and those that are left wouldn't average zero.
+pub fn link_rng(seed: Int) -> random.Rng { random.new(seed + (1 << 40)) }

@@ -4,12 +4,8 @@ import ../core/numbered_timeline { NumberedReadReport }
 import ../core/settings { HoldoverTime }
 import ../core/timeline { Timeline }
 import ./array { dozen }
-import ./drawing { DriftPpm, Setup, any_holdover, any_magnitude, any_settings }
-import ./hydrophone { CallJitter, StampJitter }
-
-// A link mustn't draw the same numbers as its hydrophone, or it would lose packets by their stamps'
-// errors, and those that are left wouldn't average zero.
-fn link_rng(seed: Int) -> random.Rng { random.new(seed + (1 << 40)) }
+import ./drawing { Circumstances, Setup, any_holdover, any_magnitude, any_settings, link_rng }
+import ./hydrophone { StampJitter }
 
 test "an hour of the dozen on lossy links has no fault, and stays settled and aligned" {
   conditions = dozen[each(0..12)]
@@ -67,18 +63,6 @@ test "four seconds of gaps at any time leave it to settle within 60 s, and stay 
   expect run.timeline.missing >= 2 * 4 * 47_000
   expect run.faults() == 0 and run.stayed_aligned() and not run.has_relapsed
   expect run.settled_at is some(time) and time <= 60s
-}
-
-data Circumstances { seed: u32, drift_ppm: DriftPpm, calls: CallJitter, is_ragged: Bool }
-
-fn Circumstances.conditions(self) -> Conditions {
-  Conditions {
-    seed: @seed,
-    drift_ppm: F64(@drift_ppm),
-    stamps: :extreme,
-    calls: @calls,
-    is_ragged: @is_ragged,
-  }
 }
 
 // A link that's within the limits. From some time on it loses all that they allow, either in the

@@ -3,22 +3,13 @@
 import random
 
 import ../core/settings { Settings, default_holdover }
-import ./drawing { DriftPpm, any_magnitude, any_settings }
-import ./hydrophone { CallJitter, Conditions, Packet }
+import ./drawing { Circumstances, any_magnitude, any_settings, link_rng }
+import ./hydrophone { Packet }
 import ./lossy_run { LossyRun }
 
-data Circumstances { seed: u32, drift_ppm: DriftPpm, calls: CallJitter, is_ragged: Bool }
-
-fn Circumstances.run(self, settings: Settings) -> LossyRun {
-  conditions = Conditions {
-    seed: @seed + (1 << 40),
-    drift_ppm: F64(@drift_ppm),
-    stamps: :extreme,
-    calls: @calls,
-    is_ragged: @is_ragged,
-  }
-
-  LossyRun { ..LossyRun.new(settings, conditions), next_number: 1 << 50 }
+// Its count starts high enough to go back by any distance.
+fn start_run(settings: Settings, circumstances: Circumstances) -> LossyRun {
+  LossyRun { ..LossyRun.new(settings, circumstances.conditions()), next_number: 1 << 50 }
 }
 
 // Draws settings whose holdover is at least five times the default one.
@@ -52,10 +43,10 @@ fn play_wrong_numbers(edit run: LossyRun, take rng: random.Rng) {
 test "with any settings, wrong numbers cost no more sound than with the default holdover" (
   circumstances: Circumstances,
 ) {
-  var rng = random.new(circumstances.seed)
+  var rng = link_rng(circumstances.seed)
   settings = with_long_holdover(edit rng)
-  var long = circumstances.run(settings)
-  var usual = circumstances.run(Settings { ..settings, holdover_time: none })
+  var long = start_run(settings, circumstances)
+  var usual = start_run(Settings { ..settings, holdover_time: none }, circumstances)
   play_wrong_numbers(edit usual, rng)
   play_wrong_numbers(edit long, rng)
 
@@ -69,9 +60,9 @@ test "with any settings, wrong numbers cost no more sound than with the default 
 test "with any settings, a gap that's full of repeats and held-up packets doesn't end a run" (
   circumstances: Circumstances,
 ) {
-  var rng = random.new(circumstances.seed)
+  var rng = link_rng(circumstances.seed)
   settings = with_long_holdover(edit rng)
-  var run = circumstances.run(settings), sent = List<(Packet, Size)>()
+  var run = start_run(settings, circumstances), sent = List<(Packet, Size)>()
   start = settings.settle_time() * 11 / 10
   run.run_until(start, _ => :delivered)
   var number = run.next_number
