@@ -1,7 +1,10 @@
 # Notes
 
 ## Open questions
-None.
+- Is it enough to remember one wild stamp? A stream can't keep them all, and if it took one for its
+  latest, a restarted count would pass for repeats until that time came. So after two stamps that
+  are over a second in the future, a repeat of the first can be heard again after a fault, against
+  rule 10. Such stamps are far beyond the limits.
 
 ## Rules that must always hold
 1. While drift and jitter are within the limits, I never lose a sample that comes in time, or hear
@@ -56,13 +59,12 @@ None.
 - With no run, a packet is treated as a plain stream treats it, whatever its number, unless it's
   old. An overrun's packet begins a new run by its own number. So after one number that's wildly too
   high, every packet is stale until the run underruns.
-- A packet is old if its stamp is no later than one that an ended run kept, or if it was overdue at
-  the last fault. Its samples are thrown away up to the highest number that an ended run's frames
-  have used. That's reported as stale in a run, and otherwise as late. A run that never played
-  leaves no stamps or numbers behind.
+- A packet is old if its stamp is no later than one that an ended run kept, or if it was wholly
+  overdue at the last fault. Its samples are thrown away up to the highest number that an ended
+  run's frames have used. That's reported as stale in a run, and otherwise as late. A run that never
+  played leaves no stamps or numbers behind.
 - A stamp is wild if it's more than the default holdover ahead of the next frame of sound when it's
-  kept. It makes no other stamp old. The last wild stamp is remembered by itself, but a repeat of an
-  earlier one isn't recognized after a fault until its time has passed.
+  kept. It makes no other stamp old, and only the last one is remembered.
 - In a run, a packet fits if its last sample is less than the capacity past the sample at the read
   position, however large it is. One that doesn't is an overrun, or if it's old, wholly stale.
 - Of a packet that fits, a sample is stale if its place is before the run's first, is already
@@ -78,11 +80,11 @@ None.
   Until a run has first been settled, its holdover is at most ten times the default one.
 - Only sound that's heard counts toward the settle time. In the first tenth of that, a gap also
   takes back as much as it lasts.
-- A stream unsettles once over 10.5% of a
-  settle time goes missing in one burst, or once it goes on losing more than that share. It then has
-  to hear 1.05 settle times of sound without that happening again. Until then `drift_ppm()` gives
-  the drift that it knew when it was last settled, or one that it has measured since between stamps
-  that are far apart. None of that depends on the holdover, but for the next rule.
+- A stream unsettles once over 10.5% of a settle time goes missing in one burst, or once it goes on
+  losing more than that share. It then has to hear 1.05 settle times of sound without that happening
+  again. Until then `drift_ppm()` gives the drift that it knew when it was last settled, or one that
+  it has measured since between stamps that are far apart. None of that depends on the holdover, but
+  for the next rule.
 - A settled stream gets through a longer burst if that includes a gap of over a fortieth of the
   settle time. It then unsettles only once it can't be sure enough that it's aligned.
 - A packet's stamp counts toward the timing by the number of its samples that are kept.

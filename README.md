@@ -127,10 +127,10 @@ fn main() {
   a fault, and if there's no run then, the write reports that as `:late`.
 - A gap's edge sounds like a click. `patch.first` and `patch.last` are the block's first and last
   frames that used a missing place, and `patch.silence` is any starting silence.
-- A stream plays on for `settings.holdover()` samples past its newest, and then underruns. The next
-  packet with a new stamp starts it again, whatever its number. That's also how it gets over a count
-  that starts again. A packet that's numbered too far ahead is an overrun, unless its stamp is from
-  before the last fault.
+- A stream plays on for up to `settings.holdover()` samples past its newest, and then underruns. The
+  next packet with a new stamp starts it again, whatever its number. That's also how it gets over a
+  count that starts again. A packet that's numbered too far ahead is an overrun, unless its stamp is
+  from before the last fault.
 
 | Losses are within the limits if | With the default settings | For other settings |
 |-|-|-|
@@ -181,7 +181,8 @@ A gap can be within the holdover and still be beyond the limit of a tenth of the
   starts the stream again, so nothing that comes is lost.
 - A stream only stays settled for as long as it's sure to be aligned, with no less margin than the
   worst above. That's **5.8 s** with the default settings, and at least a tenth of the settle time
-  with any. After a longer gap it has to settle again, which takes 42 s with the default settings.
+  with any. After a longer gap it has to settle again, which takes about 42 s with the default
+  settings.
 - Gaps that come close together add up, so a link that goes on losing over a tenth of its sound
   unsettles a stream, whatever its holdover.
 
@@ -194,7 +195,8 @@ stet build weeks/main.stet -o tmp/weeks && tmp/weeks 14  # 14 days of a dozen, t
 ```
 In the 14 days, no two streams are ever more than 59 µs apart. `weeks` steps four hydrophones at
 once, in the lanes of a vector. With `--singly` it makes every call on a `Timeline`, as your own
-program would, and prints the same.
+program would, and prints the same. `slow/weeks.sh` checks its longest run, which takes over a
+minute.
 
 These times are from a shared four-core server with AVX-512, and vary with how busy it is:
 
@@ -257,8 +259,8 @@ Proved of a numbered stream, for any calls at all:
   other place changes. A wholly stale packet changes only the counts, and if it's on time and
   nothing is waiting, the note of misnumbered packets.
 - A sample that a frame has used is never kept again from a packet with the same number and stamp,
-  in that run or any later one. That leaves out a stamp that was over a fortieth of the settle time
-  in the future. One such stamp is only tested, and only the last is remembered.
+  in that run or any later one. That leaves out a packet whose stamp was over a fortieth of the
+  settle time in the future. The stream remembers only the last such stamp, and that's only tested.
 - A packet that isn't overdue, and is stamped later than every one before it, is never taken for a
   repeat. The proof takes the time at which a stamp is overdue as given.
 - A write reports an overrun exactly when its packet doesn't fit and isn't from before the last

@@ -2,7 +2,8 @@
 // of order, since each says where it belongs.
 //
 // A sample's *place* is how far its number is past that of the run's first. A run plays on through
-// empty places, and only underruns once it's more than the holdover past the highest that's filled.
+// empty places, and underruns once it's more than the holdover past the highest that's filled. That
+// comes sooner if it has never been settled, or if its packets are misnumbered.
 //
 // A packet is *misnumbered* if it's wholly stale, though it comes on time and after the run has
 // played all that it had. No repeat or held-up packet can do both.

@@ -32,7 +32,8 @@ pub data Settings {
   call_jitter: Jitter = 5ms,
 
   // The longest gap that a numbered stream plays through. With none, it's a fortieth of the settle
-  // time. A plain stream ignores it.
+  // time. It's cut short until a run has been settled, and by packets with wrong numbers. A plain
+  // stream ignores it.
   holdover_time: HoldoverTime? = none,
 }
 
