@@ -49,7 +49,7 @@ fn run_dozen(settings: Settings, end: Duration, is_singly: Bool) -> List<TimingR
 fn micros(seconds: F64) -> Text { (seconds * 1e6).to_fixed(1) }
 
 // A run's samples written, consumed and waiting, its faults, and the range of its lag.
-type Row { counts: [Int; 4], lags: Text }
+type Row { counts: [Size; 4], lags: Text }
 
 fn Row.of(run: TimingRun) -> Row {
   Row {

@@ -1,5 +1,3 @@
-import arrays
-
 // Where each of a line's first five words ends.
 fn right_edges(line: Str) -> List<Int> {
   ends =
@@ -8,11 +6,7 @@ fn right_edges(line: Str) -> List<Int> {
 }
 
 test "whatever the counts, the columns are apart and lined up" (counts: [[Size; 4]; 12]) {
-  rows = counts.map(each_row => Row {
-    counts: arrays.map(each_row, count => Int(count)),
-    lags: "0 to 1",
-  })
-
+  rows = counts.map(four => Row { counts: four, lags: "0 to 1" })
   lines = table_of(rows)
   for index, row in rows {
     line = lines[index + 1]
