@@ -52,6 +52,12 @@ place of its samples, and makes the same decisions.
   stalled link's backlog. The write reports that as `:late`, or if it also overruns, in the
   overrun's number. Those samples count as written, consumed and discarded.
 - A hydrophone may start before time 0. Only sound that's due before frame 0 is lost.
+- A stream is silent until its first packet, and reports that as `:starting`.
+- Time is counted in frames read, so a reader that falls behind has to read every block it missed.
+- To hear the end of a stream, write silence after it.
+- Samples aren't inspected, so a NaN spreads to the 32 or so frames around it, and no further.
+- Nearly silent samples are slow. Twelve minutes of samples of 1e-40 took a `Stream` 4.3 s, and of
+  1e-36 2.8 s, against 0.05 s for 0.5 or 0.
 - A stream has no lock. If one thread writes and another reads, keep it in a locked type.
 
 ## The limits
@@ -63,7 +69,7 @@ place of its samples, and makes the same decisions.
 | How early or late a call is | ±5 ms | `call_jitter` |
 | Samples in a packet | up to 480 | `packet_size` |
 
-Within those:
+Rates, blocks and packets go up to 2^24, and each jitter up to 10 s. Within the limits:
 
 | | With the default settings | For other settings |
 |-|-|-|
