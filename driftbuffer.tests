@@ -1,6 +1,8 @@
 import math { tau }
 import random
 
+import ./cases/schedule { is_read_before }
+import ./core/bits { bits_of }
 import ./core/interpolator { lookahead }
 import ./core/position { one }
 import ./simulation/hydrophone { Conditions, Hydrophone }
@@ -48,7 +50,7 @@ fn play_early_start(input: [F32]) -> List<F32> {
   var stream = Stream.new(), block = [F32(9); 1024], output = List<F32>()
   for index, packet in input.chunks(480).list() {
     stamp = -50ms + index * 10ms
-    while output.size < min(stamp.ms() * 48, 10 * 1024) {
+    while output.size < 10 * 1024 and is_read_before(output.size, stamp) {
       expect stream.read(edit block) == :played
       output.extend(block)
     }
@@ -112,8 +114,6 @@ fn PlainStream.read(edit self, size: Size, step: Int, report: ReadReport) -> Lis
 
   output
 }
-
-fn bits_of(frames: [F32]) -> List<u32> { frames.map(frame => frame.bits()) }
 
 // A stream and a plain one, which are given the same calls and have to play the same bits.
 type Pair { settings: Settings, stream: Stream, plain: PlainStream, rng: random.Rng }

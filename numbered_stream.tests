@@ -1,5 +1,7 @@
 import random
 
+import ./cases/schedule { is_read_before }
+import ./core/bits { bits_of }
 import ./core/position { one }
 import ./simulation/hydrophone { Conditions, Hydrophone }
 
@@ -52,8 +54,6 @@ fn MapStream.read(edit self, size: Size, step: Int, report: NumberedReadReport) 
   output
 }
 
-fn same_bits(a: [F32], b: [F32]) -> Bool { a.map(x => x.bits()) == b.map(x => x.bits()) }
-
 // Each packet is fresh noise, so a repeat that replaced a sample would be heard.
 test "whatever the calls, it plays what a map of its samples would" (seed: u32) {
   var rng = random.new(seed)
@@ -91,7 +91,7 @@ test "whatever the calls, it plays what a map of its samples would" (seed: u32) 
       block.fill(9.0)
       report = stream.read(edit block)
       expect report == alone.read() and stream.timeline == alone
-      expect same_bits(block, plain.read(block_size, step, report))
+      expect bits_of(block) == bits_of(plain.read(block_size, step, report))
     }
   }
 }
@@ -113,7 +113,7 @@ test "with a perfect link, a drifting clock's frames are a plain stream's to the
     }
 
     expect numbered.read(edit block) == :played and plain.read(edit expected) == :played
-    expect same_bits(block, expected)
+    expect bits_of(block) == bits_of(expected)
   }
 }
 
@@ -145,9 +145,6 @@ fn Content.samples(self) -> List<F32> {
   }
 }
 
-// Whether this is written before the block that starts at this frame is read.
-fn Delivery.is_before(self, frame: Size) -> Bool { @at.micros() * 48 <= frame * 1000 }
-
 // Every case's trouble is in these frames, from block 2810 on.
 const compared_from = 2810 * 1024
 const compared_to = 2870 * 1024
@@ -172,7 +169,7 @@ fn play_numbered(deliveries: [Delivery], holdover_time: HoldoverTime? = none) ->
   var stream = NumberedStream.new(settings), block = [F32(9); 1024], newest = deliveries[0]
   var outcome = Outcome { timeline: NumberedTimeline.new(settings) }
   for delivery in deliveries.sorted_by(each => each.at) {
-    while not delivery.is_before(stream.timeline.frames_read) {
+    while is_read_before(stream.timeline.frames_read, delivery.at) {
       frame = stream.timeline.frames_read
       report = stream.read(edit block)
       expect report == outcome.timeline.read()
@@ -208,7 +205,7 @@ fn lag_of(timeline: NumberedTimeline, packet: Delivery) -> F64 {
 fn play_plain(deliveries: [Delivery]) -> List<F32> {
   var stream = Stream.new(), block = [F32(9); 1024], output = List<F32>()
   for delivery in deliveries {
-    while not delivery.is_before(stream.timeline.frames_read) {
+    while is_read_before(stream.timeline.frames_read, delivery.at) {
       is_compared = compared_from <= stream.timeline.frames_read < compared_to
       expect stream.read(edit block) is not :underrun(_)
       if is_compared { output.extend(block) }
@@ -247,7 +244,7 @@ test "packets that never come are played as silence, and reported" {
 
   outcome = play_numbered(link_without(lost, 64s))
   expect outcome.writes.is_empty() and outcome.reads == patched_until(last_block, last_frame)
-  expect same_bits(outcome.output, play_plain(silenced))
+  expect bits_of(outcome.output) == bits_of(play_plain(silenced))
   outcome.expect_ridden_out(missing: 480 * lost, discarded: 0)
 }
 
@@ -258,7 +255,7 @@ test "a packet that's out of order is heard in its place, and a repeat isn't hea
 
   outcome = play_numbered(link)
   expect outcome.writes == stale_packets(6000, 1) and outcome.reads.is_empty()
-  expect same_bits(outcome.output, play_plain(perfect_link(62s)))
+  expect bits_of(outcome.output) == bits_of(play_plain(perfect_link(62s)))
   outcome.expect_ridden_out(missing: 0, discarded: 480)
 }
 
@@ -346,8 +343,9 @@ test "a plain stream ignores the holdover" {
   var chosen = Stream.new(Settings { holdover_time: 5s }), usual = Stream.new()
   var block = [F32(9); 1024], expected = [F32(9); 1024]
   for delivery in link_without(10, 64s) {
-    while not delivery.is_before(usual.timeline.frames_read) {
-      expect chosen.read(edit block) == usual.read(edit expected) and same_bits(block, expected)
+    while is_read_before(usual.timeline.frames_read, delivery.at) {
+      expect chosen.read(edit block) == usual.read(edit expected)
+        and bits_of(block) == bits_of(expected)
     }
 
     samples = delivery.content.samples()
@@ -362,7 +360,7 @@ test "a repeat that comes just after an underrun isn't heard again" {
   var block = [F32(9); 64], output = List<F32>(), samples = [F32(0); 480]
   for k in 0..100 {
     stamp = if k == 99 { 1005ms } else { (k + 1) * 10ms }
-    while output.size * 1000 < stamp.micros() * 48 {
+    while is_read_before(output.size, stamp) {
       expect stream.read(edit block) is not :underrun(_)
       output.extend(block)
     }

@@ -1,6 +1,7 @@
 import math { tau }
 import random
 
+import ./bits { bits_of }
 import ./position { max_correction }
 
 // The plain version has no table and no vectors. It works out each weight in full, in F64.
@@ -76,8 +77,7 @@ fn frame_by_frame(input: [F32], start: Fraction, step: Step, size: Size) -> List
 fn expect_same_bits(input: [F32], start: Fraction, step: Step, size: Size) {
   var output = List.filled(size, F32(9))
   expect resample(input, start, step, edit output) == output.size
-  expected = frame_by_frame(input, start, step, size)
-  expect output.map(value => value.bits()) == expected.map(value => value.bits())
+  expect bits_of(output) == bits_of(frame_by_frame(input, start, step, size))
 }
 
 fn samples_needed(start: Fraction, step: Step, size: Size) -> Size {

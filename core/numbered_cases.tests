@@ -1,6 +1,7 @@
 // The tickets' cases that only need a numbered stream's timing. Packets count from 0. Unless a case
 // says otherwise, packet k has 480 samples and the number 480k, and is written at its stamp.
 
+import ../cases/schedule { is_read_before }
 import ./numbered_timeline { NumberedTimeline }
 import ./settings { HoldoverTime, Settings }
 
@@ -18,7 +19,7 @@ fn Replay.new(settings: Settings) -> Replay { Replay { timeline: NumberedTimelin
 fn with_holdover(holdover_time: HoldoverTime) -> Replay { Replay.new(Settings { holdover_time }) }
 
 fn Replay.read_until(edit self, time: Duration) {
-  while @timeline.frames_read * 1000 < time.micros() * 48 {
+  while is_read_before(@timeline.frames_read, time) {
     now = @timeline.frames_read * 1ms / 48
     if @timeline.read() is :underrun(_) { @underran_at = now }
     @settled_since = if @timeline.is_settled() { @settled_since else now } else { none }

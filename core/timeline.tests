@@ -1,5 +1,6 @@
 import random
 
+import ../cases/schedule { is_read_before }
 import ./position { max_correction, one, step_for }
 
 // At 1 MHz, a microsecond is a frame.
@@ -429,14 +430,10 @@ fn ExactRun.lag(self) -> F64 {
   (ends_at / 0.048 - F64(@last_end.micros())).abs()
 }
 
-fn ExactRun.reads_before(self, time: Duration) -> Bool {
-  @timeline.frames_read * 1000 < time.micros() * 48
-}
-
 // Makes every call up to this time, apart from a read at just that time. None may report a loss.
 fn ExactRun.run_until(edit self, end: Duration) {
   loop {
-    while @reads_before(min(@next_end, end)) {
+    while is_read_before(@timeline.frames_read, min(@next_end, end)) {
       report = @timeline.read()
       expect report is not :underrun(_)
       if report is not :played { @was_silent = true }
@@ -507,7 +504,7 @@ test "one stamp that's 1 ms late leaves it settled, and one that's 100 ms late d
 test "after a link stalls and sends its backlog, every block is played on time" {
   var run = ExactRun.new(), reads = List<ReadReport>()
   run.run_until(60s)
-  while run.reads_before(60.17s) { reads.push(run.timeline.read()) }
+  while is_read_before(run.timeline.frames_read, 60.17s) { reads.push(run.timeline.read()) }
   expect reads.filter(report => report != :played)
     == [:underrun(677)] + List.filled(6, ReadReport.underrun(0))
 
