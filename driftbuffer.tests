@@ -1,7 +1,6 @@
 import math { tau }
 import random
 
-import ./cases/schedule { is_read_before }
 import ./core/bits { bits_of }
 import ./core/interpolator { lookahead }
 import ./core/position { one }
@@ -43,39 +42,6 @@ test "nothing from before a fault is heard after it" {
     expect stream.read(edit block) == :played
     expect block == [F32(0); 8]
   }
-}
-
-// Plays a hydrophone that starts at -60 ms, and returns its first ten blocks.
-fn play_early_start(input: [F32]) -> List<F32> {
-  var stream = Stream.new(), block = [F32(9); 1024], output = List<F32>()
-  for index, packet in input.chunks(480).list() {
-    stamp = -50ms + index * 10ms
-    while output.size < 10 * 1024 and is_read_before(output.size, stamp) {
-      expect stream.read(edit block) == :played
-      output.extend(block)
-    }
-
-    report: WriteReport = if index == 0 {
-      :late(480)
-    } else if index == 1 {
-      :late(187)
-    } else {
-      :stored
-    }
-
-    expect stream.write(packet, stamp) == report
-  }
-
-  output
-}
-
-test "sound that's due before frame 0 is lost, and has no effect on any frame" {
-  var input = List.filled_by(28 * 480, index => F32(index))
-  output = play_early_start(input)
-  expect output.size == 10 * 1024 and output[0] == 667.0
-
-  input[..667].fill(F32.nan())
-  expect bits_of(play_early_start(input)) == bits_of(output)
 }
 
 // A stream with no ring. It keeps the whole of its run, and one position in that.

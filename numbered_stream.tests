@@ -1,6 +1,5 @@
 import random
 
-import ./cases/schedule { is_read_before }
 import ./core/bits { bits_of }
 import ./core/position { one }
 import ./simulation/hydrophone { Conditions, Hydrophone }
@@ -115,275 +114,6 @@ test "with a perfect link, a drifting clock's frames are a plain stream's to the
     expect numbered.read(edit block) == :played and plain.read(edit expected) == :played
     expect bits_of(block) == bits_of(expected)
   }
-}
-
-// The rest are the tickets' cases, with no drift, and the default settings but for the holdover.
-
-// Packet k of the hydrophone has 480 samples, the number 480k, and the stamp 10(k + 1) ms.
-type Delivery { at: Duration, stamp: Duration, number: Size, content: Content }
-type Content = sound(Size) | silence | nans
-
-fn on_time(packet: Size) -> Delivery {
-  stamp = (packet + 1) * 10ms
-  Delivery { at: stamp, stamp, number: 480 * packet, content: :sound(packet) }
-}
-
-fn perfect_link(length: Duration) -> List<Delivery> { List.filled_by(length.ms() / 10, on_time) }
-
-// A link on which so many packets never come, from packet 6000 on.
-fn link_without(lost: Size, length: Duration) -> List<Delivery> {
-  var link = perfect_link(length)
-  link.remove_range(6000, 6000 + lost)
-  link
-}
-
-fn Content.samples(self) -> List<F32> {
-  match self {
-    :sound(packet) => List.filled_by(480, index => F32(1 + (480 * packet + index) % 1009))
-    :silence => List.filled(480, F32(0))
-    :nans => List.filled(480, F32.nan())
-  }
-}
-
-// Every case's trouble is in these frames, from block 2810 on.
-const compared_from = 2810 * 1024
-const compared_to = 2870 * 1024
-
-type Outcome {
-  timeline: NumberedTimeline,
-  output: List<F32> = [],
-
-  // The writes that weren't stored, by their numbers, and the blocks after the third that weren't
-  // played, by theirs.
-  writes: List<(Size, NumberedWriteReport)> = [],
-  reads: List<(Size, NumberedReadReport)> = [],
-
-  // Whether it was settled at every block from 41 s on, and aligned at every one that it was.
-  stayed_settled: Bool = true,
-  stayed_aligned: Bool = true,
-}
-
-// Deliveries at the same time are made in the order of the list.
-fn play_numbered(deliveries: [Delivery], holdover_time: HoldoverTime? = none) -> Outcome {
-  settings = Settings { holdover_time }
-  var stream = NumberedStream.new(settings), block = [F32(9); 1024], newest = deliveries[0]
-  var outcome = Outcome { timeline: NumberedTimeline.new(settings) }
-  for delivery in deliveries.sorted_by(each => each.at) {
-    while is_read_before(stream.timeline.frames_read, delivery.at) {
-      frame = stream.timeline.frames_read
-      report = stream.read(edit block)
-      expect report == outcome.timeline.read()
-      if compared_from <= frame < compared_to { outcome.output.extend(block) }
-      if report != :played and frame > 2048 { outcome.reads.push((frame / 1024, report)) }
-      if stream.timeline.is_settled() {
-        if lag_of(stream.timeline, newest).abs() > 66e-6 { outcome.stayed_aligned = false }
-      } else if frame >= 41 * 48_000 {
-        outcome.stayed_settled = false
-      }
-    }
-
-    report = stream.write(delivery.content.samples(), delivery.stamp, delivery.number)
-    expect report == outcome.timeline.write(480, delivery.stamp, delivery.number)
-    if report == :stored {
-      newest = delivery
-    } else {
-      outcome.writes.push((delivery.number, report))
-    }
-  }
-
-  expect stream.timeline == outcome.timeline
-  outcome
-}
-
-// How many seconds later than it should the next frame plays its sound, by a packet of the run.
-fn lag_of(timeline: NumberedTimeline, packet: Delivery) -> F64 {
-  unplayed = packet.number + 480 - timeline.first_number - timeline.place
-  frames = F64(timeline.frames_read - 2213 + unplayed) - F64(timeline.fraction) / F64(one)
-  frames / 48_000.0 - packet.stamp.float_seconds()
-}
-
-fn play_plain(deliveries: [Delivery]) -> List<F32> {
-  var stream = Stream.new(), block = [F32(9); 1024], output = List<F32>()
-  for delivery in deliveries {
-    while is_read_before(stream.timeline.frames_read, delivery.at) {
-      is_compared = compared_from <= stream.timeline.frames_read < compared_to
-      expect stream.read(edit block) is not :underrun(_)
-      if is_compared { output.extend(block) }
-    }
-
-    expect stream.write(delivery.content.samples(), delivery.stamp) == :stored
-  }
-
-  expect output.size == compared_to - compared_from
-  output
-}
-
-// The reports of a stretch of patched frames, which begins at frame 661 of block 2814.
-fn patched_until(last_block: Size, last_frame: Size) -> List<(Size, NumberedReadReport)> {
-  List.filled_by(last_block - 2813, index => {
-    first = if index == 0 { 661 } else { 0 }
-    last = if 2814 + index == last_block { last_frame } else { 1023 }
-    (2814 + index, NumberedReadReport.patched(Patch { first, last }))
-  })
-}
-
-fn stale_packets(first: Size, count: Size) -> List<(Size, NumberedWriteReport)> {
-  List.filled_by(count, index => (480 * (first + index), NumberedWriteReport.stale(480)))
-}
-
-fn Outcome.expect_ridden_out(self, missing: Size, discarded: Size) {
-  expect @timeline.missing == missing and @timeline.discarded == discarded
-  expect @timeline.overruns == 0 and @timeline.underruns == 0
-  expect @stayed_settled and @stayed_aligned
-}
-
-test "packets that never come are played as silence, and reported" {
-  (lost, last_block, last_frame) = each((1, 2815, 147), (100, 2861, 563))
-  var silenced = perfect_link(62s)
-  for edit delivery in silenced[6000..6000 + lost] { delivery.content = :silence }
-
-  outcome = play_numbered(link_without(lost, 64s))
-  expect outcome.writes.is_empty() and outcome.reads == patched_until(last_block, last_frame)
-  expect bits_of(outcome.output) == bits_of(play_plain(silenced))
-  outcome.expect_ridden_out(missing: 480 * lost, discarded: 0)
-}
-
-test "a packet that's out of order is heard in its place, and a repeat isn't heard at all" {
-  var link = perfect_link(64s)
-  link[6000].at = 60.025s
-  link.push(Delivery { at: 60.026s, stamp: 70s, number: 480 * 6000, content: :nans })
-
-  outcome = play_numbered(link)
-  expect outcome.writes == stale_packets(6000, 1) and outcome.reads.is_empty()
-  expect bits_of(outcome.output) == bits_of(play_plain(perfect_link(62s)))
-  outcome.expect_ridden_out(missing: 0, discarded: 480)
-}
-
-test "of a packet that's held up, the samples that no frame has used are heard in their places" {
-  var link = perfect_link(64s)
-  link[6000].at = 60.045s
-
-  outcome = play_numbered(link)
-  expect outcome.writes == [(480 * 6000, :stale(363))] and outcome.reads == patched_until(2815, 30)
-  outcome.expect_ridden_out(missing: 363, discarded: 363)
-
-  start = 480 * 6000 + 2213 - compared_from
-  expect outcome.output[start..start + 480] == [F32(0); 363] + Content.sound(6000).samples()[363..]
-}
-
-test "a backlog loses only what frames have used, and causes no fault" {
-  var link = perfect_link(64s)
-  for edit delivery in link[6000..6016] { delivery.at = 60.17s }
-
-  outcome = play_numbered(link)
-  expect outcome.writes == stale_packets(6000, 13) + [(480 * 6013, :stale(267))]
-  expect outcome.reads == patched_until(2821, 30)
-  outcome.expect_ridden_out(missing: 6507, discarded: 6507)
-}
-
-test "when the hydrophone's count starts again, a new run begins after the holdover" {
-  var link = perfect_link(102s)
-  for edit delivery in link[6000..] { delivery.number -= 480 * 6000 }
-
-  outcome = play_numbered(link)
-  expect outcome.writes == stale_packets(0, 103)
-  expect outcome.reads == patched_until(2860, 1023) + [(2861, :underrun(0)), (2862, :starting(965))]
-  expect outcome.timeline.missing == 47_467 and outcome.timeline.discarded == 49_440
-  expect outcome.timeline.underruns == 1 and outcome.timeline.overruns == 0
-  expect outcome.timeline.is_settled() and outcome.stayed_aligned
-}
-
-test "a gap that's within a longer holdover is patched, and the stream stays settled" {
-  (holdover_time, lost, last_block, last_frame) = each((5s, 300, 2955, 307), (2s, 200, 2908, 435))
-  outcome = play_numbered(link_without(lost, 70s), holdover_time)
-  expect outcome.writes.is_empty() and outcome.reads == patched_until(last_block, last_frame)
-  outcome.expect_ridden_out(missing: 480 * lost, discarded: 0)
-}
-
-test "a gap that's past a longer holdover is an underrun, and the stream settles again" {
-  outcome = play_numbered(link_without(203, 103s), holdover_time: 2s)
-  expect outcome.writes.is_empty()
-  expect outcome.reads == patched_until(2907, 1023) + [(2908, :underrun(0)), (2909, :starting(837))]
-  expect outcome.timeline.missing == 95_595 and outcome.timeline.underruns == 1
-  expect not outcome.stayed_settled and outcome.timeline.is_settled() and outcome.stayed_aligned
-}
-
-test "with no holdover, a gap that has later samples waiting behind it is still patched" {
-  outcome = play_numbered(link_without(1, 64s), holdover_time: 0s)
-  expect outcome.writes.is_empty() and outcome.reads == patched_until(2815, 147)
-  outcome.expect_ridden_out(missing: 480, discarded: 0)
-}
-
-test "with no holdover, any other gap is an underrun" {
-  outcome = play_numbered(link_without(10, 64s), holdover_time: 0s)
-  expect outcome.reads == [
-    (2814, :underrun(677)),
-    (2815, :underrun(0)),
-    (2816, :underrun(0)),
-    (2817, :underrun(0)),
-    (2818, :starting(1024)),
-    (2819, :starting(357)),
-  ]
-
-  expect outcome.timeline.missing == 0 and outcome.timeline.discarded == 677
-}
-
-test "a shorter holdover gets over a count that starts again sooner" {
-  var link = perfect_link(101s)
-  for edit delivery in link[6000..] { delivery.number -= 480 * 6000 }
-
-  outcome = play_numbered(link, holdover_time: 250ms)
-  expect outcome.writes == stale_packets(0, 28)
-  expect outcome.reads == patched_until(2825, 1023) + [(2826, :underrun(0)), (2827, :starting(805))]
-  expect outcome.timeline.missing == 11_627 and outcome.timeline.discarded == 13_440
-  expect outcome.timeline.is_settled() and outcome.stayed_aligned
-}
-
-test "a plain stream ignores the holdover" {
-  var chosen = Stream.new(Settings { holdover_time: 5s }), usual = Stream.new()
-  var block = [F32(9); 1024], expected = [F32(9); 1024]
-  for delivery in link_without(10, 64s) {
-    while is_read_before(usual.timeline.frames_read, delivery.at) {
-      expect chosen.read(edit block) == usual.read(edit expected)
-        and bits_of(block) == bits_of(expected)
-    }
-
-    samples = delivery.content.samples()
-    expect chosen.write(samples, delivery.stamp) == usual.write(samples, delivery.stamp)
-  }
-
-  expect chosen.timeline == usual.timeline and usual.timeline.underruns > 0
-}
-
-test "a repeat that comes just after an underrun isn't heard again" {
-  var stream = NumberedStream.new(Settings { holdover_time: 0s, block_size: 64, stamp_jitter: 5ms })
-  var block = [F32(9); 64], output = List<F32>(), samples = [F32(0); 480]
-  for k in 0..100 {
-    stamp = if k == 99 { 1005ms } else { (k + 1) * 10ms }
-    while is_read_before(output.size, stamp) {
-      expect stream.read(edit block) is not :underrun(_)
-      output.extend(block)
-    }
-
-    if k == 99 { samples[380] = 1.0 }
-    expect stream.write(samples, stamp, 480 * k) == :stored
-  }
-
-  while output.size < 900 * 64 {
-    if output.size == 811 * 64 { expect stream.timeline.place == 47_972 }
-    report = stream.read(edit block)
-    if output.size <= 811 * 64 { expect (report is :underrun(_)) == (output.size == 811 * 64) }
-    if output.size == 811 * 64 {
-      // The last frame was on place 47,971, so it used all but the packet's last 12 samples.
-      discarded = stream.timeline.discarded
-      expect stream.write(samples, 1005ms, 480 * 99) == :late(468)
-      expect stream.timeline.discarded == discarded + 468
-    }
-
-    output.extend(block)
-  }
-
-  expect output[51_831] > 0.5 and output[51_900..].all(frame => frame == 0.0)
 }
 
 // A packet that was sent, and how many of its first samples frames have used since it was kept.

@@ -73,7 +73,8 @@ const tiny = Settings {
   call_jitter: 0s,
 }
 
-// The ticket's rules, a sample and a frame at a time. A plain timeline says how a run begins.
+// The rules of README.md and NOTES.md, a sample and a frame at a time. A plain timeline says how a
+// run begins.
 type Model {
   settings: Settings,
   written: Int = 0,

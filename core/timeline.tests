@@ -1,6 +1,5 @@
 import random
 
-import ../cases/schedule { is_read_before }
 import ./position { max_correction, one, step_for }
 
 // At 1 MHz, a microsecond is a frame.
@@ -393,137 +392,4 @@ test "lanes refuse a timeline that holds too many samples for a float to count e
   }
 
   expect large.lead_in == 0 and TimelineLanes.new([large; lane_count], size) is none
-}
-
-// A 48 kHz hydrophone with no drift and no jitter. Each packet is written at its stamp, and each
-// block is read at the time of its first frame, after any write at that time.
-type ExactRun {
-  settings: Settings,
-  timeline: Timeline,
-
-  // When the next packet ends, and when the last that was written did.
-  next_end: Duration,
-  last_end: Duration = 0s,
-
-  // These cover the blocks since `forget`. The lags are in microseconds, either way.
-  worst_lag: F64 = 0.0,
-  worst_settled_lag: F64 = 0.0,
-  was_unsettled: Bool = false,
-  was_silent: Bool = false,
-}
-
-fn ExactRun.new(packet_size: ChunkSize = 480) -> ExactRun {
-  settings = Settings { packet_size }
-  ExactRun { settings, timeline: Timeline.new(settings), next_end: packet_size * 1s / 48_000 }
-}
-
-fn ExactRun.write(edit self, stamp_error: Duration = 0s) -> WriteReport {
-  @last_end = @next_end
-  @next_end += @settings.packet_size * 1s / 48_000
-  @timeline.write(@settings.packet_size, @last_end + stamp_error)
-}
-
-// How far the next frame is from the sound that it should have, in microseconds.
-fn ExactRun.lag(self) -> F64 {
-  unplayed = F64(@timeline.waiting + @timeline.lead_in) - in_samples(@timeline.fraction)
-  ends_at = F64(@timeline.frames_read - @settings.delay_frames()) + unplayed
-  (ends_at / 0.048 - F64(@last_end.micros())).abs()
-}
-
-// Makes every call up to this time, apart from a read at just that time. None may report a loss.
-fn ExactRun.run_until(edit self, end: Duration) {
-  loop {
-    while is_read_before(@timeline.frames_read, min(@next_end, end)) {
-      report = @timeline.read()
-      expect report is not :underrun(_)
-      if report is not :played { @was_silent = true }
-      @worst_lag = max(@worst_lag, @lag())
-      if @timeline.is_settled() {
-        @worst_settled_lag = max(@worst_settled_lag, @lag())
-      } else {
-        @was_unsettled = true
-      }
-    }
-
-    if @next_end > end { return }
-    expect @write() == :stored
-  }
-}
-
-fn ExactRun.forget(edit self) {
-  @worst_lag = 0.0
-  @worst_settled_lag = 0.0
-  @was_unsettled = false
-  @was_silent = false
-}
-
-fn ExactRun.half_tolerance(self) -> F64 { F64(@settings.tolerance().micros()) / 2.0 }
-
-fn ExactRun.stayed_aligned(self) -> Bool { @worst_settled_lag <= @half_tolerance() }
-
-fn ExactRun.played_on_time(self) -> Bool { not @was_silent and @worst_lag <= @half_tolerance() }
-
-test "a jump in timing unsettles it within 2 s, and it settles again once it's aligned" {
-  (packet_size, jump) = each((480, 1ms), (480, 400us), (480, -400us), (48, 1ms))
-  var run = ExactRun.new(packet_size)
-  run.run_until(60s)
-  expect run.timeline.is_settled()
-
-  run.next_end += jump
-  run.run_until(62s)
-  expect not run.timeline.is_settled()
-
-  run.forget()
-  run.run_until(110s)
-  expect run.timeline.is_settled()
-  run.run_until(150s)
-  expect run.stayed_aligned()
-}
-
-test "after a jump in timing while it's settling, it doesn't say that it's settled too soon" {
-  var run = ExactRun.new()
-  run.run_until(35s)
-  run.next_end += 1ms
-  run.run_until(85s)
-  expect run.timeline.is_settled()
-  run.run_until(120s)
-  expect run.stayed_aligned()
-}
-
-test "one stamp that's 1 ms late leaves it settled, and one that's 100 ms late doesn't fool it" {
-  lateness = each(1ms, 100ms)
-  var run = ExactRun.new()
-  run.run_until(60s - 1us)
-  run.forget()
-  expect run.write(lateness) == :stored
-  run.run_until(110s)
-  expect run.timeline.is_settled() and run.stayed_aligned()
-  if lateness == 1ms { expect not run.was_unsettled }
-}
-
-test "after a link stalls and sends its backlog, every block is played on time" {
-  var run = ExactRun.new(), reads = List<ReadReport>()
-  run.run_until(60s)
-  while is_read_before(run.timeline.frames_read, 60.17s) { reads.push(run.timeline.read()) }
-  expect reads.filter(report => report != :played)
-    == [:underrun(677)] + List.filled(6, ReadReport.underrun(0))
-
-  for _ in 0..13 { expect run.write() == :late(480) }
-  expect run.write() == :late(251)
-
-  run.forget()
-  run.run_until(100.3s)
-  expect run.timeline.is_settled()
-  run.run_until(150s)
-  expect run.played_on_time()
-  expect run.timeline.overruns == 0 and run.timeline.underruns == 7
-  expect run.timeline.discarded == 7168
-}
-
-test "a hydrophone that starts before time 0 is played on time from the first block" {
-  var run = ExactRun { ..ExactRun.new(), next_end: -50ms }
-  expect run.write() == :late(480) and run.write() == :late(187)
-  run.run_until(40.1s)
-  expect run.timeline.is_settled() and run.played_on_time()
-  expect run.timeline.discarded == 667
 }

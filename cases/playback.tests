@@ -1,0 +1,129 @@
+// Plays a case with its sound. There's no drift, and the settings are the default but for the
+// holdover.
+
+import ../core/position { one }
+import ../driftbuffer {
+  HoldoverTime, NumberedReadReport, NumberedStream, NumberedTimeline, NumberedWriteReport, Patch,
+  Settings, Stream,
+}
+import ./schedule { is_read_before }
+
+// Packet k of the hydrophone has 480 samples, the number 480k, and the stamp 10(k + 1) ms.
+pub data Delivery { at: Duration, stamp: Duration, number: Size, content: Content }
+pub type Content = sound(Size) | silence | nans
+
+fn on_time(packet: Size) -> Delivery {
+  stamp = (packet + 1) * 10ms
+  Delivery { at: stamp, stamp, number: 480 * packet, content: :sound(packet) }
+}
+
+pub fn perfect_link(length: Duration) -> List<Delivery> {
+  List.filled_by(length.ms() / 10, on_time)
+}
+
+// A link on which so many packets never come, from packet 6000 on.
+pub fn link_without(lost: Size, length: Duration) -> List<Delivery> {
+  var link = perfect_link(length)
+  link.remove_range(6000, 6000 + lost)
+  link
+}
+
+pub fn Content.samples(self) -> List<F32> {
+  match self {
+    :sound(packet) => List.filled_by(480, index => F32(1 + (480 * packet + index) % 1009))
+    :silence => List.filled(480, F32(0))
+    :nans => List.filled(480, F32.nan())
+  }
+}
+
+// Every case's trouble is in these frames, from block 2810 on.
+pub const compared_from = 2810 * 1024
+const compared_to = 2870 * 1024
+
+pub data Outcome {
+  timeline: NumberedTimeline,
+  output: List<F32> = [],
+
+  // The writes that weren't stored, by their numbers, and the blocks after the third that weren't
+  // played, by theirs.
+  writes: List<(Size, NumberedWriteReport)> = [],
+  reads: List<(Size, NumberedReadReport)> = [],
+
+  // Whether it was settled at every block from 41 s on, and aligned at every one that it was.
+  stayed_settled: Bool = true,
+  stayed_aligned: Bool = true,
+}
+
+// Deliveries at the same time are made in the order of the list.
+pub fn play_numbered(deliveries: [Delivery], holdover_time: HoldoverTime? = none) -> Outcome {
+  settings = Settings { holdover_time }
+  var stream = NumberedStream.new(settings), block = [F32(9); 1024], newest = deliveries[0]
+  var outcome = Outcome { timeline: NumberedTimeline.new(settings) }
+  for delivery in deliveries.sorted_by(each => each.at) {
+    while is_read_before(stream.timeline.frames_read, delivery.at) {
+      frame = stream.timeline.frames_read
+      report = stream.read(edit block)
+      expect report == outcome.timeline.read()
+      if compared_from <= frame < compared_to { outcome.output.extend(block) }
+      if report != :played and frame > 2048 { outcome.reads.push((frame / 1024, report)) }
+      if stream.timeline.is_settled() {
+        if lag_of(stream.timeline, newest).abs() > 66e-6 { outcome.stayed_aligned = false }
+      } else if frame >= 41 * 48_000 {
+        outcome.stayed_settled = false
+      }
+    }
+
+    report = stream.write(delivery.content.samples(), delivery.stamp, delivery.number)
+    expect report == outcome.timeline.write(480, delivery.stamp, delivery.number)
+    if report == :stored {
+      newest = delivery
+    } else {
+      outcome.writes.push((delivery.number, report))
+    }
+  }
+
+  expect stream.timeline == outcome.timeline
+  outcome
+}
+
+// How many seconds later than it should the next frame plays its sound, by a packet of the run.
+fn lag_of(timeline: NumberedTimeline, packet: Delivery) -> F64 {
+  unplayed = packet.number + 480 - timeline.first_number - timeline.place
+  frames = F64(timeline.frames_read - 2213 + unplayed) - F64(timeline.fraction) / F64(one)
+  frames / 48_000.0 - packet.stamp.float_seconds()
+}
+
+pub fn play_plain(deliveries: [Delivery]) -> List<F32> {
+  var stream = Stream.new(), block = [F32(9); 1024], output = List<F32>()
+  for delivery in deliveries {
+    while is_read_before(stream.timeline.frames_read, delivery.at) {
+      is_compared = compared_from <= stream.timeline.frames_read < compared_to
+      expect stream.read(edit block) is not :underrun(_)
+      if is_compared { output.extend(block) }
+    }
+
+    expect stream.write(delivery.content.samples(), delivery.stamp) == :stored
+  }
+
+  expect output.size == compared_to - compared_from
+  output
+}
+
+// The reports of a stretch of patched frames, which begins at frame 661 of block 2814.
+pub fn patched_until(last_block: Size, last_frame: Size) -> List<(Size, NumberedReadReport)> {
+  List.filled_by(last_block - 2813, index => {
+    first = if index == 0 { 661 } else { 0 }
+    last = if 2814 + index == last_block { last_frame } else { 1023 }
+    (2814 + index, NumberedReadReport.patched(Patch { first, last }))
+  })
+}
+
+pub fn stale_packets(first: Size, count: Size) -> List<(Size, NumberedWriteReport)> {
+  List.filled_by(count, index => (480 * (first + index), NumberedWriteReport.stale(480)))
+}
+
+pub fn Outcome.expect_ridden_out(self, missing: Size, discarded: Size) {
+  expect @timeline.missing == missing and @timeline.discarded == discarded
+  expect @timeline.overruns == 0 and @timeline.underruns == 0
+  expect @stayed_settled and @stayed_aligned
+}
