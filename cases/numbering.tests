@@ -1,7 +1,7 @@
 // Counts that start again, and numbers that are far too high.
 
-import ./playback { patched_until, perfect_link, play_numbered, stale_packets }
-import ./replay { Replay, with_holdover }
+import ./playback { patched_until, perfect_link, play_numbered }
+import ./replay { Replay, stale_packets, with_holdover }
 
 test "when the hydrophone's count starts again, a new run begins after the holdover" {
   var link = perfect_link(102s)

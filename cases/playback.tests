@@ -3,9 +3,10 @@
 
 import ../core/position { one }
 import ../driftbuffer {
-  HoldoverTime, NumberedReadReport, NumberedStream, NumberedTimeline, NumberedWriteReport, Patch,
-  Settings, Stream,
+  HoldoverTime, NumberedReadReport, NumberedStream, NumberedTimeline, NumberedWriteReport, Settings,
+  Stream,
 }
+import ./replay { Replay, patched }
 import ./schedule { is_read_before }
 
 // Packet k of the hydrophone has 480 samples, the number 480k, and the stamp 10(k + 1) ms.
@@ -42,48 +43,44 @@ const compared_to = 2870 * 1024
 
 pub data Outcome {
   timeline: NumberedTimeline,
-  output: List<F32> = [],
+  output: List<F32>,
 
-  // The writes that weren't stored, by their numbers, and the blocks after the third that weren't
-  // played, by theirs.
-  writes: List<(Size, NumberedWriteReport)> = [],
-  reads: List<(Size, NumberedReadReport)> = [],
+  // These are as in a Replay, but leave out the three blocks in which the stream starts.
+  writes: List<(Size, NumberedWriteReport)>,
+  reads: List<(Size, NumberedReadReport)>,
 
   // Whether it was settled at every block from 41 s on, and aligned at every one that it was.
-  stayed_settled: Bool = true,
-  stayed_aligned: Bool = true,
+  stayed_settled: Bool,
+  stayed_aligned: Bool,
 }
 
-// Deliveries at the same time are made in the order of the list.
+// Plays a stream, and beside it a Replay that has to agree with it. Deliveries at the same time are
+// made in the order of the list.
 pub fn play_numbered(deliveries: [Delivery], holdover_time: HoldoverTime? = none) -> Outcome {
   settings = Settings { holdover_time }
-  var stream = NumberedStream.new(settings), block = [F32(9); 1024], newest = deliveries[0]
-  var outcome = Outcome { timeline: NumberedTimeline.new(settings) }
+  var stream = NumberedStream.new(settings), replay = Replay.new(settings)
+  var block = [F32(9); 1024], output = List<F32>(), newest = deliveries[0]
+  var stayed_settled = true, stayed_aligned = true
   for delivery in deliveries.sorted_by(each => each.at) {
     while is_read_before(stream.timeline.frames_read, delivery.at) {
       frame = stream.timeline.frames_read
-      report = stream.read(edit block)
-      expect report == outcome.timeline.read()
-      if compared_from <= frame < compared_to { outcome.output.extend(block) }
-      if report != :played and frame > 2048 { outcome.reads.push((frame / 1024, report)) }
+      expect stream.read(edit block) == replay.read_now()
+      if compared_from <= frame < compared_to { output.extend(block) }
       if stream.timeline.is_settled() {
-        if lag_of(stream.timeline, newest).abs() > 66e-6 { outcome.stayed_aligned = false }
+        if lag_of(stream.timeline, newest).abs() > 66e-6 { stayed_aligned = false }
       } else if frame >= 41 * 48_000 {
-        outcome.stayed_settled = false
+        stayed_settled = false
       }
     }
 
     report = stream.write(delivery.content.samples(), delivery.stamp, delivery.number)
-    expect report == outcome.timeline.write(480, delivery.stamp, delivery.number)
-    if report == :stored {
-      newest = delivery
-    } else {
-      outcome.writes.push((delivery.number, report))
-    }
+    expect report == replay.write_now(480, delivery.stamp, delivery.number)
+    if report == :stored { newest = delivery }
   }
 
-  expect stream.timeline == outcome.timeline
-  outcome
+  expect stream.timeline == replay.timeline
+  (writes, reads) = (replay.writes, replay.reads_from(3))
+  Outcome { timeline: replay.timeline, output, writes, reads, stayed_settled, stayed_aligned }
 }
 
 // How many seconds later than it should the next frame plays its sound, by a packet of the run.
@@ -109,17 +106,9 @@ pub fn play_plain(deliveries: [Delivery]) -> List<F32> {
   output
 }
 
-// The reports of a stretch of patched frames, which begins at frame 661 of block 2814.
+// The reports of the patched frames that begin where packet 6000 should.
 pub fn patched_until(last_block: Size, last_frame: Size) -> List<(Size, NumberedReadReport)> {
-  List.filled_by(last_block - 2813, index => {
-    first = if index == 0 { 661 } else { 0 }
-    last = if 2814 + index == last_block { last_frame } else { 1023 }
-    (2814 + index, NumberedReadReport.patched(Patch { first, last }))
-  })
-}
-
-pub fn stale_packets(first: Size, count: Size) -> List<(Size, NumberedWriteReport)> {
-  List.filled_by(count, index => (480 * (first + index), NumberedWriteReport.stale(480)))
+  patched((2814, 661), (last_block, last_frame))
 }
 
 pub fn Outcome.expect_ridden_out(self, missing: Size, discarded: Size) {

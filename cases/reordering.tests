@@ -3,9 +3,8 @@
 import ../core/bits { bits_of }
 import ./playback {
   Content, Delivery, compared_from, patched_until, perfect_link, play_numbered, play_plain,
-  stale_packets,
 }
-import ./replay { with_holdover }
+import ./replay { stale_packets, with_holdover }
 
 test "a packet that's out of order is heard in its place, and a repeat isn't heard at all" {
   var link = perfect_link(64s)
