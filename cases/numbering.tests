@@ -1,7 +1,8 @@
 // Counts that start again, and numbers that are far too high.
 
+import ../driftbuffer { NumberedReadReport }
 import ./playback { patched_until, perfect_link, play_numbered }
-import ./replay { Replay, stale_packets, with_holdover }
+import ./replay { Replay, patched, stale_packets, with_holdover }
 
 test "when the hydrophone's count starts again, a new run begins after the holdover" {
   var link = perfect_link(102s)
@@ -51,6 +52,22 @@ test "a count that starts again costs a long holdover no more than the default o
 
   expect replay.timeline.overruns == 0 and replay.timeline.underruns > 0
   expect replay.timeline.discarded <= 49_440 and replay.is_settled_by(settled_by)
+}
+
+test "the run after a restarted count hasn't been settled, so a long gap ends it" {
+  var replay = with_holdover(120s)
+  for k in 0..9000 {
+    if not (7000 <= k < 8500) { replay.write(480, 10ms * (k + 1), 480 * (k % 6000)) }
+  }
+
+  replay.read_through(4218)
+  expect replay.writes == stale_packets(0, 103) and replay.reads.has((2861, :underrun(0)))
+  expect replay.reads_from(3200)
+    == patched((3283, 405), (3751, 1023))
+      + List.filled_by(233, index => (3752 + index, NumberedReadReport.underrun(0)))
+      + [(3985, :starting(1024)), (3986, :starting(549))]
+  expect replay.timeline.underruns == 234 and replay.timeline.overruns == 0
+  expect replay.timeline.discarded == 49_440 and replay.timeline.missing == 527_318
 }
 
 // Packets stop at 60 s, but for those that come here, each on time.

@@ -1,7 +1,7 @@
 // Packets that come again, in the same run or as old ones after a fault.
 
 import ../driftbuffer { NumberedStream, Settings }
-import ./replay { with_holdover }
+import ./replay { Replay, with_holdover }
 import ./schedule { is_read_before }
 
 test "three seconds of nothing but repeats don't end a run" {
@@ -14,6 +14,21 @@ test "three seconds of nothing but repeats don't end a run" {
 
   expect replay.timeline.overruns == 0 and replay.timeline.underruns == 0
   expect replay.timeline.discarded == 144_000 and replay.is_settled_by(41s)
+}
+
+test "repeats of the packets that an early start cut short are stale" {
+  var replay = Replay.new(Settings {})
+  for k in 0..20 {
+    replay.write(480, 10ms * (k + 1) - 60ms, 480 * k)
+    if k == 2 {
+      for again in [1, 0] { replay.write(480, 10ms * (again + 1) - 60ms, 480 * again) }
+    }
+  }
+
+  replay.read_through(5)
+  expect replay.writes == [(0, :late(480)), (480, :late(187)), (480, :stale(480)), (0, :stale(480))]
+  expect replay.timeline.first_number == 667 and replay.reads.all(((block, _)) => block > 5)
+  expect replay.timeline.discarded == 1627 and replay.timeline.missing == 0
 }
 
 test "a repeat that comes just after an underrun isn't heard again" {

@@ -1,8 +1,9 @@
 // Links and readers that stall, and hydrophones that start before the first read.
 
 import ../core/bits { bits_of }
-import ../driftbuffer { ReadReport, Stream, WriteReport }
+import ../driftbuffer { ReadReport, Settings, Stream, Timeline, WriteReport }
 import ./exact_run { ExactRun }
+import ./replay { Replay }
 import ./schedule { is_read_before }
 
 test "after a link stalls and sends its backlog, every block is played on time" {
@@ -22,6 +23,48 @@ test "after a link stalls and sends its backlog, every block is played on time" 
   expect run.played_on_time()
   expect run.timeline.overruns == 0 and run.timeline.underruns == 7
   expect run.timeline.discarded == 7168
+}
+
+// Blocks 47 to 51 are due before packet 109, and are all read just after it.
+fn is_read_before_packet(frame: Size, k: Size) -> Bool {
+  is_read_before(frame, 10ms * (k + 1)) and (frame < 47 * 1024 or k > 109)
+}
+
+test "a reader that stalls causes overruns, and catches up on starting silence" {
+  var replay = Replay.new(Settings {})
+  for k in 0..120 {
+    while is_read_before_packet(replay.timeline.frames_read, k) { _ = replay.read_now() }
+    _ = replay.write_now(480, 10ms * (k + 1), 480 * k)
+  }
+
+  expect replay.writes == [(480 * 101, :overrun(2565)), (480 * 107, :overrun(2880))]
+  expect replay.reads_from(3) == [
+    (47, :starting(1024)),
+    (48, :starting(1024)),
+    (49, :starting(1024)),
+    (50, :starting(1024)),
+    (51, :starting(1024)),
+    (52, :starting(325)),
+  ]
+
+  expect replay.timeline.frames_read > 55 * 1024
+  expect replay.timeline.underruns == 0 and replay.timeline.discarded == 5445
+}
+
+test "a reader that stalls gets the same reports from a plain stream" {
+  var plain = Timeline.new(), reads = List<ReadReport>(), writes = List<(Size, WriteReport)>()
+  for k in 0..120 {
+    while is_read_before_packet(plain.frames_read, k) { reads.push(plain.read()) }
+    report = plain.write(480, 10ms * (k + 1))
+    if report != :stored { writes.push((k, report)) }
+  }
+
+  expect writes == [(101, :overrun(2565)), (107, :overrun(2880))]
+  expect reads[3..56]
+    == List.filled(44, ReadReport.played)
+      + List.filled(5, ReadReport.starting(1024))
+      + [:starting(325), :played, :played, :played]
+  expect plain.underruns == 0 and plain.discarded == 5445
 }
 
 test "a hydrophone that starts before time 0 is played on time from the first block" {

@@ -24,6 +24,17 @@ test "a packet fits, overruns or is stale by its number" {
   expect timeline.discarded == 960 - waiting
 }
 
+test "a packet that's larger than the capacity fits, if it ends soon enough" {
+  (number, report, waiting) = each(
+    (999_908, NumberedWriteReport.stale(572), 2908),
+    (999_909, NumberedWriteReport.overrun(3480), 0),
+  )
+
+  var timeline = with_first_packet()
+  expect timeline.write(3000, 60_583us, number) == report
+  expect timeline.waiting == waiting and timeline.is_running == (waiting > 0)
+}
+
 test "a run plays on past its newest sample" {
   var timeline = with_first_packet()
   expect timeline.read() == :starting(1024) and timeline.read() == :starting(1024)

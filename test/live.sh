@@ -20,6 +20,11 @@ diff - tmp/test-live.txt <<'END'
  12     86,382,240     86,400,000       0  f9e8a6c3
 END
 
-status=0
-tmp/test-live 0 2> /dev/null || status=$?
-test "$status" = 2
+# Bad arguments get the usage on standard error, and nothing else.
+for arguments in 0 1441 x; do
+  status=0
+  tmp/test-live $arguments > tmp/test-live.out 2> tmp/test-live.err || status=$?
+  test "$status" = 2
+  test ! -s tmp/test-live.out
+  grep -q '^usage: live ' tmp/test-live.err
+done

@@ -26,6 +26,11 @@ END
 tmp/test-weeks 14 --singly > tmp/test-weeks-singly.txt
 diff tmp/test-weeks.txt tmp/test-weeks-singly.txt
 
-status=0
-tmp/test-weeks 0 2> /dev/null || status=$?
-test "$status" = 2
+# Bad arguments get the usage on standard error, and nothing else.
+for arguments in 0 366 '14 --fast'; do
+  status=0
+  tmp/test-weeks $arguments > tmp/test-weeks.out 2> tmp/test-weeks.err || status=$?
+  test "$status" = 2
+  test ! -s tmp/test-weeks.out
+  grep -q '^usage: weeks ' tmp/test-weeks.err
+done
