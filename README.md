@@ -320,10 +320,10 @@ Only tested:
   its holdover.
 - That a master clock that's a century old costs under a microsecond. Stamps are measured in floats,
   so that grows with the clock's age.
-- That the filter's weights give the true sound. It's compared with a plain version and with exact
+- That the filter's weights give the true sound. It's compared with a slow model and with exact
   tones.
 - That a NaN does show in each of the 32 or so frames around it.
-- The loop's own arithmetic, which agrees to the bit with a plain version's, and that its float copy
+- The loop's own arithmetic, which agrees to the bit with a slow model's, and that its float copy
   of the step is exact.
 - That timing runs in lanes, which only `weeks` uses, end as they would alone.
 

@@ -45,13 +45,13 @@ test "nothing from before a fault is heard after it" {
 }
 
 // A stream with no ring. It keeps the whole of its run, and one position in that.
-type PlainStream { run: List<F32> = [], position: Int = 0 }
+type StreamModel { run: List<F32> = [], position: Int = 0 }
 
-fn PlainStream.write(edit self, samples: [F32], report: WriteReport) {
+fn StreamModel.write(edit self, samples: [F32], report: WriteReport) {
   var skipped = 0
   if report is :overrun(lost) {
     skipped = lost - (@run.size - @position / one)
-    self = PlainStream {}
+    self = StreamModel {}
   } else if report is :late(lost) {
     expect @run.is_empty()
     skipped = lost
@@ -61,11 +61,11 @@ fn PlainStream.write(edit self, samples: [F32], report: WriteReport) {
   @run.extend(samples[skipped..])
 }
 
-fn PlainStream.read(edit self, size: Size, step: Int, report: ReadReport) -> List<F32> {
+fn StreamModel.read(edit self, size: Size, step: Int, report: ReadReport) -> List<F32> {
   if report is :underrun(lost) {
     expect lost == @run.size - @position / one
     expect @run.size <= (@position + (size - 1) * step) / one + lookahead
-    self = PlainStream {}
+    self = StreamModel {}
     return List.filled(size, F32(0))
   }
 
@@ -81,11 +81,11 @@ fn PlainStream.read(edit self, size: Size, step: Int, report: ReadReport) -> Lis
   output
 }
 
-// A stream and a plain one, which are given the same calls and have to play the same bits.
-type Pair { settings: Settings, stream: Stream, plain: PlainStream, rng: random.Rng }
+// A stream and its model, which are given the same calls and have to play the same bits.
+type Pair { settings: Settings, stream: Stream, model: StreamModel, rng: random.Rng }
 
 fn Pair.new(settings: Settings) -> Pair {
-  Pair { settings, stream: Stream.new(settings), plain: PlainStream {}, rng: random.new(0) }
+  Pair { settings, stream: Stream.new(settings), model: StreamModel {}, rng: random.new(0) }
 }
 
 // Writes noise, with a stamp that's this many frames later than would leave the stream on target.
@@ -94,7 +94,7 @@ fn Pair.write(edit self, size: Size, lateness: Int) -> WriteReport {
   timeline = @stream.timeline
   frame = timeline.frames_read + timeline.waiting + size - @settings.delay_frames() + lateness
   report = @stream.write(samples, frame * 1s / @settings.sample_rate)
-  @plain.write(samples, report)
+  @model.write(samples, report)
   report
 }
 
@@ -108,7 +108,7 @@ fn Pair.read(edit self) -> ReadReport {
   var block = List.filled(@settings.block_size, F32(9))
   step = @stream.timeline.step()
   report = @stream.read(edit block)
-  expect bits_of(block) == bits_of(@plain.read(block.size, step, report))
+  expect bits_of(block) == bits_of(@model.read(block.size, step, report))
   report
 }
 

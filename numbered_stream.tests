@@ -68,7 +68,7 @@ test "whatever the calls, it plays what a map of its samples would" (seed: u32) 
 
   capacity = settings.capacity()
   var stream = NumberedStream.new(settings), alone = NumberedTimeline.new(settings)
-  var plain = MapStream {}, block = List.filled(block_size, F32(9))
+  var model = MapStream {}, block = List.filled(block_size, F32(9))
   start = if rng.chance(0.5) { 2000 } else { 1 << 55 }
   for _ in 0..40 {
     for _ in 0..rng.below(4) {
@@ -82,7 +82,7 @@ test "whatever the calls, it plays what a map of its samples would" (seed: u32) 
       repeats = left_over(alone, size, stamp, number) else 0
       report = stream.write(samples, stamp, number)
       expect report == alone.write(size, stamp, number)
-      plain.write(samples[repeats..], number + repeats, report)
+      model.write(samples[repeats..], number + repeats, report)
     }
 
     for _ in 0..(if rng.chance(0.02) { 40 } else { rng.below(2) }) {
@@ -90,7 +90,7 @@ test "whatever the calls, it plays what a map of its samples would" (seed: u32) 
       block.fill(9.0)
       report = stream.read(edit block)
       expect report == alone.read() and stream.timeline == alone
-      expect bits_of(block) == bits_of(plain.read(block_size, step, report))
+      expect bits_of(block) == bits_of(model.read(block_size, step, report))
     }
   }
 }

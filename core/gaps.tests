@@ -20,7 +20,7 @@ fn expect_same_places(gaps: Gaps, filled: Set<Int>) {
   }
 }
 
-test "gaps agree with a plain set of the filled places" (window: Window, changes: List<Change>) {
+test "gaps agree with a set of the filled places" (window: Window, changes: List<Change>) {
   var gaps = Gaps.new(window), filled = Set<Int>()
   for change in changes {
     match change {

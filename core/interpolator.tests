@@ -4,8 +4,8 @@ import random
 import ./bits { bits_of }
 import ./position { max_correction }
 
-// The plain version has no table and no vectors. It works out each weight in full, in F64.
-fn plain_value(input: [F32], at: F64) -> F64 {
+// The model has no table and no vectors. It works out each weight in full, in F64.
+fn model_value(input: [F32], at: F64) -> F64 {
   var sum = 0.0
   for index, sample in input {
     distance = F64(index - 15) - at
@@ -30,12 +30,12 @@ test "a position that's on a sample gives that sample" (seed: u16) {
   expect output == input[history..history + 40]
 }
 
-test "it agrees with the plain version" (seed: u16, start: Fraction, step: Step) {
+test "it agrees with the model" (seed: u16, start: Fraction, step: Step) {
   input = noise(seed, 20 + taps)
   var output = List.filled(20, F32(0))
   expect resample(input, start, step, edit output) == output.size
   for frame, value in output {
-    expect F64(value).is_near(plain_value(input, F64(start + frame * step) / F64(one)), 2e-5)
+    expect F64(value).is_near(model_value(input, F64(start + frame * step) / F64(one)), 2e-5)
   }
 }
 

@@ -86,7 +86,7 @@ const tiny = Settings {
 
 // The rules of README.md and NOTES.md, a sample and a frame at a time. A plain timeline says how a
 // run begins.
-type Model {
+type NumberedModel {
   settings: Settings,
   written: Int = 0,
   consumed: Int = 0,
@@ -95,14 +95,14 @@ type Model {
   overruns: Int = 0,
   underruns: Int = 0,
   frames_read: Int = 0,
-  run: ModelRun? = none,
+  run: NumberedRunModel? = none,
 
   // The numbers that ended runs have used, and the stamps that are from before the last fault.
   played: Set<Int> = Set(),
   old_stamps: List<Duration> = [],
 }
 
-type ModelRun {
+type NumberedRunModel {
   first: Int,
   lead_in: Int,
 
@@ -116,32 +116,34 @@ type ModelRun {
   misnumbered: Set<Duration> = Set(),
 }
 
-fn ModelRun.number(self) -> Int { @first + @position / one }
+fn NumberedRunModel.number(self) -> Int { @first + @position / one }
 
-fn ModelRun.fits(self, size: Size, number: Size, settings: Settings) -> Bool {
+fn NumberedRunModel.fits(self, size: Size, number: Size, settings: Settings) -> Bool {
   number + size - 1 - @number() < settings.capacity()
 }
 
-fn Model.waiting(self) -> Size {
+fn NumberedModel.waiting(self) -> Size {
   run = @run else return 0
   run.filled.count(number => number >= run.number())
 }
 
-fn Model.discard(edit self, count: Size) -> Size {
+fn NumberedModel.discard(edit self, count: Size) -> Size {
   @consumed += count
   @discarded += count
   count
 }
 
 // The settings here have no call jitter.
-fn Model.is_on_time(self, stamp: Duration) -> Bool {
+fn NumberedModel.is_on_time(self, stamp: Duration) -> Bool {
   (stamp.ms() * @settings.sample_rate / 1000 - @frames_read).abs() <= @settings.block_size
 }
 
 // No stamp here is wild.
-fn Model.is_old(self, stamp: Duration) -> Bool { @old_stamps.any(earlier => stamp <= earlier) }
+fn NumberedModel.is_old(self, stamp: Duration) -> Bool {
+  @old_stamps.any(earlier => stamp <= earlier)
+}
 
-fn Model.end_run(edit self) {
+fn NumberedModel.end_run(edit self) {
   if @run.take() is some(run) and not run.used.is_empty() {
     @played.add_all(run.used)
     @old_stamps.extend(run.stamps)
@@ -151,11 +153,16 @@ fn Model.end_run(edit self) {
 }
 
 // The first number that a packet with this stamp may have kept.
-fn Model.first_unplayed(self, stamp: Duration) -> Int {
+fn NumberedModel.first_unplayed(self, stamp: Duration) -> Int {
   if @is_old(stamp) and @played.keys().max() is some(highest) { highest + 1 } else { 0 }
 }
 
-fn Model.write(edit self, size: Size, stamp: Duration, number: Size) -> NumberedWriteReport {
+fn NumberedModel.write(
+  edit self,
+  size: Size,
+  stamp: Duration,
+  number: Size,
+) -> NumberedWriteReport {
   if size == 0 { return :stored }
   @written += size
   is_misnumbered_if_stale = @waiting() == 0 and @is_on_time(stamp)
@@ -194,14 +201,14 @@ fn Model.write(edit self, size: Size, stamp: Duration, number: Size) -> Numbered
   if first < number + size {
     filled = Set.of(List.filled_by(number + size - first, index => first + index))
     lead_in = plain.lead_in + first - number - plain.discarded
-    @run = ModelRun { first, lead_in, filled, stamps: [stamp] }
+    @run = NumberedRunModel { first, lead_in, filled, stamps: [stamp] }
   }
 
   if is_overrun { @overruns += 1 }
   if is_overrun { :overrun(lost) } else if lost > 0 { :late(lost) } else { :stored }
 }
 
-fn Model.underrun(edit self) -> NumberedReadReport {
+fn NumberedModel.underrun(edit self) -> NumberedReadReport {
   lost = @discard(@waiting())
   @end_run()
   @frames_read += @settings.block_size
@@ -210,12 +217,12 @@ fn Model.underrun(edit self) -> NumberedReadReport {
 }
 
 // No run here lasts long enough to settle.
-fn Model.longest_gap(self, run: ModelRun) -> Size {
+fn NumberedModel.longest_gap(self, run: NumberedRunModel) -> Size {
   share = if run.misnumbered.size >= 2 { 40 } else { 4 }
   min(@settings.holdover(), @settings.settle_time().ms() * @settings.sample_rate / 1000 / share)
 }
 
-fn Model.read(edit self, step: Int) -> NumberedReadReport {
+fn NumberedModel.read(edit self, step: Int) -> NumberedReadReport {
   block = @settings.block_size
   if @written == 0 {
     @frames_read += block
@@ -257,7 +264,7 @@ fn Model.read(edit self, step: Int) -> NumberedReadReport {
   if silence > 0 { :starting(silence) } else { :played }
 }
 
-fn expect_same_counts(timeline: NumberedTimeline, model: Model) {
+fn expect_same_counts(timeline: NumberedTimeline, model: NumberedModel) {
   expect timeline.written == model.written and timeline.waiting == model.waiting()
   expect timeline.consumed == model.consumed and timeline.discarded == model.discarded
   expect timeline.written == timeline.consumed + timeline.waiting
@@ -273,7 +280,7 @@ test "whatever the calls, it follows the rules for each sample and frame" (seed:
   holdover_time: HoldoverTime? = each(none, 0s, rng.below(50) * 100ms, rng.below(1201) * 100ms)
   settings = Settings { ..tiny, block_size, holdover_time }
   capacity = settings.capacity()
-  var timeline = NumberedTimeline.new(settings), model = Model { settings }
+  var timeline = NumberedTimeline.new(settings), model = NumberedModel { settings }
   start = if rng.chance(0.5) { 2000 } else { 1 << 55 }
   largest = rng.between(1, capacity + 30)
   for _ in 0..60 {

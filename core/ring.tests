@@ -1,7 +1,7 @@
 type SmallSize = Int where 1 <= it <= 9
 type Change = push(u8) | push_silence(u8) | overwrite(u8, u8)
 
-test "a ring holds the end of a plain list" (size: SmallSize, extra: u8, changes: List<Change>) {
+test "a ring holds the end of a list" (size: SmallSize, extra: u8, changes: List<Change>) {
   overlap = Int(extra) % (size + 1)
   var ring = Ring.new(size, overlap), model = List.filled(size, F32(0))
   for turn, change in changes {

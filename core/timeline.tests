@@ -163,14 +163,14 @@ test "whatever the calls, the reports account for every sample" (calls: List<Cal
 
 // The timeline and its loop with no fast path, and with nothing kept from one call to the next that
 // could be worked out. A Timeline has to agree with it to the bit.
-type PlainTimeline {
+type TimelineModel {
   design: Design,
   written: Int = 0,
   frames_read: Int = 0,
-  run: PlainRun = PlainRun {},
+  run: RunModel = RunModel {},
 }
 
-type PlainRun {
+type RunModel {
   has_begun: Bool = false,
   waiting: Int = 0,
   fraction: Int = 0,
@@ -182,15 +182,15 @@ type PlainRun {
   age: F64 = 0.0,
 }
 
-fn PlainTimeline.memory(self) -> F64 {
+fn TimelineModel.memory(self) -> F64 {
   min(max(@run.age, @design.shortest_memory), @design.longest_memory)
 }
 
-fn PlainTimeline.agility(self) -> F64 { 1.0 / @memory() }
+fn TimelineModel.agility(self) -> F64 { 1.0 / @memory() }
 
-fn PlainTimeline.interrupt(edit self) -> Size { replace(edit @run, PlainRun {}).waiting }
+fn TimelineModel.interrupt(edit self) -> Size { replace(edit @run, RunModel {}).waiting }
 
-fn PlainTimeline.write(edit self, size: Size, stamp: Duration) -> WriteReport {
+fn TimelineModel.write(edit self, size: Size, stamp: Duration) -> WriteReport {
   if size == 0 { return :stored }
   @written += size
   if size > @design.capacity { return :overrun(size + @interrupt()) }
@@ -217,7 +217,7 @@ fn PlainTimeline.write(edit self, size: Size, stamp: Duration) -> WriteReport {
   report
 }
 
-fn PlainTimeline.read(edit self) -> ReadReport {
+fn TimelineModel.read(edit self) -> ReadReport {
   block = @design.block_size
   @frames_read += block
   if @written == 0 { return :starting(block) }
@@ -252,36 +252,36 @@ fn PlainTimeline.read(edit self) -> ReadReport {
   if silence > 0 { :starting(silence) } else { :played }
 }
 
-fn expect_same_state(timeline: Timeline, plain: PlainTimeline) {
-  run = plain.run
+fn expect_same_state(timeline: Timeline, model: TimelineModel) {
+  run = model.run
   expect timeline.is_running == run.has_begun and timeline.lead_in == run.lead_in
-  expect timeline.waiting == run.waiting and timeline.consumed == plain.written - run.waiting
+  expect timeline.waiting == run.waiting and timeline.consumed == model.written - run.waiting
   expect timeline.fraction == run.fraction and timeline.step() == run.step
   expect timeline.dll.ratio == in_samples(run.step) and timeline.dll.error == run.error
   expect timeline.drift_ppm().bits() == (run.drift * 1e6).bits()
-  expect timeline.is_settled() == (run.age >= plain.design.settle_time)
+  expect timeline.is_settled() == (run.age >= model.design.settle_time)
 }
 
-test "whatever the calls, it agrees with the plain version" (calls: List<Call>) {
-  var timeline = Timeline.new(small), plain = PlainTimeline { design: Design.new(small) }
+test "whatever the calls, it agrees with the model" (calls: List<Call>) {
+  var timeline = Timeline.new(small), model = TimelineModel { design: Design.new(small) }
   for call in calls {
     match call {
-      :write(size, stamp) => expect timeline.write(size, stamp) == plain.write(size, stamp)
+      :write(size, stamp) => expect timeline.write(size, stamp) == model.write(size, stamp)
       :write_on_time(size) => {
         stamp = (timeline.frames_read + timeline.waiting + size - delay) * 1us
-        expect timeline.write(size, stamp) == plain.write(size, stamp)
+        expect timeline.write(size, stamp) == model.write(size, stamp)
       }
-      :read => expect timeline.read() == plain.read()
+      :read => expect timeline.read() == model.read()
     }
 
-    expect_same_state(timeline, plain)
+    expect_same_state(timeline, model)
   }
 }
 
-test "it agrees with the plain version as it settles, is upset and recovers" (seed: u32) {
+test "it agrees with the model as it settles, is upset and recovers" (seed: u32) {
   var rng = random.new(seed)
   settings = Settings { sample_rate: 1000, block_size: rng.between(40, 90), packet_size: 30 }
-  var timeline = Timeline.new(settings), plain = PlainTimeline { design: Design.new(settings) }
+  var timeline = Timeline.new(settings), model = TimelineModel { design: Design.new(settings) }
   rate = 1_000_000 + rng.between(-200, 200)
   var heard = 0
   for block in 0..3000 {
@@ -292,11 +292,11 @@ test "it agrees with the plain version as it settles, is upset and recovers" (se
       heard += size
       stamp = (heard * 1_000_000_000 / rate + rng.between(-250, 250)) * 1us
         + (if is_upset and rng.chance(0.5) { 1s } else { 0s })
-      expect timeline.write(size, stamp) == plain.write(size, stamp)
+      expect timeline.write(size, stamp) == model.write(size, stamp)
     }
 
-    expect timeline.read() == plain.read()
-    expect_same_state(timeline, plain)
+    expect timeline.read() == model.read()
+    expect_same_state(timeline, model)
   }
 }
 
