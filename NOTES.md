@@ -42,8 +42,9 @@ user's voice.
 
 ## Other rules of numbered streams
 - A packet is *old* if its stamp is no later than one that an ended run kept, or if it was wholly
-  overdue at the last fault. Its samples are thrown away up to the highest number that an ended
-  run's frames have used. A run that never played leaves no stamps or numbers behind.
+  overdue at the last fault, to within a microsecond. Its samples are thrown away up to the highest
+  number that an ended run's frames have used. A run that never played leaves no stamps or numbers
+  behind.
 - A stamp is *wild* if it's more than the default holdover ahead of the next frame of sound when
   it's kept. It makes no other stamp old, and only the last one is remembered. That's the one limit
   on rule 1's "never again": after two wild stamps, a repeat of the first can be heard after a

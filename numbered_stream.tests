@@ -4,34 +4,78 @@ import ./core/bits { bits_of }
 import ./core/position { one }
 import ./simulation/hydrophone { Conditions, Hydrophone }
 
-// A stream with no ring and no list of gaps. It keeps each sample of its run by its number.
+// A stream with no ring and no list of gaps. It keeps each sample of its run by its number. It's
+// told of faults, silence and overdue samples by the reports, and finds the stale samples itself.
 type MapStream {
+  settings: Settings,
+  frames_read: Int = 0,
+  run: MapRun? = none,
+
+  // The highest number that an ended run's frames used, and the latest stamp that's old.
+  last_played: Int = -1,
+  last_old_stamp: Duration? = none,
+}
+
+type MapRun {
   samples: Map<Int, F32> = Map(),
 
+  // The latest stamp of a packet that was kept. No stamp here is wild.
+  latest: Duration,
+
   // The read position is this many 2^-32 samples past the run's first.
-  first: Int = 0,
+  first: Int,
   position: Int = 0,
-  is_running: Bool = false,
 
   // No frame has used this number, or any after it.
-  unused: Int = 0,
+  unused: Int,
 }
 
-fn MapStream.write(edit self, samples: [F32], number: Int, report: NumberedWriteReport) {
-  if report is :overrun(_) or not @is_running {
-    waiting = @samples.count((at, _) => at >= @first + @position / one)
+fn MapRun.number(self) -> Int { @first + @position / one }
+
+// Returns how many samples were waiting.
+fn MapStream.end_run(edit self) -> Size {
+  // The stream works this out in floats too, which can make it a microsecond early.
+  micros = F64(@frames_read - @settings.delay_frames()) / (F64(@settings.sample_rate) / 1e6)
+  overdue = micros.floor().to_int_clamped() * 1us
+  @last_old_stamp = max(@last_old_stamp else overdue, overdue)
+  run = @run.take() else return 0
+  if run.unused > run.first {
+    @last_played = max(@last_played, run.unused - 1)
+    @last_old_stamp = max(@last_old_stamp else run.latest, run.latest)
+  }
+
+  run.samples.count((at, _) => at >= run.number())
+}
+
+fn MapStream.write(
+  edit self,
+  samples: [F32],
+  stamp: Duration,
+  number: Int,
+  report: NumberedWriteReport,
+) {
+  waiting = if report is :overrun(_) { @end_run() } else { 0 }
+  if @run is none {
     skipped = if report is :overrun(lost) | :late(lost) { lost - waiting } else { 0 }
-    first = number + skipped
-    self = MapStream { first, unused: first, is_running: skipped < samples.size }
+    if skipped == samples.size { return }
+    @run = MapRun { latest: stamp, first: number + skipped, unused: number + skipped }
   }
 
+  is_old = @last_old_stamp is some(latest) and stamp <= latest
+  edit run = @run else panic("there's a run by now")
+  if is_old and number + samples.size - 1 - run.number() >= @settings.capacity() { return }
   for index, sample in samples {
-    if number + index >= @unused { _ = @samples.get_or_insert(number + index, sample) }
+    at = number + index
+    if at < run.unused or run.samples.has(at) or (is_old and at <= @last_played) { continue }
+    run.samples[at] = sample
+    run.latest = max(run.latest, stamp)
   }
 }
 
-fn MapStream.read(edit self, size: Size, step: Int, report: NumberedReadReport) -> List<F32> {
-  if report is :underrun(_) { self = MapStream {} }
+fn MapStream.read(edit self, step: Int, report: NumberedReadReport) -> List<F32> {
+  size = @settings.block_size
+  if report is :underrun(_) { _ = @end_run() }
+  @frames_read += size
   silence = match report {
     :played => 0
     :patched(patch) => patch.silence
@@ -41,16 +85,42 @@ fn MapStream.read(edit self, size: Size, step: Int, report: NumberedReadReport) 
 
   var output = List.filled(silence, F32(0))
   while output.size < size {
-    number = @first + @position / one
-    window = List.filled_by(32, tap => @samples.get(number - 15 + tap) else F32(0))
+    edit run = @run else panic("only a run has frames of sound")
+    number = run.number()
+    window = List.filled_by(32, tap => run.samples.get(number - 15 + tap) else F32(0))
     var frame = [F32(0)]
-    expect resample(window, @position % one, one, edit frame) == 1
+    expect resample(window, run.position % one, one, edit frame) == 1
     output.extend(frame)
-    @unused = number + 17
-    @position += step
+    run.unused = number + 17
+    run.position += step
   }
 
   output
+}
+
+// A packet's size, stamp and number.
+type Header = (Size, Duration, Size)
+
+// Draws a packet near the read position, or with no run, near `start`.
+fn any_header(
+  settings: Settings,
+  timeline: NumberedTimeline,
+  start: Int,
+  edit rng: random.Rng,
+) -> Header? {
+  capacity = timeline.capacity()
+  size = rng.below(if rng.chance(0.9) { settings.block_size + 1 } else { capacity + 30 })
+  offset = rng.between(-40, capacity + 2) - size
+  number = offset + if timeline.is_running { timeline.first_number + timeline.place } else { start }
+  due = timeline.frames_read + timeline.lead_in + offset + size + rng.between(-3, 3)
+  (size, (due - settings.delay_frames()) * 100ms, try Size.of(number))
+}
+
+// Sometimes draws one of the last few packets again, but not from the future, where it may be wild.
+fn any_repeat(sent: [Header], timeline: NumberedTimeline, edit rng: random.Rng) -> Header? {
+  if rng.chance(0.75) { return none }
+  header = try sent.get(sent.size - 1 - rng.below(8))
+  if header.1 <= timeline.frames_read * 100ms { header } else { none }
 }
 
 // Each packet is fresh noise, so a repeat that replaced a sample would be heard.
@@ -66,23 +136,19 @@ test "whatever the calls, it plays what a map of its samples would" (seed: u32) 
     holdover_time,
   }
 
-  capacity = settings.capacity()
   var stream = NumberedStream.new(settings), alone = NumberedTimeline.new(settings)
-  var model = MapStream {}, block = List.filled(block_size, F32(9))
+  var model = MapStream { settings }, block = List.filled(block_size, F32(9))
   start = if rng.chance(0.5) { 2000 } else { 1 << 55 }
+  var sent = List<Header>()
   for _ in 0..40 {
-    for _ in 0..rng.below(4) {
-      size = rng.below(if rng.chance(0.9) { block_size + 1 } else { capacity + 30 })
-      offset = rng.between(-40, capacity + 2) - size
-      number = offset + if alone.is_running { alone.first_number + alone.place } else { start }
-      if number < 0 { continue }
-      due = alone.frames_read + alone.lead_in + offset + size + rng.between(-3, 3)
-      stamp = (due - settings.delay_frames()) * 100ms
+    for _ in 0..rng.below(5) {
+      header = any_repeat(sent, alone, edit rng) else any_header(settings, alone, start, edit rng)
+      (size, stamp, number) = header else continue
+      sent.push((size, stamp, number))
       samples = List.filled_by(size, _ => F32(2.0 * rng.float() - 1.0))
-      repeats = left_over(alone, size, stamp, number) else 0
       report = stream.write(samples, stamp, number)
       expect report == alone.write(size, stamp, number)
-      model.write(samples[repeats..], number + repeats, report)
+      model.write(samples, stamp, number, report)
     }
 
     for _ in 0..(if rng.chance(0.02) { 40 } else { rng.below(2) }) {
@@ -90,7 +156,7 @@ test "whatever the calls, it plays what a map of its samples would" (seed: u32) 
       block.fill(9.0)
       report = stream.read(edit block)
       expect report == alone.read() and stream.timeline == alone
-      expect bits_of(block) == bits_of(model.read(block_size, step, report))
+      expect bits_of(block) == bits_of(model.read(step, report))
     }
   }
 }
