@@ -1,11 +1,12 @@
 // Plays a case with its sound. There's no drift, and the settings are the default but for the
 // holdover.
 
-import ../core/position { one }
+import ../core/position { in_samples }
 import ../driftbuffer {
   HoldoverTime, NumberedReadReport, NumberedStream, NumberedTimeline, NumberedWriteReport, Settings,
   Stream,
 }
+import ../simulation/target { Target }
 import ./replay { Replay, patched }
 import ./schedule { is_read_before }
 
@@ -58,6 +59,7 @@ pub data Outcome {
 // made in the order of the list.
 pub fn play_numbered(deliveries: [Delivery], holdover_time: HoldoverTime? = none) -> Outcome {
   settings = Settings { holdover_time }
+  target = Target.new(settings)
   var stream = NumberedStream.new(settings), replay = Replay.new(settings)
   var block = [F32(9); 1024], output = List<F32>(), newest = deliveries[0]
   var stayed_settled = true, stayed_aligned = true
@@ -67,7 +69,7 @@ pub fn play_numbered(deliveries: [Delivery], holdover_time: HoldoverTime? = none
       expect stream.read(edit block) == replay.read_now()
       if compared_from <= frame < compared_to { output.extend(block) }
       if stream.timeline.is_settled() {
-        if lag_of(stream.timeline, newest).abs() > 66e-6 { stayed_aligned = false }
+        if not is_aligned(stream.timeline, target, newest) { stayed_aligned = false }
       } else if frame >= 41 * 48_000 {
         stayed_settled = false
       }
@@ -83,11 +85,11 @@ pub fn play_numbered(deliveries: [Delivery], holdover_time: HoldoverTime? = none
   Outcome { timeline: replay.timeline, output, writes, reads, stayed_settled, stayed_aligned }
 }
 
-// How many seconds later than it should the next frame plays its sound, by a packet of the run.
-fn lag_of(timeline: NumberedTimeline, packet: Delivery) -> F64 {
-  unplayed = packet.number + 480 - timeline.first_number - timeline.place
-  frames = F64(timeline.frames_read - 2213 + unplayed) - F64(timeline.fraction) / F64(one)
-  frames / 48_000.0 - packet.stamp.float_seconds()
+// Goes by the stamp of one of the run's packets.
+fn is_aligned(timeline: NumberedTimeline, target: Target, packet: Delivery) -> Bool {
+  places = packet.number + 480 - timeline.first_number - timeline.place
+  heard_at = packet.stamp.float_seconds() - (F64(places) - in_samples(timeline.fraction)) / 48_000.0
+  target.is_aligned(target.lag(timeline.frames_read, timeline.lead_in, heard_at))
 }
 
 pub fn play_plain(deliveries: [Delivery]) -> List<F32> {

@@ -100,6 +100,11 @@ pub inline fn Hydrophone.packet_by(edit self, time: F64) -> Packet? {
   packet
 }
 
+// When the sample that's this many before the pending packet's first was heard.
+pub inline fn Hydrophone.heard_at(self, samples_ago: F64) -> F64 {
+  @pending.start - samples_ago * @pending.sample_period
+}
+
 // Makes every packet from the pending one on this much later, as when samples go missing unnoticed.
 pub fn Hydrophone.jump(edit self, distance: Duration) {
   @pending.start += distance.float_seconds()

@@ -5,6 +5,7 @@ import ../core/numbered_timeline { NumberedTimeline }
 import ../core/position { in_samples }
 import ../core/settings { Settings, default_holdover }
 import ./hydrophone { Conditions, Hydrophone, Packet }
+import ./target { Target }
 
 // What the link does with a packet. One that's swapped comes just after the next one's turn.
 pub type Fate = delivered | lost | repeated | swapped
@@ -15,8 +16,7 @@ pub data LossyRun {
   settings: Settings,
   timeline: NumberedTimeline,
   hydrophone: Hydrophone,
-  frame_period: F64,
-  delay: Size,
+  target: Target,
 
   // The number of the next packet's first sample.
   next_number: Size = 0,
@@ -39,15 +39,14 @@ pub fn LossyRun.new(settings: Settings, conditions: Conditions) -> LossyRun {
     settings,
     timeline: NumberedTimeline.new(settings),
     hydrophone: Hydrophone.new(settings, conditions),
-    frame_period: 1.0 / F64(settings.sample_rate),
-    delay: settings.delay_frames(),
+    target: Target.new(settings),
   }
 }
 
 // Writes and reads until the master clock has reached this time. The link is asked once about each
 // packet, in order.
 pub fn LossyRun.run_until(edit self, end: Duration, link: fn(Packet) -> Fate) {
-  while F64(@timeline.frames_read) * @frame_period < end.float_seconds() {
+  while @target.time_of(@timeline.frames_read) < end.float_seconds() {
     now = @hydrophone.read_time(@timeline.frames_read)
     while @hydrophone.packet_by(now) is some(packet) { @send(packet, link(packet)) }
     @read()
@@ -85,33 +84,21 @@ fn LossyRun.read(edit self) {
 
 // The time of the next block's first frame.
 pub fn LossyRun.now(self) -> Duration {
-  Duration.from_float_seconds(F64(@timeline.frames_read) * @frame_period)
+  Duration.from_float_seconds(@target.time_of(@timeline.frames_read))
     else panic("a simulation lasts less than 290,000 years")
 }
 
-// How many seconds later than it should the next frame plays its sound, by the hydrophone's truth.
 pub fn LossyRun.lag(self) -> F64 {
   unplayed =
     F64(@next_number - @timeline.first_number - @timeline.place) - in_samples(@timeline.fraction)
-  heard_at = @hydrophone.pending.start - unplayed * @hydrophone.pending.sample_period
-  F64(@timeline.frames_read + @timeline.lead_in - @delay) * @frame_period - heard_at
+  @target.lag(@timeline.frames_read, @timeline.lead_in, @hydrophone.heard_at(unplayed))
 }
 
 pub fn LossyRun.faults(self) -> Int { @timeline.overruns + @timeline.underruns }
 
-// Two streams are within the tolerance of each other if each is within half of it of the master.
-pub fn LossyRun.stayed_aligned(self) -> Bool {
-  @worst_lag <= @settings.tolerance().float_seconds() / 2.0
-}
+pub fn LossyRun.stayed_aligned(self) -> Bool { @target.is_aligned(@worst_lag) }
 
-// Within this, proved.stet shows that a packet that comes on time fits, and is in time to be
-// played.
-pub fn LossyRun.stayed_on_course(self) -> Bool {
-  @worst_lag_in_run
-    <= 2.0 * @settings.stamp_jitter.float_seconds()
-      + @frame_period
-      + @settings.settle_time().float_seconds() / 12_500.0
-}
+pub fn LossyRun.stayed_on_course(self) -> Bool { @target.is_on_course(@worst_lag_in_run) }
 
 // Loses packets when it's asked to, but only as far as the limits on losses allow.
 pub type LossBudget {

@@ -53,8 +53,7 @@ test "with any settings, wrong numbers cost no more sound than with the default 
   // The default may have underrun in a gap already. The other has to see a few packets first.
   few_packets = settings.capacity() + 2 * settings.packet_size
   expect long.timeline.discarded <= usual.timeline.discarded + few_packets
-  expect long.timeline.is_running
-    and long.lag().abs() <= F64(settings.capacity()) * long.frame_period
+  expect long.timeline.is_running and long.lag().abs() <= long.target.time_of(settings.capacity())
 }
 
 test "with any settings, a gap that's full of repeats and held-up packets doesn't end a run" (

@@ -42,9 +42,7 @@ fn after_leg(before: [TimingRun], packets: Size, end: Duration) -> [TimingRun; l
 
   if not before.all(run => run.is_before(end)) { return none }
   first = before[0]
-  if before.any(run => run.delay != first.delay or run.frame_period != first.frame_period) {
-    return none
-  }
+  if before.any(run => run.target != first.target) { return none }
 
   var runs = [first; lane_count]
   runs.copy_from(before)
@@ -56,8 +54,8 @@ fn after_leg(before: [TimingRun], packets: Size, end: Duration) -> [TimingRun; l
       map_lanes(runs, run => run.timeline),
       first.hydrophone.pending.size,
     ),
-    frame_period: first.frame_period,
-    delay: F64(first.delay),
+    frame_period: first.target.frame_period,
+    delay: F64(first.target.delay),
     read_at,
     least_lag: map_lanes(runs, run => run.least_lag),
     most_lag: map_lanes(runs, run => run.most_lag),

@@ -7,12 +7,12 @@ import ../core/position { in_samples }
 import ../core/settings { Settings }
 import ../core/timeline { Timeline, TimelineLanes }
 import ./hydrophone { Conditions, Hydrophone, HydrophoneLanes }
+import ./target { Target }
 
 pub data TimingRun {
   timeline: Timeline,
   hydrophone: Hydrophone,
-  frame_period: F64,
-  delay: Size,
+  target: Target,
 
   // The range of the stream's lag in seconds, over all the blocks at which it said it was settled.
   least_lag: F64 = F64.infinity(),
@@ -26,8 +26,7 @@ pub fn TimingRun.new(settings: Settings, conditions: Conditions) -> TimingRun {
   TimingRun {
     timeline: Timeline.new(settings),
     hydrophone: Hydrophone.new(settings, conditions),
-    frame_period: 1.0 / F64(settings.sample_rate),
-    delay: settings.delay_frames(),
+    target: Target.new(settings),
   }
 }
 
@@ -38,7 +37,7 @@ pub simd fn TimingRun.run_until(edit self, end: Duration) {
 }
 
 inline fn TimingRun.is_before(self, end: Duration) -> Bool {
-  F64(@timeline.frames_read) * @frame_period < end.float_seconds()
+  @target.time_of(@timeline.frames_read) < end.float_seconds()
 }
 
 inline fn TimingRun.next_read_time(edit self) -> F64 {
@@ -61,11 +60,9 @@ inline fn TimingRun.play_block(edit self, now: F64) {
   }
 }
 
-// How many seconds later than it should the next frame plays its sound, by the hydrophone's truth.
 pub fn TimingRun.lag(self) -> F64 {
   unplayed = F64(@timeline.waiting) - in_samples(@timeline.fraction)
-  heard_at = @hydrophone.pending.start - unplayed * @hydrophone.pending.sample_period
-  F64(@timeline.frames_read - @delay) * @frame_period - heard_at
+  @target.lag(@timeline.frames_read, @timeline.lead_in, @hydrophone.heard_at(unplayed))
 }
 
 pub fn TimingRun.faults(self) -> Int { @timeline.overruns + @timeline.underruns }

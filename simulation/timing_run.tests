@@ -10,10 +10,9 @@ fn TimingRun.forget_lags(edit self) {
   @has_relapsed = false
 }
 
-// Two streams are within the tolerance of each other if each is within half of it of the master.
-fn TimingRun.stayed_aligned(self, settings: Settings) -> Bool {
-  limit = settings.tolerance().float_seconds() / 2.0
-  -limit <= @least_lag <= @most_lag <= limit
+// Whether it has been settled, and was aligned whenever it was.
+fn TimingRun.stayed_aligned(self) -> Bool {
+  @least_lag <= @most_lag and @target.is_aligned(@least_lag) and @target.is_aligned(@most_lag)
 }
 
 test "within the limits it settles on time, and stays aligned" (
@@ -43,7 +42,7 @@ test "within the limits it settles on time, and stays aligned" (
     run.run_until(settled_at + settings.settle_time() * quarter / 4)
   }
 
-  expect run.faults() == 0 and run.stayed_aligned(settings) and not run.has_relapsed
+  expect run.faults() == 0 and run.stayed_aligned() and not run.has_relapsed
 }
 
 test "the largest drifts are aligned from the moment of settling" {
@@ -51,7 +50,7 @@ test "the largest drifts are aligned from the moment of settling" {
   conditions = Conditions { drift_ppm: each(-200.0, 200.0), stamps: :extreme, seed: each(0..3) }
   var run = TimingRun.new(settings, conditions)
   run.run_until(settings.settle_time() * 3 / 2)
-  expect run.faults() == 0 and run.stayed_aligned(settings) and not run.has_relapsed
+  expect run.faults() == 0 and run.stayed_aligned() and not run.has_relapsed
 }
 
 // The loop's natural half period is about 0.8 of the settle time.
@@ -79,21 +78,17 @@ test "stamps that are within their limit but biased can unsettle it, and cause n
     },
   )
 
-  run.run_on_course(Settings {}, 10m)
+  run.run_on_course(10m)
   expect run.has_relapsed
 }
 
 // Like `run_until`, but checks at every block, settled or not, that the stream is on course.
-// proved.stet shows that there can then be no fault, so keep this limit within its `max_lag`.
-fn TimingRun.run_on_course(edit self, settings: Settings, end: Duration) {
-  limit = 2.0 * settings.stamp_jitter.float_seconds()
-    + @frame_period
-    + settings.settle_time().float_seconds() / 12_500.0
+// proved.stet shows that there can then be no fault.
+fn TimingRun.run_on_course(edit self, end: Duration) {
   faults = @faults()
   while @is_before(end) {
     @play_block(@next_read_time())
-    lag = @lag() + F64(@timeline.lead_in) * @frame_period
-    if @timeline.written > 0 { expect lag.abs() <= limit }
+    if @timeline.written > 0 { expect @target.is_on_course(@lag()) }
   }
 
   expect @faults() == faults
@@ -119,10 +114,10 @@ test "with any settings, it settles on time and stays aligned" (
 
   // The hydrophone starts within a block, which is at most an eight-hundredth of the settle time.
   settle_time = settings.settle_time()
-  run.run_on_course(settings, settle_time / 800 + settle_time + settle_time / 500)
+  run.run_on_course(settle_time / 800 + settle_time + settle_time / 500)
   expect run.timeline.is_settled() and run.timeline.discarded == 0
-  run.run_on_course(settings, settle_time * 2)
-  expect run.timeline.is_settled() and run.stayed_aligned(settings) and not run.has_relapsed
+  run.run_on_course(settle_time * 2)
+  expect run.timeline.is_settled() and run.stayed_aligned() and not run.has_relapsed
 }
 
 test "with any settings, drift and jitter that swing between their limits cause no fault" (
@@ -144,19 +139,19 @@ test "with any settings, drift and jitter that swing between their limits cause 
     is_ragged,
   })
 
-  run.run_on_course(settings, settings.settle_time() * 3)
+  run.run_on_course(settings.settle_time() * 3)
 }
 
 test "a hydrophone that starts long before the first read has no fault, and settles on time" {
   start = -0.1 - F64(each(0..20)) * 0.003
   var run = TimingRun.new(Settings {}, Conditions { start, drift_ppm: each(-200.0, 200.0) })
-  run.run_on_course(Settings {}, 40.1s)
+  run.run_on_course(40.1s)
   expect run.timeline.is_settled()
 
   // It loses what's due before frame 0, give or take one stamp's error.
-  run.run_on_course(Settings {}, 70s)
+  run.run_on_course(70s)
   expect F64(run.timeline.discarded).is_near(-start * 48_000.0 - 2213.0, 14.0)
-  expect run.timeline.is_settled() and run.stayed_aligned(Settings {})
+  expect run.timeline.is_settled() and run.stayed_aligned()
 }
 
 test "once settled, the step stays close to the hydrophone's true rate" (seed: u32) {
@@ -199,20 +194,20 @@ test "it recovers from a stalled writer, a stalled reader or lost packets" {
   run.run_until(54s)
   faults = run.faults()
   run.run_until(130s)
-  expect run.faults() == faults and run.timeline.is_settled() and run.stayed_aligned(Settings {})
+  expect run.faults() == faults and run.timeline.is_settled() and run.stayed_aligned()
 }
 
 type Mishap = stalled_reader | stalled_writer | outage
 
 // Afterward, whichever side stalled catches up. An outage's packets never come.
 fn TimingRun.suffer(edit self, mishap: Mishap, length: Duration) {
-  end = F64(@timeline.frames_read) * @frame_period + length.float_seconds()
+  end = @target.time_of(@timeline.frames_read) + length.float_seconds()
   if mishap is :stalled_reader {
     while @hydrophone.packet_by(end) is some(packet) {
       _ = @timeline.write(packet.size, packet.stamp)
     }
   } else {
-    while F64(@timeline.frames_read) * @frame_period < end { _ = @timeline.read() }
+    while @target.time_of(@timeline.frames_read) < end { _ = @timeline.read() }
   }
 
   // It lasts until there's an underrun. A shorter one is a jump in timing, which is tested below.
@@ -228,7 +223,7 @@ test "a reader that catches up after a long stall isn't told that it's settled t
   run.run_until(50s)
   run.suffer(:stalled_reader, stall)
   run.run_until(50s + stall + 41s)
-  expect run.timeline.is_settled() and run.stayed_aligned(Settings {})
+  expect run.timeline.is_settled() and run.stayed_aligned()
 }
 
 test "whatever stalls, and for however long, it's aligned whenever it says that it's settled" (
@@ -253,7 +248,7 @@ test "whatever stalls, and for however long, it's aligned whenever it says that 
   run.run_until(now + settle_time + settle_time / 100)
   expect run.timeline.is_settled()
   run.run_until(now + settle_time * 4)
-  expect run.timeline.is_settled() and run.stayed_aligned(settings)
+  expect run.timeline.is_settled() and run.stayed_aligned()
 }
 
 test "with any settings, an early start or a backlog leaves it on course, and it settles on time" (
@@ -277,13 +272,13 @@ test "with any settings, an early start or a backlog leaves it on course, and it
 
   // This allows for the first packet's wait, and for each time being rounded up to a block.
   settling = settle_time + settle_time / 200
-  run.run_on_course(settings, settling)
+  run.run_on_course(settling)
   expect run.timeline.is_settled()
 
   stall = settle_time / 10_000 * any_magnitude(edit rng, 10_000)
   run.suffer(:stalled_writer, stall)
-  run.run_on_course(settings, settling + stall + settling)
-  expect run.timeline.is_settled() and run.timeline.overruns == 0 and run.stayed_aligned(settings)
+  run.run_on_course(settling + stall + settling)
+  expect run.timeline.is_settled() and run.timeline.overruns == 0 and run.stayed_aligned()
 }
 
 test "one wild time stamp unsettles it, and it settles again" {
@@ -296,7 +291,7 @@ test "one wild time stamp unsettles it, and it settles again" {
   expect not run.timeline.is_settled()
 
   run.run_until(110s)
-  expect run.timeline.is_settled() and run.faults() == 0 and run.stayed_aligned(Settings {})
+  expect run.timeline.is_settled() and run.faults() == 0 and run.stayed_aligned()
 }
 
 test "with the default settings, a jump in timing of 396 us or more unsettles it within 2 s" {
@@ -326,7 +321,7 @@ fn expect_jump_is_heeded(settings: Settings, conditions: Conditions, at: Duratio
   work = min(jump.abs(), settings.capacity() * 1s / settings.sample_rate) * 1250
   run.forget_lags()
   run.run_until(at + max(jump, 0s) + work + settle_time * 2)
-  expect run.timeline.is_settled() and run.stayed_aligned(settings)
+  expect run.timeline.is_settled() and run.stayed_aligned()
 }
 
 test "with any settings, a jump of three times the tolerance or more is heeded, whenever it comes" (
@@ -374,7 +369,7 @@ test "an hour of the dozen is within the limits, and aligned" {
   var run = TimingRun.new(Settings {}, dozen[each(0..12)])
   expect run.hydrophone.drift.abs() <= 200.0001e-6
   run.run_until(1h)
-  expect run.faults() == 0 and run.stayed_aligned(Settings {}) and not run.has_relapsed
+  expect run.faults() == 0 and run.stayed_aligned() and not run.has_relapsed
 }
 
 const leg_limit = 200
