@@ -18,7 +18,7 @@ pub table Setup | settings: Settings {
   one_by_one    | Settings { sample_rate: 10, block_size: 1, packet_size: 1 }
 }
 
-pub type DriftPpm = Int where -200 <= it <= 200
+type DriftPpm = Int where -200 <= it <= 200
 
 // Returns a number from 1 to `most`. Each order of magnitude is as likely, and so are the two ends.
 pub fn any_magnitude(edit rng: random.Rng, most: Int) -> Int {
@@ -39,6 +39,26 @@ pub fn any_settings(edit rng: random.Rng) -> Settings {
     frames = settings.settle_time().float_seconds() * F64(settings.sample_rate)
     if frames <= 60_000.0 * F64(min(settings.block_size, settings.packet_size)) { return settings }
   }
+}
+
+// A settle time of years can have a tolerance that's longer still, and too long a jump to simulate.
+pub fn any_settings_for_a_jump(edit rng: random.Rng) -> Settings {
+  loop {
+    settings = any_settings(edit rng)
+    if settings.tolerance() <= settings.settle_time() / 3 { return settings }
+  }
+}
+
+// Draws the size of a jump that has to be noticed. The smallest is the hardest, so that's half of
+// them.
+pub fn any_jump(settings: Settings, edit rng: random.Rng) -> Duration {
+  multiple = if rng.chance(0.5) { 1 } else { any_magnitude(edit rng, 1000) }
+  min(settings.tolerance() * 3 * multiple, settings.settle_time())
+}
+
+// A jump that causes no fault is worked off at the loop's top speed, which is 800 ppm or more.
+pub fn time_to_work_off(settings: Settings, jump: Duration) -> Duration {
+  min(jump.abs(), settings.capacity() * 1s / settings.sample_rate) * 1250
 }
 
 // Draws a holdover from the whole of its range. Half are over a second.

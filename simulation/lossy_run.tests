@@ -4,7 +4,10 @@ import ../core/numbered_timeline { NumberedReadReport }
 import ../core/settings { HoldoverTime }
 import ../core/timeline { Timeline }
 import ./array { dozen }
-import ./drawing { Circumstances, Setup, any_holdover, any_magnitude, any_settings, link_rng }
+import ./drawing {
+  Circumstances, Setup, any_holdover, any_jump, any_magnitude, any_settings,
+  any_settings_for_a_jump, link_rng, time_to_work_off,
+}
 import ./hydrophone { StampJitter }
 
 test "an hour of the dozen on lossy links has no fault, and stays settled and aligned" {
@@ -365,19 +368,13 @@ test "with any settings, a jump is heeded within a twentieth of a settle time of
   is_later: Bool,
 ) {
   var rng = link_rng(circumstances.seed)
-
-  // A settle time of years can have a tolerance that's longer still, and too long to simulate.
-  var settings = any_settings(edit rng)
-  while settings.tolerance() > settings.settle_time() / 3 { settings = any_settings(edit rng) }
-  settings = with_each_holdover(settings, edit rng)
+  settings = with_each_holdover(any_settings_for_a_jump(edit rng), edit rng)
   settle_time = settings.settle_time()
   var run = LossyRun.new(settings, circumstances.conditions())
   var link = WorstLink.new(settings, edit rng)
   run.run_until(settle_time / 1000 * rng.below(1500), packet => link.fate(packet))
 
-  // The smallest is the hardest to notice, so that's half of them.
-  multiple = if rng.chance(0.5) { 1 } else { any_magnitude(edit rng, 1000) }
-  jump = min(settings.tolerance() * 3 * multiple, settle_time)
+  jump = any_jump(settings, edit rng)
   was_settled = run.timeline.is_settled()
   run.hydrophone.jump(if is_later { jump } else { -jump })
   goal = run.timeline.frames_read - run.timeline.missing + 2 * default_holdover(settings)
@@ -387,8 +384,7 @@ test "with any settings, a jump is heeded within a twentieth of a settle time of
 
   if was_settled { expect not run.timeline.is_settled() }
 
-  // A jump that causes no fault is worked off at the loop's top speed, which is 800 ppm or more.
-  work = min(jump, settings.capacity() * 1s / settings.sample_rate) * 1250
+  work = time_to_work_off(settings, jump)
   run.worst_lag = 0.0
   run.run_until(run.now() + jump + work + settle_time * 5 / 2, packet => link.fate(packet))
   expect run.timeline.is_settled() and run.stayed_aligned()

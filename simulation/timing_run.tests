@@ -1,7 +1,10 @@
 import random
 
 import ./array { dozen }
-import ./drawing { DriftPpm, Setup, any_magnitude, any_settings }
+import ./drawing {
+  Circumstances, Setup, any_jump, any_magnitude, any_settings, any_settings_for_a_jump,
+  time_to_work_off,
+}
 import ./hydrophone { CallJitter, StampJitter }
 
 fn TimingRun.forget_lags(edit self) {
@@ -17,21 +20,15 @@ fn TimingRun.stayed_aligned(self) -> Bool {
 
 test "within the limits it settles on time, and stays aligned" (
   setup: Setup,
-  seed: u32,
-  drift_ppm: DriftPpm,
+  circumstances: Circumstances,
   start_ms: u16,
   is_extreme: Bool,
-  calls: CallJitter,
-  is_ragged: Bool,
 ) {
   settings = setup.settings
   var run = TimingRun.new(settings, Conditions {
-    seed,
+    ..circumstances.conditions(),
     start: F64(start_ms) / 1000.0,
-    drift_ppm: F64(drift_ppm),
     stamps: if is_extreme { :extreme } else { :uniform },
-    calls,
-    is_ragged,
   })
 
   // The settle time counts from the first packet, which comes within a five-hundredth of it.
@@ -94,23 +91,11 @@ fn TimingRun.run_on_course(edit self, end: Duration) {
   expect @faults() == faults
 }
 
-test "with any settings, it settles on time and stays aligned" (
-  seed: u32,
-  drift_ppm: DriftPpm,
-  calls: CallJitter,
-  is_ragged: Bool,
-) {
-  var rng = random.new(seed)
+test "with any settings, it settles on time and stays aligned" (circumstances: Circumstances) {
+  var rng = random.new(circumstances.seed)
   settings = any_settings(edit rng)
   start = rng.float() * F64(settings.block_size) / F64(settings.sample_rate)
-  var run = TimingRun.new(settings, Conditions {
-    seed,
-    start,
-    drift_ppm: F64(drift_ppm),
-    stamps: :extreme,
-    calls,
-    is_ragged,
-  })
+  var run = TimingRun.new(settings, Conditions { ..circumstances.conditions(), start })
 
   // The hydrophone starts within a block, which is at most an eight-hundredth of the settle time.
   settle_time = settings.settle_time()
@@ -227,15 +212,14 @@ test "a reader that catches up after a long stall isn't told that it's settled t
 }
 
 test "whatever stalls, and for however long, it's aligned whenever it says that it's settled" (
-  seed: u32,
-  drift_ppm: DriftPpm,
-  calls: CallJitter,
+  circumstances: Circumstances,
   mishaps: [Mishap; 2],
 ) {
-  var rng = random.new(seed)
+  var rng = random.new(circumstances.seed)
   settings = any_settings(edit rng)
   settle_time = settings.settle_time()
-  var run = TimingRun.new(settings, Conditions { seed, drift_ppm: F64(drift_ppm), calls })
+  conditions = Conditions { ..circumstances.conditions(), stamps: :uniform, is_ragged: false }
+  var run = TimingRun.new(settings, conditions)
   var now = 0s
   for mishap in mishaps {
     now += settle_time / 1000 * any_magnitude(edit rng, 1500)
@@ -252,22 +236,15 @@ test "whatever stalls, and for however long, it's aligned whenever it says that 
 }
 
 test "with any settings, an early start or a backlog leaves it on course, and it settles on time" (
-  seed: u32,
-  drift_ppm: DriftPpm,
-  calls: CallJitter,
-  is_ragged: Bool,
+  circumstances: Circumstances,
 ) {
-  var rng = random.new(seed)
+  var rng = random.new(circumstances.seed)
   settings = any_settings(edit rng)
   settle_time = settings.settle_time()
   head_start = settle_time / 10_000 * any_magnitude(edit rng, 10_000)
   var run = TimingRun.new(settings, Conditions {
-    seed,
+    ..circumstances.conditions(),
     start: -head_start.float_seconds(),
-    drift_ppm: F64(drift_ppm),
-    stamps: :extreme,
-    calls,
-    is_ragged,
   })
 
   // This allows for the first packet's wait, and for each time being rounded up to a block.
@@ -317,33 +294,22 @@ fn expect_jump_is_heeded(settings: Settings, conditions: Conditions, at: Duratio
   run.run_until(at + settle_time / 20)
   if was_settled { expect not run.timeline.is_settled() }
 
-  // A jump that causes no fault is worked off at the loop's top speed, which is 800 ppm or more.
-  work = min(jump.abs(), settings.capacity() * 1s / settings.sample_rate) * 1250
+  work = time_to_work_off(settings, jump)
   run.forget_lags()
   run.run_until(at + max(jump, 0s) + work + settle_time * 2)
   expect run.timeline.is_settled() and run.stayed_aligned()
 }
 
 test "with any settings, a jump of three times the tolerance or more is heeded, whenever it comes" (
-  seed: u32,
-  drift_ppm: DriftPpm,
-  calls: CallJitter,
-  is_ragged: Bool,
+  circumstances: Circumstances,
   is_later: Bool,
 ) {
-  var rng = random.new(seed)
-
-  // A settle time of years can have a tolerance that's longer still, and too long to simulate.
-  var settings = any_settings(edit rng)
-  while settings.tolerance() > settings.settle_time() / 3 { settings = any_settings(edit rng) }
-
-  // The smallest is the hardest to notice, so that's half of them.
-  least = settings.tolerance() * 3
-  multiple = if rng.chance(0.5) { 1 } else { any_magnitude(edit rng, 1000) }
-  jump = min(least * multiple, settings.settle_time())
+  var rng = random.new(circumstances.seed)
+  settings = any_settings_for_a_jump(edit rng)
+  jump = any_jump(settings, edit rng)
   expect_jump_is_heeded(
     settings,
-    Conditions { seed, drift_ppm: F64(drift_ppm), stamps: :extreme, calls, is_ragged },
+    circumstances.conditions(),
     settings.settle_time() / 1000 * rng.below(1500),
     if is_later { jump } else { -jump },
   )
@@ -351,15 +317,14 @@ test "with any settings, a jump of three times the tolerance or more is heeded, 
 
 // The loop takes an early jump for drift, and is left with a fraction of it when it settles.
 test "a jump early in the settle time is heeded, even through the worst of stamps" (
-  seed: u32,
-  drift_ppm: DriftPpm,
+  circumstances: Circumstances,
   is_later: Bool,
 ) {
-  var rng = random.new(seed)
+  var rng = random.new(circumstances.seed)
   settings = each(Setup.all).settings
   expect_jump_is_heeded(
     settings,
-    Conditions { seed, drift_ppm: F64(drift_ppm), stamps: :extreme },
+    Conditions { ..circumstances.conditions(), calls: :uniform, is_ragged: false },
     settings.settle_time() / 1000 * rng.below(400),
     settings.tolerance() * (if is_later { 3 } else { -3 }),
   )
