@@ -7,7 +7,7 @@
 //
 // After too much loss it's on *probation*, and goes by dead reckoning until enough has been heard.
 //
-// A gap is *long* from when it's past the default holdover until a later sample comes.
+// A gap is *long* from when it's past `Thresholds.long_gap` until a later sample comes.
 
 part of dll
 

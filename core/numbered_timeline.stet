@@ -16,7 +16,8 @@ import ./interpolator { history, lookahead }
 import ./past { Past, Stamps, long_ago }
 import ./position { Fraction, Step, advance, max_frames, one }
 import ./reckoning { Mark, Reckoning }
-import ./settings { ChunkSize, Design, HoldoverTime, Settings, default_holdover }
+import ./settings { ChunkSize, Design, HoldoverTime, Settings }
+import ./thresholds { Thresholds }
 import ./timeline { Gauge, Timeline, add_to_count, is_far_from_playing, run_start }
 
 pub type NumberedWriteReport =
@@ -61,9 +62,7 @@ fn Misnumbered.with_packet(self, stamp: Duration) -> Misnumbered {
 pub type NumberedTimeline {
   design: Design,
   holdover: Size,
-
-  // The default holdover. The loop goes by this, so the chosen one only decides when to underrun.
-  long_gap: Size,
+  thresholds: Thresholds,
 
   // These are as in a Timeline, and count only samples that were given.
   pub readonly written: Size = 0,
@@ -215,13 +214,15 @@ spec fn NumberedTimeline.has_counted(
 }
 
 spec fn NumberedTimeline.has_settings_of(self, other: NumberedTimeline) -> Bool {
-  identical(@design, other.design) and @holdover == other.holdover and @long_gap == other.long_gap
+  identical(@design, other.design)
+    and @holdover == other.holdover
+    and @thresholds == other.thresholds
 }
 
 // This is the only call that allocates.
 pub fn NumberedTimeline.new(settings: Settings = Settings {}) -> NumberedTimeline {
   claim result.written == 0 and not result.is_running and result.holdover == settings.holdover()
-  claim result.long_gap == Settings { ..settings, holdover_time: none }.holdover()
+  claim result.thresholds == Thresholds.new(settings)
   claim every stamp: Duration { stamp == long_ago or result.is_new(stamp) }
   claim result.block_size() == settings.block_size and result.capacity() == settings.capacity()
 
@@ -234,7 +235,7 @@ pub fn NumberedTimeline.new(settings: Settings = Settings {}) -> NumberedTimelin
   NumberedTimeline {
     design,
     holdover: settings.holdover(),
-    long_gap: default_holdover(settings),
+    thresholds: Thresholds.new(settings),
     gaps,
     dll: Dll.new(design),
   }
@@ -375,9 +376,8 @@ pub fn NumberedTimeline.write(
   if kept == size { :stored } else { :stale(size - kept) }
 }
 
-// Whether a stamp is more than the default holdover ahead of the next frame of sound.
 inline fn NumberedTimeline.is_wild(self, stamp: Duration) -> Bool {
-  @design.frames_after(@frames_read, stamp) > F64(@lead_in + @long_gap)
+  @design.frames_after(@frames_read, stamp) > F64(@lead_in + @thresholds.wild_lead)
 }
 
 inline fn NumberedTimeline.gauge(self) -> Gauge {
@@ -464,8 +464,8 @@ pub fn NumberedTimeline.read(edit self) -> NumberedReadReport {
     == (wanted > 0
       and (not before.is_running
         or gap > @holdover
-        or (gap > 10 * @long_gap and not before.has_settled)
-        or (gap > @long_gap and before.misnumbered == :several)))
+        or (gap > @thresholds.unsettled_holdover and not before.has_settled)
+        or (gap > @thresholds.misnumbered_holdover and before.misnumbered == :several)))
 
   // An underrun uses no place. Any other read counts each empty place that it's the first to use.
   claim if result is :underrun(lost) {
@@ -524,7 +524,7 @@ pub fn NumberedTimeline.read(edit self) -> NumberedReadReport {
   if not is_far_from_playing(@design, @lead_in) {
     @reckoning.update(@design, @dll)
     reckoned = @reckoning.at(@design, @gauge(), @place)
-    @flywheel.steer(edit @dll, @design, missing, past_newest > @long_gap, reckoned)
+    @flywheel.steer(edit @dll, @design, missing, past_newest > @thresholds.long_gap, reckoned)
   }
 
   if @is_settled() { @has_settled = true }
@@ -534,11 +534,8 @@ pub fn NumberedTimeline.read(edit self) -> NumberedReadReport {
 
 // How far past its highest sample the run may play.
 fn NumberedTimeline.longest_gap(self) -> Size {
-  // The link is up, so waiting any longer would only throw more of its sound away.
-  if @misnumbered is :several { return min(@holdover, @long_gap) }
-
-  // In a quarter of the settle time, a drift that's not known at all can't take a run off course.
-  if @has_settled { @holdover } else { min(@holdover, 10 * @long_gap) }
+  if @misnumbered is :several { return min(@holdover, @thresholds.misnumbered_holdover) }
+  if @has_settled { @holdover } else { min(@holdover, @thresholds.unsettled_holdover) }
 }
 
 // The place after the last that the next frames of sound would use.

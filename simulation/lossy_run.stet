@@ -3,7 +3,7 @@
 
 import ../core/numbered_timeline { NumberedTimeline }
 import ../core/position { in_samples }
-import ../core/settings { Settings, default_holdover }
+import ../core/settings { Settings }
 import ./hydrophone { Conditions, Hydrophone, Packet }
 import ./target { Target }
 
@@ -100,34 +100,41 @@ pub fn LossyRun.stayed_aligned(self) -> Bool { @target.is_aligned(@worst_lag) }
 
 pub fn LossyRun.stayed_on_course(self) -> Bool { @target.is_on_course(@worst_lag_in_run) }
 
+// The settle time, in samples.
+pub fn settle_samples(settings: Settings) -> Size {
+  Size(i128(settings.settle_time().micros()) * settings.sample_rate / 1_000_000)
+}
+
 // Loses packets when it's asked to, but only as far as the limits on losses allow.
 pub type LossBudget {
   holdover: Size,
 
-  // A fortieth of the settle time, in samples.
-  fortieth: Size,
+  // At most `max_total` samples may be lost in any `window` of them.
+  window: Size,
+  max_total: Size,
 
   // The samples that have been sent, and those of them that have been lost since one wasn't.
   sent: Size = 0,
   gap: Size = 0,
 
-  // The end and the size of each packet that was lost in the last settle time, and their total.
+  // The end and the size of each packet that was lost in the last window, and their total.
   recent: Deque<(Size, Size)> = Deque(),
   total: Size = 0,
 }
 
 pub fn LossBudget.new(settings: Settings) -> LossBudget {
-  LossBudget { holdover: settings.holdover(), fortieth: default_holdover(settings) }
+  window = settle_samples(settings)
+  LossBudget { holdover: settings.holdover(), window, max_total: window / 10 }
 }
 
 pub fn LossBudget.fate(edit self, packet: Packet, is_unlucky: Bool) -> Fate {
-  while @recent.first() is some((end, size)) and end <= @sent - 40 * @fortieth {
+  while @recent.first() is some((end, size)) and end <= @sent - @window {
     @total -= size
     _ = @recent.pop_front()
   }
 
   @sent += packet.size
-  if not is_unlucky or @gap + packet.size > @holdover or @total + packet.size > 4 * @fortieth {
+  if not is_unlucky or @gap + packet.size > @holdover or @total + packet.size > @max_total {
     @gap = 0
     return :delivered
   }

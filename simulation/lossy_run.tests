@@ -246,14 +246,14 @@ fn expect_no_sound_lost(settings: Settings, circumstances: Circumstances, edit r
   holdover = settings.holdover()
   var link = FitfulLink { up: 1, down: 0 }
   for _ in 0..3 {
-    link.up = any_magnitude(edit rng, 40 * default_holdover(settings))
+    link.up = any_magnitude(edit rng, settle_samples(settings))
     link.down = if rng.chance(0.5) { holdover } else { rng.below(holdover + 1) }
     period = (link.up + link.down) * 1s / settings.sample_rate
     for _ in 0..4 {
       (has_settled, underruns) = (run.settled_at is not none, run.timeline.underruns)
       run.run_until(run.now() + max(period, settle_time / 4), packet => link.fate(packet))
       expect run.timeline.discarded == 0 and run.timeline.overruns == 0
-      if has_settled or holdover <= 4 * default_holdover(settings) {
+      if has_settled or holdover <= settle_samples(settings) / 10 {
         expect run.timeline.underruns == underruns
       }
     }
@@ -377,7 +377,7 @@ test "with any settings, a jump is heeded within a twentieth of a settle time of
   jump = any_jump(settings, edit rng)
   was_settled = run.timeline.is_settled()
   run.hydrophone.jump(if is_later { jump } else { -jump })
-  goal = run.timeline.frames_read - run.timeline.missing + 2 * default_holdover(settings)
+  goal = run.timeline.frames_read - run.timeline.missing + settle_samples(settings) / 20
   while run.timeline.frames_read - run.timeline.missing < goal {
     run.run_until(run.now() + settle_time / 1000, packet => link.fate(packet))
   }
@@ -415,7 +415,7 @@ test "with any settings, a perfect link gives just what a plain timeline does" (
   var numbered = NumberedTimeline.new(Settings { ..settings, holdover_time })
   var plain = Timeline.new(settings)
   first_number = rng.below(1 << 55)
-  while plain.frames_read < 48 * settings.holdover() {
+  while plain.frames_read < settle_samples(settings) * 6 / 5 {
     now = hydrophone.read_time(plain.frames_read)
     while hydrophone.packet_by(now) is some(packet) {
       report = numbered.write(packet.size, packet.stamp, first_number + plain.written)
