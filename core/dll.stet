@@ -2,12 +2,10 @@
 // resampler's step from that and from its own estimate of the drift.
 //
 // It's a second-order loop with a damping ratio of 0.87, behind a one-pole filter. All its gains
-// come from one time, its memory. That's the time since it started, between the design's bounds,
+// come from one time, its memory. That's its age, kept between the design's bounds,
 // so it begins much like a straight-line fit to all that it has seen, and ends as a fixed filter.
 //
 // It *loses lock* when it sees more error than the limits can explain, and its age starts again.
-
-part flywheel
 
 import ./position { Step, in_samples, max_correction, one, ratio_for, step_for }
 import ./settings { Design, max_drift }
@@ -69,8 +67,9 @@ pub type Dll {
   // jump for drift without its error standing out. That leaves a long, low tail, which shows here.
   trend: F64 = 0.0,
 
-  // The frames since the loop started or lost lock. It stops counting once the loop is settled.
-  age: F64 = 0.0,
+  // The frames that count toward the settle time: those heard since the loop started or lost lock,
+  // less any that were taken back. It stops counting once the loop is settled.
+  pub readonly age: F64 = 0.0,
 
   pub readonly gains: Gains,
 }
@@ -89,7 +88,9 @@ pub inline fn Dll.observe(edit self, error: F64, packet_size: Size) {
 
 // Moves on by one block, and chooses the next one's step.
 pub inline fn Dll.steer(edit self, design: Design) {
-  if @error.abs() > @gains.lock_threshold or not @is_settled(design) {
+  if @is_settled(design) {
+    @check_lock(design)
+  } else {
     _ = @settle(design, 1.0, @gains.lock_threshold)
   }
 
@@ -97,7 +98,7 @@ pub inline fn Dll.steer(edit self, design: Design) {
 }
 
 // Chooses the next block's step to work off this error.
-inline fn Dll.correct(edit self, error: F64) {
+pub inline fn Dll.correct(edit self, error: F64) {
   // The estimate stands still at top speed, or it would wind up and then overshoot.
   correction = @gains.correction(@drift, error)
   @step = step_for(correction)
@@ -109,19 +110,43 @@ inline fn Dll.correct(edit self, error: F64) {
   }
 }
 
-// Counts this share of a block toward the settle time, or starts that again if the loop has lost
+// For a settled loop, loses lock if the error is too large.
+pub inline fn Dll.check_lock(edit self, design: Design) {
+  if @error.abs() > @gains.lock_threshold { @lose_lock(design) }
+}
+
+// For a loop that isn't settled, counts this share of a block toward the settle time, or loses
 // lock. Returns whether it has.
-inline fn Dll.settle(edit self, design: Design, heard: F64, threshold: F64) -> Bool {
+pub inline fn Dll.settle(edit self, design: Design, heard: F64, threshold: F64) -> Bool {
   @trend = smoothed(@trend, @error, heard * @gains.trend)
-  @age += heard * F64(design.block_size)
-  has_lost_lock = max(@error.abs(), trend_sensitivity * @trend.abs()) > threshold
-  if has_lost_lock {
-    @trend = 0.0
-    @age = 0.0
+  if max(@error.abs(), trend_sensitivity * @trend.abs()) > threshold {
+    @lose_lock(design)
+    return true
   }
 
+  @age += heard * F64(design.block_size)
   @gains = Gains.new(design, @age)
-  has_lost_lock
+  false
+}
+
+inline fn Dll.lose_lock(edit self, design: Design) {
+  @trend = 0.0
+  @age = 0.0
+  @gains = Gains.new(design, 0.0)
+}
+
+// Makes a loop that isn't settled this many frames younger. Its gains follow at the next `settle`.
+pub inline fn Dll.take_back(edit self, frames: F64) { @age = max(@age - frames, 0.0) }
+
+// Loses lock, and steers by its error and this drift, without learning any drift of its own. That's
+// stable however seldom packets come, and the whole loop isn't. It first takes in `error` as if a
+// packet of this size had measured it.
+pub fn Dll.scrape_by(edit self, design: Design, drift: F64, error: F64, size: Size) {
+  @lose_lock(design)
+  @observe(error, size)
+  @drift = drift
+  @step = step_for(@gains.correction(drift, @error))
+  @ratio = in_samples(@step)
 }
 
 // These two are for claims, which can't make a call that edits.

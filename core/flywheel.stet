@@ -9,14 +9,19 @@
 //
 // A gap is *long* from when it's past `Thresholds.long_gap` until a later sample comes.
 
-part of dll
+import ./dll { Dll, smoothed }
+import ./reckoning { Reckoned }
+import ./settings { Design, max_drift }
 
 // The share of a settle time's sound that a settled loop may miss. The limit is a tenth, and the
 // rest allows for counting in blocks, and for the drift.
 const max_loss = 0.105
 
-// What the dead reckoning makes of the drift and the error.
-pub data Reckoned { drift: F64, error: F64 }
+// How many missing places a block was the first to use, and the frames of sound that they cost it.
+data Loss { places: Size, frames: F64 }
+
+// The share of the block that was heard.
+inline fn Loss.heard(self, design: Design) -> F64 { 1.0 - @frames / F64(design.block_size) }
 
 pub data Flywheel {
   // The error smoothed once more, twice as quickly as the trend. A slower one would fall behind a
@@ -50,40 +55,20 @@ pub fn Flywheel.steer(
   is_long_gap: Bool,
   reckoned: Reckoned,
 ) {
-  block = F64(design.block_size)
-  missed = min(F64(missing), block)
-  @shortfall = max(@shortfall + missed - max_loss * block, 0.0)
-  @has_long_gap = is_long_gap or (@has_long_gap and @shortfall > 0.0)
+  loss = Loss { places: missing, frames: min(F64(missing), F64(design.block_size)) }
+  @count(design, loss, is_long_gap)
   if @has_missed_too_much(dll, design) {
     self = Flywheel { probation: design.shortest_memory, is_recovering: true }
   }
 
-  if @probation > 0.0 {
-    @probation -= block - missed
-    dll.scrape_by(design, missing, reckoned)
-    return
-  }
+  if @probation > 0.0 { return @serve_probation(edit dll, design, loss, reckoned) }
+  if dll.is_settled(design) { dll.check_lock(design) } else { @settle(edit dll, design, loss) }
+  @coast(edit dll, design, loss)
+}
 
-  heard = 1.0 - missed / block
-  if not dll.is_settled(design) {
-    // While the loop is finding the drift, a gap takes back as much of its age, so that it works
-    // off the gap's error while it's still quick. Otherwise that leaves a long tail, which can pass
-    // for a jump when it's too late to start again.
-    if dll.age < 2.0 * design.shortest_memory { dll.age = max(dll.age - missed, 0.0) }
-
-    @start_swing += max_drift * missed * design.shortest_memory / design.memory_at(dll.age)
-    threshold = dll.gains.lock_threshold + @gap_allowance(design, dll.age)
-    if dll.settle(design, heard, threshold) or dll.is_settled(design) { @start_swing = 0.0 }
-    if dll.is_settled(design) { @is_recovering = false }
-  } else if dll.error.abs() > dll.gains.lock_threshold {
-    _ = dll.settle(design, heard, dll.gains.lock_threshold)
-  }
-
-  @lasting_error = smoothed(@lasting_error, dll.error, heard * 2.0 * dll.gains.trend)
-  if missing == 0 { return dll.correct(dll.error) }
-
-  wander = wander_allowance(design, dll.age + @shortfall)
-  dll.correct(heard * dll.error + (1.0 - heard) * min(max(@lasting_error, -wander), wander))
+inline fn Flywheel.count(edit self, design: Design, loss: Loss, is_long_gap: Bool) {
+  @shortfall = max(@shortfall + loss.frames - max_loss * F64(design.block_size), 0.0)
+  @has_long_gap = is_long_gap or (@has_long_gap and @shortfall > 0.0)
 }
 
 // Any loop gets through the worst burst that's within the limits. Whoever allows long gaps wants a
@@ -93,6 +78,44 @@ fn Flywheel.has_missed_too_much(self, dll: Dll, design: Design) -> Bool {
     and not (@has_long_gap
       and dll.is_settled(design)
       and design.coasting_error(@shortfall / (1.0 - max_loss)) <= design.tolerance / 2.0)
+}
+
+// The reckoning stands in for the missing places, or the loop would go on working off an error that
+// had gone.
+inline fn Flywheel.serve_probation(
+  edit self,
+  edit dll: Dll,
+  design: Design,
+  loss: Loss,
+  reckoned: Reckoned,
+) {
+  @probation -= F64(design.block_size) - loss.frames
+  dll.scrape_by(design, reckoned.drift, reckoned.error, loss.places)
+}
+
+// Ages a loop that isn't settled by what it heard, with an allowance for what it didn't.
+inline fn Flywheel.settle(edit self, edit dll: Dll, design: Design, loss: Loss) {
+  // While the loop is finding the drift, a gap takes back as much of its age, so that it works off
+  // the gap's error while it's still quick. Otherwise that leaves a long tail, which can pass for a
+  // jump when it's too late to start again.
+  if dll.age < design.drift_finding_time() { dll.take_back(loss.frames) }
+
+  @start_swing += max_drift * loss.frames * design.shortest_memory / design.memory_at(dll.age)
+  threshold = dll.gains.lock_threshold + @gap_allowance(design, dll.age)
+  has_lost_lock = dll.settle(design, loss.heard(design), threshold)
+  if has_lost_lock or dll.is_settled(design) { @start_swing = 0.0 }
+  if dll.is_settled(design) { @is_recovering = false }
+}
+
+// Chooses the next step. For the share of the block that wasn't heard, it goes by only as much of
+// the lasting error as the wander explains.
+inline fn Flywheel.coast(edit self, edit dll: Dll, design: Design, loss: Loss) {
+  heard = loss.heard(design)
+  @lasting_error = smoothed(@lasting_error, dll.error, heard * 2.0 * dll.gains.trend)
+  if loss.places == 0 { return dll.correct(dll.error) }
+
+  wander = wander_allowance(design, dll.age + @shortfall)
+  dll.correct(heard * dll.error + (1.0 - heard) * min(max(@lasting_error, -wander), wander))
 }
 
 // What gaps can add to the error of a loop that's settling. It coasts through them on a drift that
@@ -106,14 +129,4 @@ fn Flywheel.gap_allowance(self, design: Design, age: F64) -> F64 {
 fn wander_allowance(design: Design, age: F64) -> F64 {
   growth = design.memory_at(age) / design.longest_memory
   design.wander_allowance * growth * growth
-}
-
-// Loses lock, and steers by the error without learning any drift from it. That's stable however
-// seldom packets come, and the whole loop isn't. The reckoning stands in for the missing places, or
-// the loop would go on working off an error that had gone.
-fn Dll.scrape_by(edit self, design: Design, missing: Size, reckoned: Reckoned) {
-  gains = Gains.new(design, 0.0)
-  error = smoothed(@error, reckoned.error, gains.weight(missing))
-  step = step_for(gains.correction(reckoned.drift, error))
-  self = Dll { step, ratio: in_samples(step), drift: reckoned.drift, error, gains }
 }

@@ -10,7 +10,8 @@
 
 part holdover_laws
 
-import ./dll { Dll, Flywheel }
+import ./dll { Dll }
+import ./flywheel { Flywheel }
 import ./gaps { Gap, Gaps, Place, endless }
 import ./interpolator { history, lookahead }
 import ./past { Past, Stamps, long_ago }

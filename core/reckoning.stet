@@ -4,7 +4,7 @@
 // A settled loop knows the drift best. Otherwise it's measured between two stamps that are far
 // apart, which bounds its error however few packets come, and however their stamps are biased.
 
-import ./dll { Dll, Reckoned, smoothed }
+import ./dll { Dll, smoothed }
 import ./gaps { Place }
 import ./settings { Design, max_drift }
 import ./timeline { Gauge }
@@ -16,6 +16,9 @@ const max_doubt = 10e-6
 
 // A packet's stamp, and the place after its last sample.
 pub data Mark { end: Place, stamp: Duration }
+
+// What a Reckoning makes of the drift and the error.
+pub data Reckoned { drift: F64, error: F64 }
 
 pub type Reckoning {
   // How much faster than the master's the hydrophone's clock is, as a fraction.
@@ -43,13 +46,14 @@ pub inline fn Reckoning.update(edit self, design: Design, dll: Dll) {
     return
   }
 
-  // From a run's first packet the span is at least a tenth of the settle time, over which the
-  // stamps' errors come to no more than `max_drift`. From a later one it's the longest.
+  // From a run's first packet the span is the time for finding the drift, over which the stamps'
+  // errors come to no more than `max_drift`. From a later one it's the longest.
+  longest_span = 2.0 * design.longest_memory
   span = F64(@newest.end - @base.end)
-  if span >= 2.0 * design.memory_at(F64(@base.end)) {
+  if span >= min(max(2.0 * F64(@base.end), design.drift_finding_time()), longest_span) {
     frames = F64((@newest.stamp - @base.stamp).micros()) * design.frames_per_microsecond
     @drift = (span / frames - 1.0).clamp(-max_drift, max_drift)
-    if span >= 2.0 * design.longest_memory { @base = @newest }
+    if span >= longest_span { @base = @newest }
   }
 }
 

@@ -158,6 +158,9 @@ pub fn Design.overdue_at(self, frame: Size) -> Duration {
   (F64(frame - @delay) / @frames_per_microsecond).floor().to_int_clamped() * 1us
 }
 
+// A run has a first estimate of its drift after this long, which is a tenth of the settle time.
+pub inline fn Design.drift_finding_time(self) -> F64 { 0.1 * @settle_time }
+
 // The loop's memory, this long after it started.
 pub inline fn Design.memory_at(self, age: F64) -> F64 {
   min(max(age, @shortest_memory), @longest_memory)
@@ -174,9 +177,13 @@ pub fn Design.lock_threshold(self, memory: F64) -> F64 {
     + @wander_allowance * growth * growth
 }
 
-// How far from the master a settled stream can be, in or after a gap of this many frames. This is
-// fitted to a linear model of the loop with the worst stamps and wander, so that where it reaches
-// half the tolerance, a miss is no likelier than after the worst burst of short gaps.
+// How far from the master a settled stream can be, in or after a gap of this many frames.
+//
+// Its numbers were fitted to a linear model of the loop with the worst stamps and wander, so that
+// where it reaches half the tolerance, a miss is no likelier than after the worst burst of short
+// gaps. Neither the model nor the fit was kept, so they can't be worked out again, and a change to
+// the loop's gains would need a new fit. What checks them now is the tests of gaps of 5.7 s and
+// 5.8 s in simulation/lossy_run.tests.
 pub fn Design.coasting_error(self, frames: F64) -> F64 {
   length = frames / @longest_memory
 
