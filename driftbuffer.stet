@@ -14,7 +14,7 @@ part numbered_stream
 must only panic explicitly
 
 import ./core/interpolator { history, is_resampled, piece_sounds_the_same, resample, taps }
-import ./core/numbered_timeline { first_open, left_over, reach_of }
+import ./core/numbered_timeline { first_open, old_samples, reach_of, route_of }
 import ./core/position { advance, max_frames, one }
 import ./core/ring { Ring }
 import ./core/settings

@@ -39,7 +39,8 @@ pub fn NumberedStream.write(
 ) -> NumberedWriteReport {
   spec before = old self
   spec start = number - before.timeline.first_number
-  spec repeats = left_over(before.timeline, samples.size, stamp, number)
+  spec route = route_of(before.timeline, samples.size, stamp, number)
+  spec is_for_run = route is :into_run | :stray
 
   claim never allocates
   claim never frees
@@ -50,9 +51,12 @@ pub fn NumberedStream.write(
   )
 
   // A sample that's kept goes in its own place, and no other place changes.
-  claim if repeats is not none or (samples.size == 0 and @timeline.is_running) {
+  claim if is_for_run or (samples.size == 0 and @timeline.is_running) {
     every place in @timeline.place - history..@timeline.place + @timeline.capacity() {
-      is_kept = start + (repeats else 0) <= place < start + samples.size
+      is_kept = route is :into_run
+        and start + old_samples(before.timeline, samples.size, stamp, number)
+          <= place
+          < start + samples.size
         and before.timeline.is_open_at(place)
       identical(
         @sound_at(place),
@@ -62,29 +66,39 @@ pub fn NumberedStream.write(
   }
 
   // A new run has what's kept of its first packet.
-  claim if repeats is none and samples.size > 0 {
+  claim if not is_for_run and samples.size > 0 {
     every place in 0..@timeline.waiting {
       identical(@sound_at(place), samples[@timeline.first_number + place - number])
     }
   }
 
   if samples.is_empty() { return :stored }
-  if left_over(@timeline, samples.size, stamp, number) is some(count) {
-    if count < samples.size {
-      put_in_place(edit @ring, @timeline, samples[count..], number + count - @timeline.first_number)
+  match route_of(@timeline, samples.size, stamp, number) {
+    :into_run => {
+      skipped = old_samples(@timeline, samples.size, stamp, number)
+      if skipped < samples.size {
+        put_in_place(
+          edit @ring,
+          @timeline,
+          samples[skipped..],
+          number + skipped - @timeline.first_number,
+        )
+      }
+
+      @timeline.write(samples.size, stamp, number)
     }
+    :stray => @timeline.write(samples.size, stamp, number)
+    :overrun | :no_run => {
+      report = @timeline.write(samples.size, stamp, number)
+      if @timeline.is_running {
+        // Without this, a run's first frames would be blended with the end of the run before.
+        @ring.push_silence(history)
+        @ring.push(samples.last_items(@timeline.waiting))
+      }
 
-    return @timeline.write(samples.size, stamp, number)
+      report
+    }
   }
-
-  report = @timeline.write(samples.size, stamp, number)
-  if @timeline.is_running {
-    // Without this, a run's first frames would be blended with the end of the run before.
-    @ring.push_silence(history)
-    @ring.push(samples.last_items(@timeline.waiting))
-  }
-
-  report
 }
 
 // Puts those of a packet's samples that aren't stale in the ring, before the timeline is told.

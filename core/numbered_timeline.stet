@@ -14,7 +14,7 @@ import ./dll { Dll }
 import ./flywheel { Flywheel }
 import ./gaps { Gap, Gaps, Place, endless }
 import ./interpolator { history, lookahead }
-import ./past { Past, Stamps, long_ago }
+import ./past { KeptStamps, Past, long_ago }
 import ./position { Fraction, Step, advance, max_frames, one }
 import ./reckoning { Mark, Reckoning }
 import ./settings { ChunkSize, Design, HoldoverTime, Settings }
@@ -25,11 +25,11 @@ pub type NumberedWriteReport =
   | stored
 
   // This many of the packet's samples, never 0, were thrown away, since their places were before
-  // the run's first, already filled or already used by a frame, or since they were left over from
-  // an earlier run. The rest were kept.
+  // the run's first, already filled or already used by a frame, or since they were old. The
+  // rest were kept.
   | stale(Size)
 
-  // These are as in a WriteReport, but also count any samples that an earlier run has played.
+  // These are as in a WriteReport, but also count any old samples.
   | overrun(Size)
   | late(Size)
 
@@ -51,6 +51,20 @@ pub data Patch {
   // The frames of silence that the block begins with, if it's the one in which the run starts.
   silence: Size = 0,
 }
+
+// Where a packet goes.
+pub type Route =
+  // It fits in the run, though any of its samples may be stale.
+  | into_run
+
+  // It doesn't fit, but it's old, so it can't end the run. It's wholly stale.
+  | stray
+
+  // It doesn't fit, and ends any run that there is. What's kept of it begins a new one.
+  | overrun
+
+  // There's no run, so what's kept of it begins one.
+  | no_run
 
 // The misnumbered packets that have come since a sample was last kept. The first one's stamp tells
 // a repeat of it from a second.
@@ -86,7 +100,7 @@ pub type NumberedTimeline {
   misnumbered: Misnumbered = :no_packet,
 
   // The stamps that this run has kept, and what's remembered of the runs before it.
-  stamps: Stamps = Stamps {},
+  stamps: KeptStamps = KeptStamps {},
   past: Past = Past {},
 
   // The number of the run's first sample. The read position is `fraction` past `place`.
@@ -142,7 +156,7 @@ pub spec fn NumberedTimeline.is_open_at(self, place: Int) -> Bool {
 
 // Whether a frame of any run may have used this sample of a packet with this stamp.
 spec fn NumberedTimeline.has_played(self, number: Int, stamp: Duration) -> Bool {
-  (number < @past.played_end and stamp <= @past.stamps.latest)
+  (number < @past.played_end and stamp <= @past.old_until)
     or (@used_end > 0 and number < @first_number + @used_end and stamp <= @stamps.latest)
 }
 
@@ -157,9 +171,7 @@ spec fn NumberedTimeline.remembers_all_of(self, before: NumberedTimeline) -> Boo
 // Whether nothing that's remembered could make a packet with this stamp pass for a repeat, now or
 // after a fault.
 spec fn NumberedTimeline.is_new(self, stamp: Duration) -> Bool {
-  stamp > max(@stamps.latest, @past.stamps.latest)
-    and @stamps.wild != stamp
-    and @past.stamps.wild != stamp
+  stamp > max(@stamps.latest, @past.old_until) and @stamps.wild != stamp and @past.wild != stamp
 }
 
 // Whether each stamp after this one is still new, unless it was overdue.
@@ -254,9 +266,9 @@ pub fn NumberedTimeline.write(
   spec end = number + size - before.first_number
   spec fits = before.is_running and end - 1 - before.place < before.capacity()
 
-  // A packet from before the last fault can't end a run. If it doesn't fit, it's wholly stale.
-  spec is_for_run = fits or (before.is_running and before.past.includes(stamp))
-  spec start = if fits { end - size + before.past.played_of(size, stamp, number) } else { end }
+  // An old packet can't end a run. If it doesn't fit, it's wholly stale.
+  spec is_for_run = fits or (before.is_running and before.past.is_old(stamp))
+  spec start = if fits { end - size + before.past.old_samples(size, stamp, number) } else { end }
 
   claim never allocates
   claim never frees
@@ -315,7 +327,7 @@ pub fn NumberedTimeline.write(
   // repeat.
   claim @leaves_new(before, stamp)
   claim if before.is_new(stamp) and stamp > before.design.overdue_at(before.frames_read) {
-    not before.past.includes(stamp) and not @past.includes(stamp)
+    not before.past.is_old(stamp) and not @past.is_old(stamp)
   }
 
   // If none is open, nothing changes but the counts, and the note of misnumbered packets.
@@ -347,34 +359,59 @@ pub fn NumberedTimeline.write(
   claim if size > 0 and not is_for_run and @is_running and wait <= 1e12 {
     skipped = size - @waiting
     (F64(@lead_in - skipped) - wait).abs() <= 0.51
-      and (skipped == @past.played_of(size, stamp, number) or @lead_in == 0)
+      and (skipped == @past.old_samples(size, stamp, number) or @lead_in == 0)
   }
 
   if size == 0 { return :stored }
-  repeated =
-    left_over(self, size, stamp, number) else return @write_outside_run(size, stamp, number)
+  match route_of(self, size, stamp, number) {
+    :into_run => @add_to_run(size, stamp, number)
+    :stray => @throw_away(size, stamp)
+    :overrun => @write_outside_run(size, stamp, number, is_overrun: true)
+    :no_run => @write_outside_run(size, stamp, number, is_overrun: false)
+  }
+}
 
+// Takes in a packet that fits.
+inline fn NumberedTimeline.add_to_run(
+  edit self,
+  size: Size,
+  stamp: Duration,
+  number: Size,
+) -> NumberedWriteReport {
   // Whatever is before `from` is stale, and so is what's filled from there on.
-  (from, to) = (max(number - @first_number + repeated, @used_end), number - @first_number + size)
+  start = number - @first_number
+  (from, to) = (max(start + @past.old_samples(size, stamp, number), @used_end), start + size)
   kept = if from < to { @gaps.empty_in(from, to) } else { 0 }
+  if kept == 0 { return @throw_away(size, stamp) }
+
   @written = add_to_count(@written, size)
   @waiting += kept
   @consumed += size - kept
   @discarded += size - kept
+  fill(edit @gaps, @place, from, to)
 
   // A packet counts for as much of it as is new, so that a repeat doesn't count its stamp twice.
-  if kept > 0 {
-    fill(edit @gaps, @place, from, to)
-    @dll.observe(@gauge().surplus(@design, to - @place, stamp, @dll.ratio), kept)
-    @reckoning.observe(Mark { end: to, stamp })
-    @stamps.add(stamp, @is_wild(stamp))
-    @misnumbered = :no_packet
-  } else if @waiting == 0
-      and @design.frames_after(@frames_read, stamp).abs() <= @design.call_slack {
+  @dll.observe(@gauge().surplus(@design, to - @place, stamp, @dll.ratio), kept)
+  @reckoning.observe(Mark { end: to, stamp })
+  @stamps.add(stamp, @is_wild(stamp))
+  @misnumbered = :no_packet
+  if kept == size { :stored } else { :stale(size - kept) }
+}
+
+// Takes in a packet that's wholly stale.
+inline fn NumberedTimeline.throw_away(
+  edit self,
+  size: Size,
+  stamp: Duration,
+) -> NumberedWriteReport {
+  @written = add_to_count(@written, size)
+  @consumed += size
+  @discarded += size
+  if @waiting == 0 and @design.frames_after(@frames_read, stamp).abs() <= @design.call_slack {
     @misnumbered = @misnumbered.with_packet(stamp)
   }
 
-  if kept == size { :stored } else { :stale(size - kept) }
+  :stale(size)
 }
 
 inline fn NumberedTimeline.is_wild(self, stamp: Duration) -> Bool {
@@ -399,7 +436,7 @@ inline fn fill(edit gaps: Gaps, place: Size, from: Place, to: Place) {
 // played, and whether that's due when it would be there.
 spec fn NumberedTimeline.has_begun_run(self, size: Size, stamp: Duration, number: Size) -> Bool {
   (overdue, lead_in) = run_start(@design, @frames_read, size, stamp)
-  skipped = max(overdue, @past.played_of(size, stamp, number))
+  skipped = max(overdue, @past.old_samples(size, stamp, number))
   @waiting == size - skipped
     and @is_running == (@waiting > 0)
     and @position() == 0
@@ -418,10 +455,10 @@ fn NumberedTimeline.write_outside_run(
   size: Size,
   stamp: Duration,
   number: Size,
+  is_overrun: Bool,
 ) -> NumberedWriteReport {
-  proved require size > 0
+  proved require size > 0 and is_overrun == (@is_running or size > @design.capacity)
 
-  is_overrun = @is_running or size > @design.capacity
   var lost: Size = 0
   if is_overrun {
     lost = @interrupt()
@@ -429,7 +466,7 @@ fn NumberedTimeline.write_outside_run(
   }
 
   (overdue, lead_in) = run_start(@design, @frames_read, size, stamp)
-  skipped = max(overdue, @past.played_of(size, stamp, number))
+  skipped = max(overdue, @past.old_samples(size, stamp, number))
   @written = add_to_count(@written, size)
   @consumed += skipped
   @discarded += skipped
@@ -440,7 +477,7 @@ fn NumberedTimeline.write_outside_run(
     @lead_in = min(lead_in + skipped - overdue, 1 << 56)
     @is_running = true
     @first_number = number + skipped
-    @stamps = Stamps { latest: stamp }
+    @stamps = KeptStamps { latest: stamp }
     @reckoning = Reckoning.new(Mark { end: @waiting, stamp })
     fill(edit @gaps, 0, 0, @waiting)
   }
@@ -591,10 +628,9 @@ fn NumberedTimeline.play(edit self, frames: ChunkSize) -> Size {
 
 // Ends the run, and returns how many samples that cost.
 fn NumberedTimeline.interrupt(edit self) -> Size {
-  // A run that never played may have begun with a wild stamp. Whatever is overdue by now is past
-  // too, whether or not it has come.
+  // A run that never played may have begun with a wild stamp.
   if @used_end > 0 { @past.add_run(@first_number + @used_end, @stamps) }
-  @past.stamps.add(@design.overdue_at(@frames_read), is_wild: false)
+  @past.add_fault(@design.overdue_at(@frames_read))
 
   lost = @waiting
   @consumed += lost
@@ -633,26 +669,32 @@ pub fn NumberedTimeline.drift_ppm(self) -> F64 {
   1e6 * if @flywheel.is_recovering { @reckoning.drift } else { @dll.drift }
 }
 
-// These three are for a NumberedStream. They aren't methods, since the package's users would see
+// These four are for a NumberedStream. They aren't methods, since the package's users would see
 // those.
 
-// For a packet that goes to the run, returns how many of its first samples are left over from an
-// earlier one. Returns none if there's no run, or if the packet would overrun it.
-pub inline fn left_over(
+pub inline fn route_of(
   timeline: NumberedTimeline,
   size: Size,
   stamp: Duration,
   number: Size,
-) -> Size? {
-  if not timeline.is_running { return none }
-  end = number - timeline.first_number + size
-  if end - timeline.place <= timeline.design.capacity {
-    timeline.past.played_of(size, stamp, number)
-  } else if timeline.past.includes(stamp) {
-    size
-  } else {
-    none
+) -> Route {
+  capacity = timeline.design.capacity
+  if not timeline.is_running {
+    return if size > capacity { :overrun } else { :no_run }
   }
+
+  end = number - timeline.first_number + size
+  if end - timeline.place <= capacity { return :into_run }
+  if timeline.past.is_old(stamp) { :stray } else { :overrun }
+}
+
+pub inline fn old_samples(
+  timeline: NumberedTimeline,
+  size: Size,
+  stamp: Duration,
+  number: Size,
+) -> Size {
+  timeline.past.old_samples(size, stamp, number)
 }
 
 // Returns the first stretch of places in `from..to` where a sample wouldn't be stale.
