@@ -16,6 +16,7 @@ must only panic explicitly
 import ./core/interpolator { history, is_resampled, piece_sounds_the_same, resample, taps }
 import ./core/numbered_timeline { first_open, old_samples, reach_of, route_of }
 import ./core/position { advance, max_frames, one }
+import ./core/reports
 import ./core/ring { Ring }
 import ./core/settings
 import ./core/timeline
@@ -27,12 +28,12 @@ pub type Jitter = settings.Jitter
 pub type HoldoverTime = settings.HoldoverTime
 
 pub type Timeline = timeline.Timeline
-pub type WriteReport = timeline.WriteReport
-pub type ReadReport = timeline.ReadReport
+pub type WriteReport = reports.WriteReport
+pub type ReadReport = reports.ReadReport
 pub type NumberedTimeline = numbered_timeline.NumberedTimeline
-pub type NumberedWriteReport = numbered_timeline.NumberedWriteReport
-pub type NumberedReadReport = numbered_timeline.NumberedReadReport
-pub type Patch = numbered_timeline.Patch
+pub type NumberedWriteReport = reports.NumberedWriteReport
+pub type NumberedReadReport = reports.NumberedReadReport
+pub type Patch = reports.Patch
 pub type Fraction = position.Fraction
 pub type Step = position.Step
 

@@ -17,40 +17,11 @@ import ./interpolator { history, lookahead }
 import ./past { KeptStamps, Past, long_ago }
 import ./position { Fraction, Step, advance, max_frames, one }
 import ./reckoning { Mark, Reckoning }
+import ./reports { NumberedReadReport, NumberedWriteReport, Patch, as_numbered }
+import ./run { Gauge, RunStart, add_to_count, count_packet, discard_waiting, is_far_from_playing }
 import ./settings { ChunkSize, Design, HoldoverTime, Settings }
 import ./thresholds { Thresholds }
-import ./timeline { Gauge, Timeline, add_to_count, is_far_from_playing, run_start }
-
-pub type NumberedWriteReport =
-  | stored
-
-  // This many of the packet's samples, never 0, were thrown away, since their places were before
-  // the run's first, already filled or already used by a frame, or since they were old. The
-  // rest were kept.
-  | stale(Size)
-
-  // These are as in a WriteReport, but also count any old samples.
-  | overrun(Size)
-  | late(Size)
-
-pub type NumberedReadReport =
-  | played
-
-  // Silence stood in for some samples that hadn't come.
-  | patched(Patch)
-
-  // These are as in a ReadReport.
-  | starting(Size)
-  | underrun(Size)
-
-pub data Patch {
-  // The block's first and last frames that used a missing place. Some between them may not have.
-  first: Size,
-  last: Size,
-
-  // The frames of silence that the block begins with, if it's the one in which the run starts.
-  silence: Size = 0,
-}
+import ./timeline { Timeline }
 
 // Where a packet goes.
 pub type Route =
@@ -384,10 +355,7 @@ inline fn NumberedTimeline.add_to_run(
   kept = if from < to { @gaps.empty_in(from, to) } else { 0 }
   if kept == 0 { return @throw_away(size, stamp) }
 
-  @written = add_to_count(@written, size)
-  @waiting += kept
-  @consumed += size - kept
-  @discarded += size - kept
+  count_packet(size, kept, edit @written, edit @waiting, edit @consumed, edit @discarded)
   fill(edit @gaps, @place, from, to)
 
   // A packet counts for as much of it as is new, so that a repeat doesn't count its stamp twice.
@@ -404,9 +372,7 @@ inline fn NumberedTimeline.throw_away(
   size: Size,
   stamp: Duration,
 ) -> NumberedWriteReport {
-  @written = add_to_count(@written, size)
-  @consumed += size
-  @discarded += size
+  count_packet(size, 0, edit @written, edit @waiting, edit @consumed, edit @discarded)
   if @waiting == 0 and @design.frames_after(@frames_read, stamp).abs() <= @design.call_slack {
     @misnumbered = @misnumbered.with_packet(stamp)
   }
@@ -435,8 +401,8 @@ inline fn fill(edit gaps: Gaps, place: Size, from: Place, to: Place) {
 // Whether the run is made of just what a Timeline would keep of this packet, less what has been
 // played, and whether that's due when it would be there.
 spec fn NumberedTimeline.has_begun_run(self, size: Size, stamp: Duration, number: Size) -> Bool {
-  (overdue, lead_in) = run_start(@design, @frames_read, size, stamp)
-  skipped = max(overdue, @past.old_samples(size, stamp, number))
+  plain = RunStart.new(@design, @frames_read, size, stamp)
+  skipped = max(plain.skipped, @past.old_samples(size, stamp, number))
   @waiting == size - skipped
     and @is_running == (@waiting > 0)
     and @position() == 0
@@ -444,7 +410,8 @@ spec fn NumberedTimeline.has_begun_run(self, size: Size, stamp: Duration, number
     and not @has_settled
     and @gaps.filled_end() == @waiting
     and if @is_running {
-      @lead_in == min(lead_in + skipped - overdue, 1 << 56) and @first_number == number + skipped
+      @lead_in == min(plain.lead_in + skipped - plain.skipped, 1 << 56)
+        and @first_number == number + skipped
     }
     and every place in 0..endless { @is_empty_at(place) == (place >= @waiting) }
 }
@@ -459,30 +426,25 @@ fn NumberedTimeline.write_outside_run(
 ) -> NumberedWriteReport {
   proved require size > 0 and is_overrun == (@is_running or size > @design.capacity)
 
-  var lost: Size = 0
+  var overrun: Size? = none
   if is_overrun {
-    lost = @interrupt()
+    overrun = @interrupt()
     @overruns += 1
   }
 
-  (overdue, lead_in) = run_start(@design, @frames_read, size, stamp)
-  skipped = max(overdue, @past.old_samples(size, stamp, number))
-  @written = add_to_count(@written, size)
-  @consumed += skipped
-  @discarded += skipped
-  if skipped < size {
-    @waiting = size - skipped
-
-    // As in `run_start`, a wait that's past what a stream can count stops at that.
-    @lead_in = min(lead_in + skipped - overdue, 1 << 56)
+  start = RunStart.new(@design, @frames_read, size, stamp)
+    .skipping(@past.old_samples(size, stamp, number))
+  count_packet(size, start.kept, edit @written, edit @waiting, edit @consumed, edit @discarded)
+  if start.kept > 0 {
     @is_running = true
-    @first_number = number + skipped
+    @lead_in = start.lead_in
+    @first_number = number + start.skipped
     @stamps = KeptStamps { latest: stamp }
-    @reckoning = Reckoning.new(Mark { end: @waiting, stamp })
-    fill(edit @gaps, 0, 0, @waiting)
+    @reckoning = Reckoning.new(Mark { end: start.kept, stamp })
+    fill(edit @gaps, 0, 0, start.kept)
   }
 
-  if is_overrun { :overrun(lost + skipped) } else if skipped > 0 { :late(skipped) } else { :stored }
+  as_numbered(start.report(overrun))
 }
 
 // Moves on by one block of output.
@@ -632,10 +594,7 @@ fn NumberedTimeline.interrupt(edit self) -> Size {
   if @used_end > 0 { @past.add_run(@first_number + @used_end, @stamps) }
   @past.add_fault(@design.overdue_at(@frames_read))
 
-  lost = @waiting
-  @consumed += lost
-  @discarded += lost
-  @waiting = 0
+  lost = discard_waiting(edit @waiting, edit @consumed, edit @discarded)
   @lead_in = 0
   @is_running = false
   @has_settled = false

@@ -6,8 +6,8 @@
 
 import ./dll { Dll, smoothed }
 import ./gaps { Place }
+import ./run { Gauge }
 import ./settings { Design, max_drift }
-import ./timeline { Gauge }
 
 // Stamps that slide from one limit to the other can pull a settled loop's drift by 35 ppm, which is
 // a little too much for the longest gap. So the reckoning follows it slowly, but never from further

@@ -2,10 +2,6 @@
 //
 // A Stream makes all its decisions through one of these. By itself it's the timing-only run, where
 // a block costs the same however many frames it has.
-//
-// A *run* is a stretch of input that's played without a break. It begins with a packet, and lasts
-// until an overrun or an underrun. That throws away what's waiting, and the next packet to be
-// kept begins a new run at the right time. Any samples whose time has passed are thrown away.
 
 part timeline_lanes
 
@@ -13,71 +9,12 @@ import ./dll { Dll, Gains, smoothed, top_speed }
 import ./interpolator { lookahead }
 import ./lanes { Lane, Lanes, Mask, greater, lane_count, lesser, map_lanes }
 import ./position { Fraction, Step, advance, in_samples, one, ratio_for }
+import ./reports { ReadReport, WriteReport }
+import ./run {
+  Gauge, RunStart, add_to_count, count_packet, discard_waiting, frames_until_due,
+  is_far_from_playing,
+}
 import ./settings { ChunkSize, Design, Settings }
-
-pub type WriteReport =
-  | stored
-
-  // The packet didn't fit, so this many samples were thrown away: all that were waiting, and any of
-  // its own that were overdue, or all of those if it's larger than the whole capacity.
-  | overrun(Size)
-
-  // There was no run, and this many of the packet's first samples, never 0, were overdue and thrown
-  // away. Any that are left begin a run.
-  | late(Size)
-
-pub type ReadReport =
-  | played
-
-  // The block begins with this many frames of silence, since the run's first sample isn't due yet.
-  | starting(Size)
-
-  // The block is silent, for want of samples. The few that were waiting, this many, are thrown
-  // away.
-  | underrun(Size)
-
-// What a write measures its packet against. These change once a block, so they're converted to
-// floats then, and not for each packet.
-pub type Gauge {
-  // The frames until a sound from time 0 is due, which soon turns negative.
-  horizon: F64 = 0.0,
-
-  lead_in: F64 = 0.0,
-  fraction: F64 = 0.0,
-}
-
-pub inline fn Gauge.new(horizon: Int, lead_in: Size, fraction: Fraction) -> Gauge {
-  Gauge { horizon: F64(horizon), lead_in: F64(lead_in), fraction: in_samples(fraction) }
-}
-
-// After how many more frames the read position should reach the end of a packet with this stamp.
-inline fn frames_until_due(design: Design, horizon: F64, stamp_micros: F64) -> F64 {
-  stamp_micros * design.frames_per_microsecond + horizon
-}
-
-// How many samples further ahead of the read position a packet ends than its stamp says it should.
-pub inline fn Gauge.surplus(self, design: Design, ahead: Int, stamp: Duration, ratio: F64) -> F64 {
-  due = frames_until_due(design, @horizon, F64(stamp.micros()))
-  F64(ahead) - @fraction - (due - @lead_in) * ratio
-}
-
-// For a packet that would begin a run, returns how many of its first samples are thrown away, and
-// the frames of silence that come before the rest.
-pub inline fn run_start(
-  design: Design,
-  frames_read: Size,
-  size: Size,
-  stamp: Duration,
-) -> (Size, Size) {
-  // The first sample is due in this many frames. If that's negative, as many samples are overdue.
-  due = frames_until_due(design, F64(design.delay - frames_read), F64(stamp.micros()))
-  wait = nearest_frame(due - F64(size))
-  (if size > design.capacity { size } else { (-wait).clamp(0, size) }, max(wait, 0))
-}
-
-// A lead-in this long is beyond the limits, as when the reader is catching up after a stall. No
-// packets could come to match it, so the loop waits, or it would settle without having measured.
-pub fn is_far_from_playing(design: Design, lead_in: Size) -> Bool { lead_in > design.capacity }
 
 pub type Timeline {
   design: Design,
@@ -106,7 +43,7 @@ pub type Timeline {
   pub readonly is_running: Bool = false,
 
   dll: Dll,
-  gauge: Gauge = Gauge {},
+  gauge: Gauge = Gauge.new(0, 0, 0),
 }
   claim @written == @consumed + @waiting
   claim @discarded <= @consumed and @waiting <= @design.capacity
@@ -228,35 +165,21 @@ pub inline fn Timeline.write(edit self, size: Size, stamp: Duration) -> WriteRep
 fn Timeline.write_outside_run(edit self, size: Size, stamp: Duration) -> WriteReport {
   proved require size > 0 and (not @is_running or @waiting + size > @design.capacity)
 
-  is_overrun = @waiting + size > @design.capacity
-  var lost: Size = 0
-  if is_overrun {
-    lost = @interrupt()
+  var overrun: Size? = none
+  if @waiting + size > @design.capacity {
+    overrun = @interrupt()
     @overruns += 1
   }
 
-  (skipped, lead_in) = run_start(@design, @frames_read, size, stamp)
-  @written = add_to_count(@written, size)
-  @consumed += skipped
-  @discarded += skipped
-  if skipped < size {
-    @waiting = size - skipped
-    @lead_in = lead_in
+  start = RunStart.new(@design, @frames_read, size, stamp)
+  count_packet(size, start.kept, edit @written, edit @waiting, edit @consumed, edit @discarded)
+  if start.kept > 0 {
     @is_running = true
-    @gauge = Gauge.new(@design.delay - @frames_read, lead_in, @fraction)
+    @lead_in = start.lead_in
+    @gauge = Gauge.new(@design.delay - @frames_read, start.lead_in, @fraction)
   }
 
-  if is_overrun { :overrun(lost + skipped) } else if skipped > 0 { :late(skipped) } else { :stored }
-}
-
-// Rounds a number of frames. One that's past what a stream can count stops at that.
-fn nearest_frame(frames: F64) -> Int {
-  claim -(1 << 56) <= result <= 1 << 56
-  claim if -1e12 <= frames <= 1e12 { (F64(result) - frames).abs() <= 0.501 }
-  claim if frames < -1e12 { result <= -1_000_000_000_000 }
-  claim if frames > 1e12 { result >= 1_000_000_000_000 }
-
-  frames.round().to_int_clamped(-(1 << 56), 1 << 56)
+  start.report(overrun)
 }
 
 // Moves on by one block of output.
@@ -344,10 +267,7 @@ fn Timeline.read_near_edge(edit self) -> ReadReport {
 
 // Ends the run, and returns how many samples that cost.
 inline fn Timeline.interrupt(edit self) -> Size {
-  lost = @waiting
-  @consumed += lost
-  @discarded += lost
-  @waiting = 0
+  lost = discard_waiting(edit @waiting, edit @consumed, edit @discarded)
   @fraction = 0
   @lead_in = 0
   @is_running = false
@@ -355,10 +275,6 @@ inline fn Timeline.interrupt(edit self) -> Size {
   // What the loop has learned came from timing that was beyond the limits.
   @dll = Dll.new(@design)
   lost
-}
-
-pub fn add_to_count(count: Size, more: Size) -> Size {
-  Size.of(count + more) else panic("a stream has at most 2^56 samples, or 47,000 years at 48 kHz")
 }
 
 // The most samples that can be waiting.

@@ -1,6 +1,6 @@
 import random
 
-import ../core/numbered_timeline { NumberedReadReport }
+import ../core/reports { NumberedReadReport }
 import ../core/settings { HoldoverTime }
 import ../core/timeline { Timeline }
 import ./array { dozen }
