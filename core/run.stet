@@ -74,6 +74,8 @@ pub inline fn RunStart.skipping(self, count: Size) -> RunStart {
 
 // If the packet overran, `overrun` is how many samples were waiting then.
 pub inline fn RunStart.report(self, overrun: Size?) -> WriteReport {
+  proved require (overrun else 0) + @skipped <= 1 << 56
+
   if overrun is some(lost) { return :overrun(lost + @skipped) }
   if @skipped > 0 { :late(@skipped) } else { :stored }
 }

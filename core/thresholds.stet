@@ -18,11 +18,12 @@ pub data Thresholds {
 
   // A stamp that's further than this ahead of the next frame of sound is wild.
   wild_lead: Size,
-}
+} where misnumbered_holdover <= unsettled_holdover
 
 pub fn Thresholds.new(settings: Settings) -> Thresholds {
   spec by_default = Settings { ..settings, holdover_time: none }.holdover()
 
+  claim never panics
   claim result.unsettled_holdover == 10 * by_default and result.misnumbered_holdover == by_default
   claim result.long_gap == by_default and result.wild_lead == by_default
 

@@ -34,6 +34,33 @@ spec fn NumberedTimeline.has_played(self, number: Int, stamp: Duration) -> Bool 
     or (@used_end > 0 and number < @first_number + @used_end and stamp <= @stamps.latest)
 }
 
+spec fn NumberedTimeline.has_kept_nothing_played(
+  self,
+  before: NumberedTimeline,
+  packet: Arrival,
+) -> Bool {
+  if packet.is_for_run {
+    every place in packet.start..packet.end {
+      if before.is_open_at(place) {
+        not before.has_played(before.first_number + place, packet.stamp)
+      }
+    }
+  } else if packet.size > 0 and @is_running {
+    not before.has_played(@first_number, packet.stamp)
+  }
+}
+
+// Whether the run's stamps still cover those that they did, and the packet's if any of it was kept.
+spec fn NumberedTimeline.remembers_stamp_of(
+  self,
+  before: NumberedTimeline,
+  packet: Arrival,
+) -> Bool {
+  was_kept = @waiting > (if packet.is_for_run or packet.size == 0 { before.waiting } else { 0 })
+  (if packet.is_for_run { @stamps.latest >= before.stamps.latest })
+    and (if was_kept and not @is_wild(packet.stamp) { packet.stamp <= @stamps.latest })
+}
+
 spec fn NumberedTimeline.remembers_all_of(self, before: NumberedTimeline) -> Bool {
   every number: Int {
     every stamp: Duration {
@@ -42,7 +69,7 @@ spec fn NumberedTimeline.remembers_all_of(self, before: NumberedTimeline) -> Boo
   }
 }
 
-// Whether nothing that's remembered could make a packet with this stamp pass for a repeat, now or
+// Whether nothing that's remembered could make a packet with this stamp pass for old, now or
 // after a fault.
 spec fn NumberedTimeline.is_new(self, stamp: Duration) -> Bool {
   stamp > max(@stamps.latest, @past.old_until) and @stamps.wild != stamp and @past.wild != stamp
@@ -54,5 +81,12 @@ spec fn NumberedTimeline.leaves_new(self, before: NumberedTimeline, after: Durat
     if before.is_new(stamp) and stamp > max(after, before.design.overdue_at(before.frames_read)) {
       @is_new(stamp)
     }
+  }
+}
+
+// Whether this stamp, if it was new and not overdue, wasn't old and still isn't.
+spec fn NumberedTimeline.spares_new(self, before: NumberedTimeline, stamp: Duration) -> Bool {
+  if before.is_new(stamp) and stamp > before.design.overdue_at(before.frames_read) {
+    not before.past.is_old(stamp) and not @past.is_old(stamp)
   }
 }

@@ -41,12 +41,7 @@ pub fn NumberedTimeline.write(
   number: Size,
 ) -> NumberedWriteReport {
   spec before = old self
-  spec end = number + size - before.first_number
-  spec fits = before.is_running and end - 1 - before.place < before.capacity()
-
-  // An old packet can't end a run. If it doesn't fit, it's wholly stale.
-  spec is_for_run = fits or (before.is_running and before.past.is_old(stamp))
-  spec start = if fits { end - size + before.past.old_samples(size, stamp, number) } else { end }
+  spec packet = before.arrival(size, stamp, number)
 
   claim never allocates
   claim never frees
@@ -54,91 +49,27 @@ pub fn NumberedTimeline.write(
   claim @has_settings_of(before) and @frames_read == before.frames_read
   claim @written == before.written + size and @missing == before.missing
   claim (result is :overrun(_))
-    == (size > 0 and not is_for_run and (before.is_running or size > @capacity()))
+    == (size > 0 and not packet.is_for_run and (before.is_running or size > @capacity()))
+  claim @has_reported(before, packet, result)
 
-  // Each sample that's thrown away is reported, and counted, once. Nothing else is consumed.
-  claim @consumed - before.consumed == @discarded - before.discarded
-  claim match result {
-    :stored => @has_counted(before, overruns: 0, underruns: 0, discarded: 0)
-    :stale(lost) =>
-      is_for_run and lost > 0 and @has_counted(before, overruns: 0, underruns: 0, discarded: lost)
-    :overrun(lost) => @has_counted(before, overruns: 1, underruns: 0, discarded: lost)
-    :late(lost) => not before.is_running
-      and lost > 0
-      and @has_counted(before, overruns: 0, underruns: 0, discarded: lost)
-  }
+  // A packet goes into the run, or else begins one, and not late.
+  claim if packet.is_for_run { @has_filled_open_places(before, packet) }
+  claim if size > 0 and not packet.is_for_run { @has_begun_run(packet) }
+  claim if size > 0 and not packet.is_for_run { @begins_on_time(before, packet) }
 
-  // A packet that fits fills its open places, and leaves the read position alone.
-  claim if is_for_run {
-    @is_running
-      and @first_number == before.first_number
-      and @position() == before.position()
-      and @lead_in == before.lead_in
-      and @used_end == before.used_end
-      and @has_settled == before.has_settled
-      and every place: Int {
-        @is_empty_at(place)
-          == (before.is_empty_at(place) and not (start <= place < end and before.is_open_at(place)))
-      }
-  }
-
-  claim if is_for_run and start < end { reach_of(self) == max(reach_of(before), end) }
-
-  // No sample that has been played is kept again, in this run or any other, unless its stamp was
-  // wild.
-  claim @remembers_all_of(before)
-  claim if is_for_run {
-    every place in start..end {
-      if before.is_open_at(place) { not before.has_played(before.first_number + place, stamp) }
-    }
-  } else if size > 0 and @is_running {
-    not before.has_played(@first_number, stamp)
-  }
-
-  claim if is_for_run { @stamps.latest >= before.stamps.latest }
-  claim if @waiting > (if is_for_run or size == 0 { before.waiting } else { 0 })
-      and not @is_wild(stamp) {
-    stamp <= @stamps.latest
-  }
-
-  // A packet that isn't overdue, and is stamped later than all before it, is never taken for a
-  // repeat.
-  claim @leaves_new(before, stamp)
-  claim if before.is_new(stamp) and stamp > before.design.overdue_at(before.frames_read) {
-    not before.past.is_old(stamp) and not @past.is_old(stamp)
-  }
-
-  // If none is open, nothing changes but the counts, and the note of misnumbered packets.
-  spec is_on_time =
-    before.design.frames_after(before.frames_read, stamp).abs() <= before.design.call_slack
-  claim if size == 0 or (is_for_run and @waiting == before.waiting) {
-    identical(self, NumberedTimeline {
-      ..before,
-      written: @written,
-      consumed: @consumed,
-      discarded: @discarded,
-      misnumbered: if size > 0 and is_on_time and @waiting == 0 {
-        before.misnumbered.with_packet(stamp)
-      } else {
-        before.misnumbered
-      },
-    })
+  // A wholly stale packet has no effect on the run.
+  claim if size == 0 or (packet.is_for_run and @waiting == before.waiting) {
+    @has_only_counted(before, packet)
   } else {
     @misnumbered == :no_packet
   }
 
-  // Any other packet begins a run, as it would in a Timeline, with what hasn't been played.
-  claim if size > 0 and not is_for_run { @has_begun_run(size, stamp, number) }
+  // No sample that has been played is kept again, in any run, unless its stamp was wild.
+  claim @has_kept_nothing_played(before, packet)
+  claim @remembers_all_of(before) and @remembers_stamp_of(before, packet)
 
-  // That run never begins late. Its first sample plays when it's due, to the nearest frame.
-  spec wait = F64(stamp.micros()) * before.design.frames_per_microsecond
-    + F64(before.design.delay - before.frames_read)
-    - F64(size)
-  claim if size > 0 and not is_for_run and @is_running and wait <= 1e12 {
-    skipped = size - @waiting
-    (F64(@lead_in - skipped) - wait).abs() <= 0.51
-      and (skipped == @past.old_samples(size, stamp, number) or @lead_in == 0)
-  }
+  // A packet that isn't overdue, and is stamped later than all before it, is never taken for old.
+  claim @leaves_new(before, stamp) and @spares_new(before, stamp)
 
   if size == 0 { return :stored }
   match route_of(self, size, stamp, number) {
@@ -156,6 +87,8 @@ inline fn NumberedTimeline.add_to_run(
   stamp: Duration,
   number: Size,
 ) -> NumberedWriteReport {
+  proved require @is_running and number + size - @first_number <= @place + @design.capacity
+
   // Whatever is before `from` is stale, and so is what's filled from there on.
   start = number - @first_number
   (from, to) = (max(start + @past.old_samples(size, stamp, number), @used_end), start + size)
@@ -179,6 +112,8 @@ inline fn NumberedTimeline.throw_away(
   size: Size,
   stamp: Duration,
 ) -> NumberedWriteReport {
+  proved require @is_running
+
   count_packet(size, 0, edit @written, edit @waiting, edit @consumed, edit @discarded)
   if @waiting == 0 and @design.frames_after(@frames_read, stamp).abs() <= @design.call_slack {
     @misnumbered = @misnumbered.with_packet(stamp)
@@ -228,12 +163,93 @@ inline fn fill(edit gaps: Gaps, place: Size, from: Place, to: Place) {
   proof gaps.counts_after_fill(old gaps, place, from, to)
 }
 
-// Whether the run is made of just what a Timeline would keep of this packet, less what has been
-// played, and whether that's due when it would be there.
-spec fn NumberedTimeline.has_begun_run(self, size: Size, stamp: Duration, number: Size) -> Bool {
-  plain = RunStart.new(@design, @frames_read, size, stamp)
-  skipped = max(plain.skipped, @past.old_samples(size, stamp, number))
-  @waiting == size - skipped
+// A packet, as the claims see it. They work this out for themselves, and not from its Route.
+spec data Arrival {
+  size: Size,
+  stamp: Duration,
+  number: Size,
+  is_for_run: Bool,
+
+  // The places that it may fill, if it's for the run.
+  start: Int,
+  end: Int,
+}
+
+spec fn NumberedTimeline.arrival(self, size: Size, stamp: Duration, number: Size) -> Arrival {
+  end = number + size - @first_number
+  fits = @is_running and end - 1 - @place < @capacity()
+
+  // An old packet can't end a run. If it doesn't fit, it's wholly stale.
+  is_for_run = fits or (@is_running and @past.is_old(stamp))
+  start = if fits { end - size + @past.old_samples(size, stamp, number) } else { end }
+  Arrival { size, stamp, number, is_for_run, start, end }
+}
+
+// Whether each sample that was thrown away is reported, and counted, once, and nothing else is
+// consumed.
+spec fn NumberedTimeline.has_reported(
+  self,
+  before: NumberedTimeline,
+  packet: Arrival,
+  report: NumberedWriteReport,
+) -> Bool {
+  @consumed - before.consumed == @discarded - before.discarded and match report {
+    :stored => @has_counted(before, overruns: 0, underruns: 0, discarded: 0)
+    :stale(lost) => packet.is_for_run
+      and lost > 0
+      and @has_counted(before, overruns: 0, underruns: 0, discarded: lost)
+    :overrun(lost) => @has_counted(before, overruns: 1, underruns: 0, discarded: lost)
+    :late(lost) => not before.is_running
+      and lost > 0
+      and @has_counted(before, overruns: 0, underruns: 0, discarded: lost)
+  }
+}
+
+// Whether the packet has filled just its open places, and left the read position alone.
+spec fn NumberedTimeline.has_filled_open_places(
+  self,
+  before: NumberedTimeline,
+  packet: Arrival,
+) -> Bool {
+  (start, end) = (packet.start, packet.end)
+  @is_running
+    and @first_number == before.first_number
+    and @position() == before.position()
+    and @lead_in == before.lead_in
+    and @used_end == before.used_end
+    and @has_settled == before.has_settled
+    and if start < end { reach_of(self) == max(reach_of(before), end) }
+    and every place: Int {
+      @is_empty_at(place)
+        == (before.is_empty_at(place) and not (start <= place < end and before.is_open_at(place)))
+    }
+}
+
+// Whether nothing has changed but the counts, and the note of misnumbered packets.
+spec fn NumberedTimeline.has_only_counted(self, before: NumberedTimeline, packet: Arrival) -> Bool {
+  is_on_time =
+    before.design.frames_after(before.frames_read, packet.stamp).abs() <= before.design.call_slack
+  misnumbered = if packet.size > 0 and is_on_time and @waiting == 0 {
+    before.misnumbered.with_packet(packet.stamp)
+  } else {
+    before.misnumbered
+  }
+
+  identical(self, NumberedTimeline {
+    ..before,
+    written: @written,
+    consumed: @consumed,
+    discarded: @discarded,
+    misnumbered,
+  })
+}
+
+// Whether the run is made of just what a Timeline would keep of this packet, less its old samples,
+// and whether that's due when it would be there.
+spec fn NumberedTimeline.has_begun_run(self, packet: Arrival) -> Bool {
+  plain = RunStart.new(@design, @frames_read, packet.size, packet.stamp)
+  skipped = max(plain.skipped, @past.old_samples(packet.size, packet.stamp, packet.number))
+  @waiting == packet.size - skipped
     and @is_running == (@waiting > 0)
     and @position() == 0
     and @used_end == 0
@@ -241,7 +257,20 @@ spec fn NumberedTimeline.has_begun_run(self, size: Size, stamp: Duration, number
     and @gaps.filled_end() == @waiting
     and if @is_running {
       @lead_in == min(plain.lead_in + skipped - plain.skipped, 1 << 56)
-        and @first_number == number + skipped
+        and @first_number == packet.number + skipped
     }
     and every place in 0..endless { @is_empty_at(place) == (place >= @waiting) }
+}
+
+// Whether any run that the packet has begun will play its first sample when that's due, to the
+// nearest frame.
+spec fn NumberedTimeline.begins_on_time(self, before: NumberedTimeline, packet: Arrival) -> Bool {
+  wait = F64(packet.stamp.micros()) * before.design.frames_per_microsecond
+    + F64(before.design.delay - before.frames_read)
+    - F64(packet.size)
+  skipped = packet.size - @waiting
+  if @is_running and wait <= 1e12 {
+    (F64(@lead_in - skipped) - wait).abs() <= 0.51
+      and (skipped == @past.old_samples(packet.size, packet.stamp, packet.number) or @lead_in == 0)
+  }
 }
