@@ -160,9 +160,10 @@ pub fn Dll.after_steering(take self, design: Design) -> Dll {
   self
 }
 
-// Returns a settled loop as it is after some blocks that were worked out elsewhere.
-pub fn Dll.moved_to(self, ratio: F64, drift: F64, error: F64) -> Dll {
+pub fn Dll.is_settled(self, design: Design) -> Bool { @age >= design.settle_time }
+
+// This is only for weeks/lanes, which has a copy of what `observe` and `steer` do to a settled
+// loop. Returns the loop as a lane has left it.
+pub fn Dll.after_lane(self, ratio: F64, drift: F64, error: F64) -> Dll {
   Dll { ..self, step: step_for(ratio - 1.0), ratio, drift, error }
 }
-
-pub fn Dll.is_settled(self, design: Design) -> Bool { @age >= design.settle_time }

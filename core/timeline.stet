@@ -2,18 +2,15 @@
 //
 // A Stream makes all its decisions through one of these. By itself it's the timing-only run, where
 // a block costs the same however many frames it has.
+//
+// The program `weeks` has a copy of the usual paths of `write` and `read`, in
+// weeks/lanes/timeline_lanes.stet. A change to either has to be made there too.
 
-part timeline_lanes
-
-import ./dll { Dll, Gains, smoothed, top_speed }
+import ./dll { Dll }
 import ./interpolator { lookahead }
-import ./lanes { Lane, Lanes, Mask, greater, lane_count, lesser, map_lanes }
-import ./position { Fraction, Step, advance, in_samples, one, ratio_for }
+import ./position { Fraction, Step, advance, in_samples, one }
 import ./reports { ReadReport, WriteReport }
-import ./run {
-  Gauge, RunStart, add_to_count, count_packet, discard_waiting, frames_until_due,
-  is_far_from_playing,
-}
+import ./run { Gauge, RunStart, add_to_count, count_packet, discard_waiting, is_far_from_playing }
 import ./settings { ChunkSize, Design, Settings }
 
 pub type Timeline {
@@ -293,3 +290,38 @@ pub fn Timeline.step(self) -> Step { @dll.step }
 
 // How much faster than the master's the hydrophone's clock seems to be, in parts per million.
 pub fn Timeline.drift_ppm(self) -> F64 { @dll.drift * 1e6 }
+
+// The rest is only for weeks/lanes. No stream uses it, and the package's users can't see it.
+
+pub fn design_of(timeline: Timeline) -> Design { timeline.design }
+
+pub fn dll_of(timeline: Timeline) -> Dll { timeline.dll }
+
+// All that the usual paths change, as a lane has left it.
+pub data LaneEnd {
+  written: Size,
+  waiting: Size,
+  frames_read: Size,
+  fraction: Fraction,
+  ratio: F64,
+  drift: F64,
+  error: F64,
+}
+
+// Returns what a lane has made of a timeline, or none if no calls could have.
+pub fn after_lane(original: Timeline, end: LaneEnd) -> Timeline? {
+  consumed = end.written - end.waiting
+  if not original.is_running or consumed < original.consumed { return none }
+  if end.waiting > original.capacity() or end.frames_read < original.frames_read { return none }
+
+  Timeline {
+    ..original,
+    written: end.written,
+    waiting: end.waiting,
+    consumed,
+    frames_read: end.frames_read,
+    fraction: end.fraction,
+    dll: original.dll.after_lane(end.ratio, end.drift, end.error),
+    gauge: Gauge.new(original.design.delay - end.frames_read, original.lead_in, end.fraction),
+  }
+}

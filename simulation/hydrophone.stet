@@ -1,13 +1,13 @@
 // A simulated hydrophone's timing: its drifting clock, and the jitter on its packets and on the
 // calls that write and read them. Times are in seconds on the master clock.
-
-part hydrophone_lanes
+//
+// weeks/lanes/hydrophone_lanes.stet has a copy of `record_packet` and `read_time`, for the default
+// conditions. A change to either, or to the order of their random numbers, has to be made there
+// too.
 
 import random
 
-import ../core/lanes { Lane, Lanes, Mask, lane_count, map_lanes }
 import ../core/settings { Settings, max_drift, max_wander }
-import ./random_lanes { RngLanes }
 
 pub type Drift =
   | steady
@@ -56,14 +56,14 @@ pub data Conditions {
 pub data Packet { size: Size, start: F64, sample_period: F64, stamp: Duration, written_at: F64 }
 
 pub type Hydrophone {
-  conditions: Conditions,
-  rate: F64,
-  packet_size: Size,
-  stamp_jitter: F64,
-  call_jitter: F64,
-  rng: random.Rng,
+  pub readonly conditions: Conditions,
+  pub readonly rate: F64,
+  pub readonly packet_size: Size,
+  pub readonly stamp_jitter: F64,
+  pub readonly call_jitter: F64,
+  pub readonly rng: random.Rng,
   pub readonly drift: F64,
-  drift_goal: F64,
+  pub readonly drift_goal: F64,
 
   // The packet that will be written next.
   pub readonly pending: Packet,
@@ -178,4 +178,9 @@ inline fn Hydrophone.uniform(edit self) -> F64 {
 // Returns 1 for the first so many seconds, then -1 for as long, and so on.
 fn square_wave(now: F64, seconds: F64) -> F64 {
   if now.floor_mod(2.0 * seconds) < seconds { 1.0 } else { -1.0 }
+}
+
+// This is only for weeks/lanes. Returns the hydrophone as a lane has left it.
+pub fn Hydrophone.after_lane(self, rng: random.Rng, drift: F64, pending: Packet) -> Hydrophone {
+  Hydrophone { ..self, rng, drift, pending }
 }

@@ -1,12 +1,12 @@
 // The timing-only run: a simulated hydrophone and a Timeline, stepped a block at a time.
+//
+// weeks/lanes/side_by_side.stet has a copy of `play_block` and `lag`, for a settled run.
 
-part side_by_side
-
-import ../core/lanes { Lanes, Mask, greater, lane_count, lesser, map_lanes }
 import ../core/position { in_samples }
 import ../core/settings { Settings }
-import ../core/timeline { Timeline, TimelineLanes }
-import ./hydrophone { Conditions, Hydrophone, HydrophoneLanes }
+import ../core/timeline { Timeline }
+import ./extremes { greater, lesser }
+import ./hydrophone { Conditions, Hydrophone }
 import ./target { Target }
 
 pub data TimingRun {
@@ -36,16 +36,16 @@ pub simd fn TimingRun.run_until(edit self, end: Duration) {
   while @is_before(end) { @play_block(@next_read_time()) }
 }
 
-inline fn TimingRun.is_before(self, end: Duration) -> Bool {
+pub inline fn TimingRun.is_before(self, end: Duration) -> Bool {
   @target.time_of(@timeline.frames_read) < end.float_seconds()
 }
 
-inline fn TimingRun.next_read_time(edit self) -> F64 {
+pub inline fn TimingRun.next_read_time(edit self) -> F64 {
   @hydrophone.read_time(@timeline.frames_read)
 }
 
 // Writes the packets that have come by this time, and then reads a block.
-inline fn TimingRun.play_block(edit self, now: F64) {
+pub inline fn TimingRun.play_block(edit self, now: F64) {
   while @hydrophone.packet_by(now) is some(packet) {
     _ = @timeline.write(packet.size, packet.stamp)
   }

@@ -7,10 +7,11 @@
 
 import parallel
 
-import ../core/lanes { lane_count }
 import ../driftbuffer { Settings }
 import ../simulation/array { dozen }
-import ../simulation/timing_run { TimingRun, run_side_by_side }
+import ../simulation/timing_run { TimingRun }
+import ./lanes/lanes { lane_count }
+import ./lanes/side_by_side { run_side_by_side }
 
 // A simulated clock keeps its time in an F64, which is too coarse for the wander after a year.
 type Days = Int where 1 <= it <= 365

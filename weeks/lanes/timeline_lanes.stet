@@ -3,8 +3,21 @@
 // The lanes take only a Timeline's usual paths, without a branch, and note the extremes that they
 // reach. If those show that a Timeline might have taken another path, the lane gives no result, and
 // its caller makes the same calls on the Timeline itself.
+//
+// `write` follows the path of `Timeline.write` that adds a packet to a run, with `Gauge.surplus`
+// and `Dll.observe`. `read` follows the path of `Timeline.read` for a block that's all sound, with
+// `Dll.correct`. `outcome` has to rule out each test by which those would leave their path.
 
-part of timeline
+must only panic explicitly
+
+import ../../core/dll { Gains, smoothed, top_speed }
+import ../../core/interpolator { lookahead }
+import ../../core/position { in_samples, one, ratio_for }
+import ../../core/run { frames_until_due }
+import ../../core/settings { ChunkSize, Design }
+import ../../core/timeline { LaneEnd, Timeline, after_lane, design_of, dll_of }
+import ../../simulation/extremes { greater, lesser }
+import ./lanes { Lane, Lanes, Mask, lane_count, map_lanes }
 
 // Below these, an F64 holds a fixed-point count of samples, or a count of frames, exactly.
 const exact_samples = 1 << 20
@@ -34,21 +47,24 @@ pub fn TimelineLanes.new(
   timelines: [Timeline; lane_count],
   packet_size: ChunkSize,
 ) -> TimelineLanes? {
-  design = timelines[0].design
+  design = design_of(timelines[0])
   if design.capacity >= exact_samples { return none }
   for timeline in timelines {
-    if timeline.design != design or not timeline.is_settled() { return none }
+    if design_of(timeline) != design or not timeline.is_settled() { return none }
   }
 
   TimelineLanes {
     design,
-    gains: timelines[0].dll.gains,
+    gains: dll_of(timelines[0]).gains,
     packet_size,
-    unplayed: map_lanes(timelines, timeline => F64(timeline.waiting) - timeline.gauge.fraction),
+    unplayed: map_lanes(
+      timelines,
+      timeline => F64(timeline.waiting) - in_samples(timeline.fraction),
+    ),
     frames_read: map_lanes(timelines, timeline => F64(timeline.frames_read)),
-    ratio: map_lanes(timelines, timeline => timeline.dll.ratio),
-    drift: map_lanes(timelines, timeline => timeline.dll.drift),
-    error: map_lanes(timelines, timeline => timeline.dll.error),
+    ratio: map_lanes(timelines, timeline => dll_of(timeline).ratio),
+    drift: map_lanes(timelines, timeline => dll_of(timeline).drift),
+    error: map_lanes(timelines, timeline => dll_of(timeline).error),
   }
 }
 
@@ -95,19 +111,8 @@ pub fn TimelineLanes.outcome(self, lane: Lane, original: Timeline) -> Timeline? 
 
   written = try Size.of(try original.written.checked_add(try @packets.checked_mul(@packet_size)))
   frames_read = try @frames_read[lane].to_int(0, exact_frames)
-  waiting = try @unplayed[lane].ceil().to_int(0, original.design.capacity)
+  waiting = try @unplayed[lane].ceil().to_int(0, original.capacity())
   fraction = try ((F64(waiting) - @unplayed[lane]) * F64(one)).to_int(0, one - 1)
-  if not original.is_running or written - waiting < original.consumed { return none }
-  if frames_read < original.frames_read { return none }
-
-  Timeline {
-    ..original,
-    written,
-    waiting,
-    consumed: written - waiting,
-    frames_read,
-    fraction,
-    dll: original.dll.moved_to(@ratio[lane], @drift[lane], @error[lane]),
-    gauge: Gauge.new(original.design.delay - frames_read, original.lead_in, fraction),
-  }
+  (ratio, drift, error) = (@ratio[lane], @drift[lane], @error[lane])
+  after_lane(original, LaneEnd { written, waiting, frames_read, fraction, ratio, drift, error })
 }

@@ -1,8 +1,9 @@
-// Several of `random`'s generators side by side. Each lane gives the numbers that its own would.
+// Several of `random`'s generators side by side. Each lane gives the numbers that its own would,
+// and `within` follows `Hydrophone.uniform`.
 
 import random { Rng }
 
-import ../core/lanes { Lane, Lanes, Mask, lane_count, map_lanes }
+import ./lanes { Lane, Lanes, Mask, lane_count, map_lanes }
 
 const bits_of_one = F64(1).bits()
 

@@ -1,10 +1,18 @@
-// Steps several timing runs at once, one in each lane of a vector.
+// Steps several timing runs at once, one in each lane of a vector. This whole folder is only here
+// to make `weeks` quick. No caller of the package uses it, and `weeks --singly` does without it.
 //
 // The lanes go a leg at a time, and only know what a settled run does when nothing happens. A leg
 // in which anything else might have, such as a fault, a new goal for a drift or the end of the run,
 // is thrown away, and each run goes through that time by itself.
+//
+// `RunLanes` follows `TimingRun.play_block` and `TimingRun.lag`, to the bit. The other files each
+// say what they follow, and their tests check that they do.
 
-part of timing_run
+import ../../simulation/extremes { greater, lesser }
+import ../../simulation/timing_run { TimingRun }
+import ./hydrophone_lanes { HydrophoneLanes, packets_to_goal }
+import ./lanes { Lanes, Mask, lane_count, map_lanes }
+import ./timeline_lanes { TimelineLanes }
 
 // A leg has enough packets to pay for setting up the lanes, and few enough to be cheap to throw
 // away.
@@ -18,21 +26,21 @@ pub fn run_side_by_side(edit runs: [TimingRun], end: Duration, leg_limit: Size =
   while runs.any(run => run.is_before(end)) {
     var clear_ahead: Int = leg_limit
     for run in runs {
-      clear_ahead = min(clear_ahead, run.hydrophone.packets_to_goal())
+      clear_ahead = min(clear_ahead, packets_to_goal(run.hydrophone))
     }
 
     leg = max(clear_ahead, shortest_leg)
     if after_leg(runs, leg, end) is some(later) {
       runs.copy_from(later)
     } else {
-      for edit run in runs { run.run_leg_alone(leg, end) }
+      for edit run in runs { run_leg_alone(edit run, leg, end) }
     }
   }
 }
 
-fn TimingRun.run_leg_alone(edit self, packets: Size, end: Duration) {
-  goal = @timeline.written + packets * @hydrophone.pending.size
-  while @timeline.written < goal and @is_before(end) { @play_block(@next_read_time()) }
+fn run_leg_alone(edit run: TimingRun, packets: Size, end: Duration) {
+  goal = run.timeline.written + packets * run.hydrophone.pending.size
+  while run.timeline.written < goal and run.is_before(end) { run.play_block(run.next_read_time()) }
 }
 
 // Returns the runs as they are after so many packets each, and the rest of the block that the last

@@ -1,6 +1,13 @@
 // Hydrophones side by side, for as long as each one's drift keeps heading for the same goal.
+//
+// `record_packets` follows `Hydrophone.record_packet`, and `read_times` follows
+// `Hydrophone.read_time`, for a wandering drift, uniform jitter and whole packets. They have to
+// draw the same random numbers in the same order.
 
-part of hydrophone
+import ../../core/settings { max_wander }
+import ../../simulation/hydrophone { Conditions, Hydrophone, Packet }
+import ./lanes { Lane, Lanes, Mask, lane_count, map_lanes }
+import ./random_lanes { RngLanes }
 
 const every_lane: Mask = [true; lane_count]
 
@@ -29,7 +36,9 @@ pub type HydrophoneLanes {
 // Returns none unless the hydrophones have the same settings, and all have the usual conditions.
 pub fn HydrophoneLanes.new(all: [Hydrophone; lane_count]) -> HydrophoneLanes? {
   first = all[0]
-  if not all.all(each => each.suits_lanes() and each.settings() == first.settings()) { return none }
+  if not all.all(each => suits_lanes(each) and settings_of(each) == settings_of(first)) {
+    return none
+  }
 
   var lanes = HydrophoneLanes {
     rate: first.rate,
@@ -49,22 +58,22 @@ pub fn HydrophoneLanes.new(all: [Hydrophone; lane_count]) -> HydrophoneLanes? {
   lanes
 }
 
-fn Hydrophone.settings(self) -> (F64, Size, F64, F64) {
-  (@rate, @packet_size, @stamp_jitter, @call_jitter)
+fn settings_of(hydrophone: Hydrophone) -> (F64, Size, F64, F64) {
+  (hydrophone.rate, hydrophone.packet_size, hydrophone.stamp_jitter, hydrophone.call_jitter)
 }
 
 // The lanes round stamps down and not toward 0, so no stamp may be negative.
-fn Hydrophone.suits_lanes(self) -> Bool {
-  @conditions
+fn suits_lanes(hydrophone: Hydrophone) -> Bool {
+  hydrophone.conditions
       is Conditions { drift: :wandering, stamps: :uniform, calls: :uniform, is_ragged: false, .. }
-    and @pending.start >= @stamp_jitter
-    and @drift.abs() < 0.5
+    and hydrophone.pending.start >= hydrophone.stamp_jitter
+    and hydrophone.drift.abs() < 0.5
 }
 
 // A little under how many packets it will take for the drift to reach its goal.
-pub fn Hydrophone.packets_to_goal(self) -> Int {
-  seconds = (@drift_goal - @drift).abs() / max_wander
-  (0.99 * seconds * @rate / F64(@packet_size)).to_int_clamped()
+pub fn packets_to_goal(hydrophone: Hydrophone) -> Int {
+  seconds = (hydrophone.drift_goal - hydrophone.drift).abs() / max_wander
+  (0.99 * seconds * hydrophone.rate / F64(hydrophone.packet_size)).to_int_clamped()
 }
 
 // Returns when the blocks that start at these frames are read, in the chosen lanes.
@@ -104,16 +113,11 @@ pub fn HydrophoneLanes.outcome(self, lane: Lane, original: Hydrophone) -> Hydrop
   seconds_to_goal = (original.drift_goal - @drift[lane]) / @wander[lane]
   if not seconds_to_goal > 0.001 { return none }
 
-  Hydrophone {
-    ..original,
-    rng: @rng.outcome(lane),
-    drift: @drift[lane],
-    pending: Packet {
-      size: original.packet_size,
-      start: @start[lane],
-      sample_period: @sample_period[lane],
-      stamp: (try @stamp[lane].to_int(0, 1 << 53)) * 1us,
-      written_at: @written_at[lane],
-    },
-  }
+  original.after_lane(@rng.outcome(lane), @drift[lane], Packet {
+    size: original.packet_size,
+    start: @start[lane],
+    sample_period: @sample_period[lane],
+    stamp: (try @stamp[lane].to_int(0, 1 << 53)) * 1us,
+    written_at: @written_at[lane],
+  })
 }
