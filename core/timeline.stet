@@ -311,8 +311,12 @@ pub data LaneEnd {
 // Returns what a lane has made of a timeline, or none if no calls could have.
 pub fn after_lane(original: Timeline, end: LaneEnd) -> Timeline? {
   consumed = end.written - end.waiting
-  if not original.is_running or consumed < original.consumed { return none }
-  if end.waiting > original.capacity() or end.frames_read < original.frames_read { return none }
+  is_possible = original.is_running
+    and end.written >= original.written
+    and consumed >= original.consumed
+    and end.frames_read >= original.frames_read
+    and end.waiting <= original.capacity()
+  if not is_possible { return none }
 
   Timeline {
     ..original,
